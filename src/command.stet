@@ -1,0 +1,69 @@
+// What a player can type, and how a line is read.
+import unicode
+
+pub type TableName = Text where is_table_name(it)
+pub type PartySize = Int where 3 <= it <= 5
+
+fn is_table_name(name: Str) -> Bool {
+  1 <= name.size <= 32 and name.bytes.all(byte => byte is 'a'..='z' | '0'..='9' | '-')
+}
+
+pub type Command =
+  | new(name: TableName, counters: PartySize)
+  | join(name: TableName)
+  | say(message: Text)
+  | leave
+  | help
+  | quit
+
+pub table Verb | usage: Str           | purpose: Str {
+  new          | "new TABLE COUNTERS" | "start a table for 3 to 5 counters"
+  join         | "join TABLE"         | "take an empty station at a table"
+  say          | "say MESSAGE"        | "talk to your table"
+  leave        | "leave"              | "give up your station"
+  help         | "help"               | "list these commands"
+  quit         | "quit"               | "disconnect"
+}
+
+pub type BadLine = not_text | unknown_verb | bad_table_name | misused(Verb)
+
+pub fn BadLine.advice(self) -> Text {
+  match self {
+    :not_text => "Send plain UTF-8 text, with no control characters."
+    :unknown_verb => "That isn't a command. Type help to list them."
+    :bad_table_name => "A table's name is 1 to 32 letters, digits or hyphens."
+    :misused(verb) => "Type \"{verb.usage}\" to {verb.purpose}."
+  }
+}
+
+pub fn help() -> Text {
+  unicode.format_table(Verb.all.map(verb => ["  {verb.usage}", "{verb.purpose}"]), [])
+}
+
+pub fn parse(line: [u8]) -> Command fails BadLine {
+  text = (line.utf8() else fail BadLine.not_text).replace("\t", " ")
+
+  // With a control character, a message could pass for the server's or take over a terminal.
+  if text.char_list().any(char => char.is_unsafe_to_print()) { fail BadLine.not_text }
+
+  (first, after) = text.trim().cut(' ')
+  verb = Verb.from_name(first.lower_ascii()) else fail BadLine.unknown_verb
+  parse_arguments(verb, (after else "").trim()) else fail BadLine.misused(verb)
+}
+
+fn parse_arguments(verb: Verb, text: Str) -> Command? fails BadLine {
+  lowered = text.lower_ascii()
+  match (verb, lowered.words().list()) {
+    (:new, [name, counters]) => :new(parse_name(name), try PartySize.of(try counters.to_int()))
+    (:join, [name]) => :join(parse_name(name))
+    (:say, [_, ..]) => :say(text)
+    (:leave, []) => :leave
+    (:help, []) => :help
+    (:quit, []) => :quit
+    else => none
+  }
+}
+
+fn parse_name(word: Str) -> TableName fails BadLine {
+  TableName.of(word) else fail BadLine.bad_table_name
+}

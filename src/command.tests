@@ -1,0 +1,12 @@
+expect parse("  NEW  Cusco\t3 ") == :new("cusco", 3)
+expect parse("say  Hola, ñusta!") == :say("Hola, ñusta!")
+expect parse("new cusco {each("2", "6", "x", "")}") fails :misused(:new)
+expect parse("join {each("a/b", "a".repeat(33))}") fails :bad_table_name
+expect parse("say") fails :misused(:say)
+expect parse("dance") fails :unknown_verb
+expect parse("say a{each("\r", "\u{1b}[2J", "\u{9b}", "\u{202e}")}b") fails :not_text
+expect parse([0xff]) fails :not_text
+
+test "any line is either read or explained" (line: List<u8>) {
+  _ = parse(line) catch bad { expect not bad.advice().is_empty() }
+}

@@ -1,0 +1,127 @@
+// The state that all connections share: who is here, their tables, and what each has yet to be
+// sent. A change runs on a draft, so one that fails or panics leaves everything as it was.
+import shared_state { SharedState, Table, Tx, Visitor }
+import tasks
+import ./command { Command, PartySize, TableName }
+
+const max_backlog = 64 << 10  // A player who falls further behind than this is disconnected.
+const output_added = tasks.Notify.new()
+
+pub type PlayerId = Int
+
+// What a player has yet to be sent. If `is_last` is set, the connection ends after that.
+pub data Outbox { text: Text = "", is_last: Bool = false }
+
+data Player { outbox: Outbox = Outbox {}, table: TableName? = none }
+data Party { seats: List<PlayerId?> }
+
+pub shared port Shared = SharedState<Hall>
+
+// A table goes when its last player does, so the number of connections bounds all of this.
+pub type Hall {
+  players: Table<PlayerId, Player> = Table(),
+  parties: Table<TableName, Party> = Table(),
+  next_id: PlayerId = 0,
+}
+
+pub table Refusal | reason: Str {
+  seated          | "You're already at a table. Type leave first."
+  not_seated      | "You aren't at a table. Start one with new, or join one."
+  name_taken      | "There's already a table of that name."
+  no_such_table   | "There's no table of that name."
+  table_full      | "Every station at that table is taken."
+}
+
+fn Hall.visit_tables(edit self, edit visitor: Visitor) {
+  @players.visit(edit visitor)
+  @parties.visit(edit visitor)
+}
+
+pub fn new() -> SharedState<Hall> { shared_state.new(Hall {}, Hall.visit_tables) }
+
+// Wakes a connection when there's something in its player's outbox.
+pub fn doorbell(id: PlayerId) -> tasks.Notify { output_added.derive(id) }
+
+pub fn Hall.arrive(edit self, edit tx: Tx) -> PlayerId {
+  id = @next_id
+  @next_id += 1
+  @players.put(id, Player {})
+  @tell(edit tx, id, "Counting the Llama Train\nType help to list the commands.\n")
+  id
+}
+
+// This is a connection's cleanup, which may run twice.
+pub fn Hall.depart(edit self, edit tx: Tx, id: PlayerId) {
+  if @players.get(id)?.table is some(name) { @stand_up(edit tx, id, name) }
+  @players.remove(id)
+}
+
+pub fn Hall.has_output(self, id: PlayerId) -> Bool { @players.at(id).outbox.text != "" }
+
+pub fn Hall.take_outbox(edit self, id: PlayerId) -> Outbox {
+  replace(edit @players.at_to_edit(id).outbox, Outbox {})
+}
+
+pub fn Hall.tell(edit self, edit tx: Tx, id: PlayerId, text: Str) {
+  edit outbox = @players.at_to_edit(id).outbox
+  if outbox.is_last { return }
+  outbox.is_last = outbox.text.size > max_backlog
+  outbox.text.add(if outbox.is_last { "! You fell too far behind.\n" } else { text })
+  tx.wake_all(doorbell(id))
+}
+
+fn Hall.tell_table(edit self, edit tx: Tx, name: TableName, text: Str) {
+  for id in @parties.at(name).seats.filter_map(seat => seat) { @tell(edit tx, id, text) }
+}
+
+pub fn Hall.run(edit self, edit tx: Tx, id: PlayerId, order: Command) {
+  match order {
+    :new(name, counters) => @open_table(edit tx, id, name, counters)
+    :join(name) => @sit_down(edit tx, id, name)
+    :say(message) => {
+      name = @table_of(id)
+      @tell_table(edit tx, name, "<counter {@seat_of(id, name) + 1}> {message}\n")
+    }
+    :leave => {
+      @stand_up(edit tx, id, @table_of(id))
+      @tell(edit tx, id, "You leave the table.\n")
+    }
+    :help => @tell(edit tx, id, command.help())
+    :quit => {
+      @tell(edit tx, id, "Safe travels.\n")
+      @players.at_to_edit(id).outbox.is_last = true
+    }
+  }
+}
+
+fn Hall.table_of(self, id: PlayerId) -> TableName {
+  @players.at(id).table else fail Refusal.not_seated
+}
+
+fn Hall.seat_of(self, id: PlayerId, name: TableName) -> Int {
+  @parties.at(name).seats.find(id) else panic("a player at a table has a seat there")
+}
+
+fn Hall.open_table(edit self, edit tx: Tx, id: PlayerId, name: TableName, counters: PartySize) {
+  if @parties.has(name) { fail Refusal.name_taken }
+  @parties.put(name, Party { seats: List.filled(counters, none) })
+  @sit_down(edit tx, id, name)
+}
+
+fn Hall.sit_down(edit self, edit tx: Tx, id: PlayerId, name: TableName) {
+  if @players.at(id).table is not none { fail Refusal.seated }
+  edit party = @parties.get_to_edit(name) else fail Refusal.no_such_table
+  seat = party.seats.find(none) else fail Refusal.table_full
+  party.seats[seat] = id
+  @players.at_to_edit(id).table = name
+  @tell_table(edit tx, name, "Counter {seat + 1} arrives.\n")
+}
+
+fn Hall.stand_up(edit self, edit tx: Tx, id: PlayerId, name: TableName) {
+  seat = @seat_of(id, name)
+  @players.at_to_edit(id).table = none
+  edit party = @parties.at_to_edit(name)
+  party.seats[seat] = none
+  if party.seats.all(player => player is none) { return @parties.remove(name) }
+  @tell_table(edit tx, name, "Counter {seat + 1} leaves.\n")
+}

@@ -1,6 +1,4 @@
-fn tally(trail: Trail, text: Str) -> Tally {
-  Tally { trail, group: llama.parse_group(text) else panic("not a group") }
-}
+import ./helpers { tally }
 
 test "a tally counts the matching llamas on its own trail" {
   caravan = [
@@ -9,10 +7,10 @@ test "a tally counts the matching llamas on its own trail" {
     Llama { kind: Kind { coat: :white, load: :salt }, first: :high, second: :high, third: :low },
   ]
 
-  expect Trail.all.map(trail => tally(trail, "all").count(caravan)) == [3, 2, 1, 1, 2, 1, 2]
-  expect Trail.all.map(trail => tally(trail, "brown").count(caravan)) == [2, 1, 1, 0, 2, 1, 1]
-  expect tally(:lake, "white salt").count(caravan) == 1
-  expect tally(:gate, "maize").count(caravan) == 0
+  expect Trail.all.map(trail => tally("{trail} all").count(caravan)) == [3, 2, 1, 1, 2, 1, 2]
+  expect Trail.all.map(trail => tally("{trail} brown").count(caravan)) == [2, 1, 1, 0, 2, 1, 1]
+  expect tally("lake white salt").count(caravan) == 1
+  expect tally("gate maize").count(caravan) == 0
 }
 
 test "a llama is possible just when it breaks no custom" (seed: u32, animal: Llama) {

@@ -86,6 +86,34 @@ pub fn find_way(wanted: Tally, cords: [Cord], possible: [Llama]) -> Way? {
   way
 }
 
+// Lists every way that has no cord to spare, with the shortest first.
+pub fn all_ways(wanted: Tally, cords: [Cord], possible: [Llama]) -> List<Way> {
+  claim every way in result { settles(way, wanted, cords, possible) }
+
+  // Any other way lacks some cord of the one just found, so try without each in turn. The cords
+  // that came before are then `kept`, which stops two searches from covering the same ground.
+  var ways = List<Way>()
+  var searches: List<Search> = [Search { dropped: [], kept: [] }]
+  while searches.pop() is some(search) {
+    invariant every way in ways { settles(way, wanted, cords, possible) }
+
+    way = find_way(wanted, cords.filter(cord => not search.dropped.has(cord)), possible)
+      else continue
+    var kept = copy search.kept
+    for term in way.terms {
+      if kept.has(term.cord) { continue }
+      searches.push(Search { dropped: search.dropped + [term.cord], kept })
+      kept.push(term.cord)
+    }
+
+    ways.push_unique(way)
+  }
+
+  ways.sorted_by(way => (way.terms.size, not way.is_plain()))
+}
+
+data Search { dropped: List<Cord>, kept: List<Cord> }
+
 // A combination of tallies. `counts` is how often it counts each possible llama, and `weights` is
 // how much of each tally went into it.
 data Row { counts: List<Int>, weights: List<Int> }

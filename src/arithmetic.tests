@@ -61,3 +61,30 @@ test "a way is found whenever there is one" (seed: u32) {
   is_settled = rank(tallies + [wanted], possible) == rank(tallies, possible)
   expect (find_way(wanted, helpers.cords_for(tallies), possible) is not none) == is_settled
 }
+
+test "every way is listed, shortest first" {
+  knotted = cords("ridge all, river all, gate all, bridge all, lake wool")
+  ways = all_ways(tally("ford all"), knotted, open_road.possible_llamas())
+  expect ways.map(way => way.formula(cord => cord.name()))
+    == ["gate1 - bridge1", "ridge1 + river1 - bridge1"]
+}
+
+test "the ways are just the sets of cords that settle a count with none to spare" (seed: u32) {
+  var rng = random.new(seed)
+  possible = road.draw_road(edit rng).possible_llamas()
+  knotted = helpers.cords_for(helpers.crowded_tallies(6, edit rng))
+  wanted = helpers.crowded_tallies(1, edit rng)[0]
+
+  sets = List.filled_by(64, bits => knotted.filter(cord => {
+    ((bits >> (knotted.find(cord) else panic("it's in the list"))) & 1) == 1
+  }))
+
+  enough = sets.filter(set => find_way(wanted, set, possible) is not none)
+  least = enough.filter(set => {
+    not enough.any(other => other.size < set.size and other.all(cord => set.has(cord)))
+  })
+
+  listed =
+    all_ways(wanted, knotted, possible).map(way => way.terms.map(it => it.cord.name()).sorted())
+  expect listed.sorted() == least.map(set => set.map(cord => cord.name()).sorted()).sorted()
+}

@@ -1,8 +1,8 @@
 // What a player can type, and how a line is read.
 import unicode
+import ./journey { PartySize }
 
 pub type TableName = Text where is_table_name(it)
-pub type PartySize = Int where 3 <= it <= 5
 
 fn is_table_name(name: Str) -> Bool {
   1 <= name.size <= 32 and name.bytes.all(byte => byte is 'a'..='z' | '0'..='9' | '-')

@@ -2,7 +2,8 @@
 // sent. A change runs on a draft, so one that fails or panics leaves everything as it was.
 import shared_state { SharedState, Table, Tx, Visitor }
 import tasks
-import ./command { Command, PartySize, TableName }
+import ./command { Command, TableName }
+import ./journey { PartySize }
 
 const max_backlog = 64 << 10  // A player who falls further behind than this is disconnected.
 const output_added = tasks.Notify.new()

@@ -1,6 +1,9 @@
 // What a player can type, and how a line is read.
 import unicode
-import ./journey { PartySize }
+import ./game { CordName }
+import ./journey { PartySize, Seed }
+import ./llama { Group }
+import ./road { Trail }
 
 pub type TableName = Text where is_table_name(it)
 
@@ -9,29 +12,34 @@ fn is_table_name(name: Str) -> Bool {
 }
 
 pub type Command =
-  | new(name: TableName, counters: PartySize)
+  | new(name: TableName, counters: PartySize, seed: Seed?)
   | join(name: TableName)
+  | look
+  | cord(name: CordName, group: Group)
   | say(message: Text)
   | leave
   | help
   | quit
 
-pub table Verb | usage: Str           | purpose: Str {
-  new          | "new TABLE COUNTERS" | "start a table for 3 to 5 counters"
-  join         | "join TABLE"         | "take an empty station at a table"
-  say          | "say MESSAGE"        | "talk to your table"
-  leave        | "leave"              | "give up your station"
-  help         | "help"               | "list these commands"
-  quit         | "quit"               | "disconnect"
+pub table Verb | usage: Str                  | purpose: Str {
+  new          | "new TABLE COUNTERS [SEED]" | "start a table for 3 to 5 counters"
+  join         | "join TABLE"                | "take an empty station at a table"
+  look         | "look"                      | "see the road and the cords"
+  cord         | "cord NUMBER GROUP"         | "choose what one of your cords will total"
+  say          | "say MESSAGE"               | "talk to your table"
+  leave        | "leave"                     | "give up your station"
+  help         | "help"                      | "list these commands"
+  quit         | "quit"                      | "disconnect"
 }
 
-pub type BadLine = not_text | unknown_verb | bad_table_name | misused(Verb)
+pub type BadLine = not_text | unknown_verb | bad_table_name | bad_group | misused(Verb)
 
 pub fn BadLine.advice(self) -> Text {
   match self {
     :not_text => "Send plain UTF-8 text, with no control characters."
     :unknown_verb => "That isn't a command. Type help to list them."
     :bad_table_name => "A table's name is 1 to 32 letters, digits or hyphens."
+    :bad_group => "A group is all, or any of brown, white, black, salt, wool and maize."
     :misused(verb) => "Type \"{verb.usage}\" to {verb.purpose}."
   }
 }
@@ -54,14 +62,32 @@ pub fn parse(line: [u8]) -> Command fails BadLine {
 fn parse_arguments(verb: Verb, text: Str) -> Command? fails BadLine {
   lowered = text.lower_ascii()
   match (verb, lowered.words().list()) {
-    (:new, [name, counters]) => :new(parse_name(name), try PartySize.of(try counters.to_int()))
+    (:new, [name, counters]) => :new(parse_name(name), try parse_party_size(counters), none)
+    (:new, [name, counters, seed]) => {
+      :new(parse_name(name), try parse_party_size(counters), try parse_seed(seed))
+    }
     (:join, [name]) => :join(parse_name(name))
+    (:look, []) => :look
+    (:cord, [name, _, ..]) => {
+      cord = try parse_cord_name(name)
+      :cord(cord, llama.parse_group(lowered[name.size..]) else fail BadLine.bad_group)
+    }
     (:say, [_, ..]) => :say(text)
     (:leave, []) => :leave
     (:help, []) => :help
     (:quit, []) => :quit
     else => none
   }
+}
+
+fn parse_party_size(word: Str) -> PartySize? { PartySize.of(try word.to_int()) }
+fn parse_seed(word: Str) -> Seed? { Seed.of(try word.to_int()) }
+
+// Reads "ridge2", or just "2".
+fn parse_cord_name(word: Str) -> CordName? {
+  station = Trail.all.first_where(trail => word.starts_with(trail.name))
+  digits = word.trim_prefix(station?.name else "")
+  CordName { station, number: try digits.to_int() }
 }
 
 fn parse_name(word: Str) -> TableName fails BadLine {

@@ -1,4 +1,10 @@
-expect parse("  NEW  Cusco\t3 ") == :new("cusco", 3)
+expect parse("  NEW  Cusco\t3 ") == :new("cusco", 3, none)
+expect parse("new cusco 5 42") == :new("cusco", 5, 42)
+expect parse("new cusco 5 {each("-1", "9223372036854775808")}") fails :misused(:new)
+expect parse("cord 2 Salt") == :cord(CordName { station: none, number: 2 }, llama.Load.salt.group())
+expect parse("cord ford1 all") == :cord(CordName { station: :ford, number: 1 }, llama.whole_herd)
+expect parse("cord {each("brown salt", "ford salt", "1")}") fails :misused(:cord)
+expect parse("cord 1 pink") fails :bad_group
 expect parse("say  Hola, ñusta!") == :say("Hola, ñusta!")
 expect parse("new cusco {each("2", "6", "x", "")}") fails :misused(:new)
 expect parse("join {each("a/b", "a".repeat(33))}") fails :bad_table_name

@@ -3,25 +3,24 @@
 import shared_state { SharedState, Table, Tx, Visitor }
 import tasks
 import ./command { Command, TableName }
-import ./journey { PartySize }
+import ./game { Game, PlayerId }
+import ./journey { Journey, PartySize, Seed }
+import ./view
 
 const max_backlog = 64 << 10  // A player who falls further behind than this is disconnected.
 const output_added = tasks.Notify.new()
-
-pub type PlayerId = Int
 
 // What a player has yet to be sent. If `is_last` is set, the connection ends after that.
 pub data Outbox { text: Text = "", is_last: Bool = false }
 
 data Player { outbox: Outbox = Outbox {}, table: TableName? = none }
-data Party { seats: List<PlayerId?> }
 
 pub shared port Shared = SharedState<Hall>
 
 // A table goes when its last player does, so the number of connections bounds all of this.
 pub type Hall {
   players: Table<PlayerId, Player> = Table(),
-  parties: Table<TableName, Party> = Table(),
+  games: Table<TableName, Game> = Table(),
   next_id: PlayerId = 0,
 }
 
@@ -30,12 +29,11 @@ pub table Refusal | reason: Str {
   not_seated      | "You aren't at a table. Start one with new, or join one."
   name_taken      | "There's already a table of that name."
   no_such_table   | "There's no table of that name."
-  table_full      | "Every station at that table is taken."
 }
 
 fn Hall.visit_tables(edit self, edit visitor: Visitor) {
   @players.visit(edit visitor)
-  @parties.visit(edit visitor)
+  @games.visit(edit visitor)
 }
 
 pub fn new() -> SharedState<Hall> { shared_state.new(Hall {}, Hall.visit_tables) }
@@ -72,19 +70,29 @@ pub fn Hall.tell(edit self, edit tx: Tx, id: PlayerId, text: Str) {
 }
 
 fn Hall.tell_table(edit self, edit tx: Tx, name: TableName, text: Str) {
-  for id in @parties.at(name).seats.filter_map(seat => seat) { @tell(edit tx, id, text) }
+  for id in @games.at(name).players() { @tell(edit tx, id, text) }
 }
 
 pub fn Hall.run(edit self, edit tx: Tx, id: PlayerId, order: Command) {
   match order {
-    :new(name, counters) => @open_table(edit tx, id, name, counters)
+    :new(name, counters, seed) => @open_table(edit tx, id, name, counters, seed)
     :join(name) => @sit_down(edit tx, id, name)
+    :look => {
+      (name, seat) = @place_of(id)
+      @tell(edit tx, id, view.look(@games.at(name), seat))
+    }
+    :cord(cord, group) => {
+      (name, seat) = @place_of(id)
+      @games.at_to_edit(name).choose(seat, cord, group)
+      @tell_table(edit tx, name, view.choice(@games.at(name), seat, cord.number))
+    }
     :say(message) => {
-      name = @table_of(id)
-      @tell_table(edit tx, name, "<counter {@seat_of(id, name) + 1}> {message}\n")
+      (name, seat) = @place_of(id)
+      @tell_table(edit tx, name, "<{@games.at(name).counters[seat].station}> {message}\n")
     }
     :leave => {
-      @stand_up(edit tx, id, @table_of(id))
+      (name, _) = @place_of(id)
+      @stand_up(edit tx, id, name)
       @tell(edit tx, id, "You leave the table.\n")
     }
     :help => @tell(edit tx, id, command.help())
@@ -95,34 +103,44 @@ pub fn Hall.run(edit self, edit tx: Tx, id: PlayerId, order: Command) {
   }
 }
 
-fn Hall.table_of(self, id: PlayerId) -> TableName {
-  @players.at(id).table else fail Refusal.not_seated
+// Returns the player's table and seat.
+fn Hall.place_of(self, id: PlayerId) -> (TableName, Int) {
+  name = @players.at(id).table else fail Refusal.not_seated
+  (name, @games.at(name).seat_of(id))
 }
 
-fn Hall.seat_of(self, id: PlayerId, name: TableName) -> Int {
-  @parties.at(name).seats.find(id) else panic("a player at a table has a seat there")
-}
+// A seed that nobody chose is short, so that it's easy to pass on.
+fn fresh_seed() -> Seed { Random.below(1_000_000) }
 
-fn Hall.open_table(edit self, edit tx: Tx, id: PlayerId, name: TableName, counters: PartySize) {
-  if @parties.has(name) { fail Refusal.name_taken }
-  @parties.put(name, Party { seats: List.filled(counters, none) })
+fn Hall.open_table(
+  edit self,
+  edit tx: Tx,
+  id: PlayerId,
+  name: TableName,
+  counters: PartySize,
+  seed: Seed?,
+) {
+  if @games.has(name) { fail Refusal.name_taken }
+  @games.put(name, Game(Journey(counters, seed else fresh_seed())))
   @sit_down(edit tx, id, name)
 }
 
 fn Hall.sit_down(edit self, edit tx: Tx, id: PlayerId, name: TableName) {
   if @players.at(id).table is not none { fail Refusal.seated }
-  edit party = @parties.get_to_edit(name) else fail Refusal.no_such_table
-  seat = party.seats.find(none) else fail Refusal.table_full
-  party.seats[seat] = id
+  edit state = @games.get_to_edit(name) else fail Refusal.no_such_table
+  others = state.players()
+  seat = state.sit_down(id)
   @players.at_to_edit(id).table = name
-  @tell_table(edit tx, name, "Counter {seat + 1} arrives.\n")
+
+  for other in others { @tell(edit tx, other, view.arrival(@games.at(name), seat)) }
+  @tell(edit tx, id, view.look(@games.at(name), seat))
 }
 
 fn Hall.stand_up(edit self, edit tx: Tx, id: PlayerId, name: TableName) {
-  seat = @seat_of(id, name)
   @players.at_to_edit(id).table = none
-  edit party = @parties.at_to_edit(name)
-  party.seats[seat] = none
-  if party.seats.all(player => player is none) { return @parties.remove(name) }
-  @tell_table(edit tx, name, "Counter {seat + 1} leaves.\n")
+  edit state = @games.at_to_edit(name)
+  seat = state.seat_of(id)
+  state.stand_up(seat)
+  if state.players().is_empty() { return @games.remove(name) }
+  @tell_table(edit tx, name, view.departure(@games.at(name), seat))
 }

@@ -58,6 +58,7 @@ fn checkpoints(along: Road, stations: [Trail], kind: Kind) -> List<List<Tally>> 
 }
 
 // Adds one option for each kind that's left, or returns false and leaves the plan as it was.
+// allow(deep-input): it goes one level deep for each of the nine kinds.
 fn complete_plan(edit plan: List<Tally>, options: [List<List<Tally>>], cords_each: Size) -> Bool {
   claim terminates
 

@@ -15,9 +15,9 @@ fn send(player: Str, line: Str) -> Text {
   write_bytes(player, "{line}\r\n", 1s).bytes().utf8_lossy()
 }
 
-// Seats ann, bo and cy at the table cusco, with nothing left to read.
+// Seats ann at the gate, bo at the ford and cy at the lake, with nothing left to read.
 fn seat_three() {
-  _ = send("ann", "new cusco 3")
+  _ = send("ann", "new cusco 3 1")
   for player in ["bo", "cy"] { _ = send(player, "join cusco") }
   for player in ["ann", "bo", "cy"] { _ = receive(player) }
 }
@@ -26,9 +26,43 @@ test "a message reaches its own table and no other" with scenarios {
   with_server(() => {
     seat_three()
     _ = send("di", "new puno 4")
-    expect send("bo", "say Hola") == "<counter 2> Hola\n"
-    expect receive("ann") == "<counter 2> Hola\n"
+    expect send("bo", "say Hola") == "<ford> Hola\n"
+    expect receive("ann") == "<ford> Hola\n"
     expect receive("di") == ""
+  })
+}
+
+test "a counter chooses their own cords, and the table sees the choices" with scenarios {
+  with_server(() => {
+    seat_three()
+    expect send("bo", "cord 1 all") == "ford1 will total all llamas.\n"
+    expect send("bo", "cord 1 salt brown") == "ford1 will total all brown llamas carrying salt.\n"
+    expect receive("cy").ends_with("ford1 will total all brown llamas carrying salt.\n")
+    expect send("bo", "cord gate1 all") == "! That cord is another counter's.\n"
+    for number in [0, 5] {
+      expect send("bo", "cord {number} all") == "! There's no such cord. Type look to see them.\n"
+    }
+
+    expect send("ann", "look").contains("  ford1  brown salt\n  ford2  -\n")
+  })
+}
+
+test "a newcomer is shown the road, its customs and their station" with scenarios {
+  with_server(() => {
+    expect send("ann", "new cusco 3 1").starts_with("""
+
+                    .-- ridge ---.    .-- bridge --.    .-- ruins ---.
+        --[gate]----<            >----<            >----<            >----> market
+                    '-- river ---'    '--[ford]----'    '--[lake]----'
+
+        A counter stands at each [station].
+        No brown llamas go by the ridge.
+        No llamas carrying salt go by the bridge.
+        No white llamas go by the ruins.
+
+        gate1  -  (you)
+      """)
+    expect send("bo", "join cusco").contains("You count at the ford.")
   })
 }
 
@@ -51,10 +85,10 @@ test "a station is freed however its player goes, and an empty table is cleared"
   with_server(() => {
     seat_three()
     close("bo")
-    expect receive("ann") == "Counter 2 leaves.\n"
+    expect receive("ann") == "The counter at the ford leaves.\n"
     expect write_bytes("cy", "quit\n", 1s).is_closed()
     close("cy")
-    expect receive("ann") == "Counter 3 leaves.\n"
+    expect receive("ann") == "The counter at the lake leaves.\n"
     expect send("ann", "leave") == "You leave the table.\n"
     expect send("ann", "join cusco") == "! There's no table of that name.\n"
   })
@@ -62,16 +96,16 @@ test "a station is freed however its player goes, and an empty table is cleared"
 
 test "players who join at once never share a station" with scenarios {
   with_server(() => {
-    _ = send("ann", "new cusco 3")
+    _ = send("ann", "new cusco 3 1")
     replies = simulate(only: [], () => tasks.map_index(4, i => send("guest-{i}", "join cusco")))
     expect replies.count(reply => reply == "! Every station at that table is taken.\n") == 2
-    expect receive("ann") == "Counter 2 arrives.\nCounter 3 arrives.\n"
+    expect receive("ann") == "A counter arrives at the ford.\nA counter arrives at the lake.\n"
   })
 }
 
 test "a player may think for a long time, but not forever" with scenarios {
   with_server(() => {
-    _ = send("ann", "new cusco 3")
+    _ = send("ann", "new cusco 3 1")
     wait(29m)
     expect receive("ann") == ""
     wait(2m)
@@ -81,7 +115,7 @@ test "a player may think for a long time, but not forever" with scenarios {
 
 test "a shutdown tells the players, and doesn't wait for them" with scenarios {
   with_server(() => {
-    _ = send("ann", "new cusco 3")
+    _ = send("ann", "new cusco 3 1")
     since = checkpoint()
     send_sigterm()
     expect since.exit_codes() == [0]

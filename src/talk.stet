@@ -4,7 +4,8 @@ import shared_state
 import tasks
 import server/listener
 import ./command
-import ./hall { PlayerId, Shared }
+import ./game { Foul, PlayerId }
+import ./hall { Refusal, Shared }
 
 const max_line_size = 1024
 
@@ -48,8 +49,11 @@ pub fn handle_connection(edit connection: listener.Connection) {
 // A mistake doesn't close the connection, since it's people who type these lines.
 fn run_line(id: PlayerId, line: [u8]) {
   order = command.parse(line) catch bad { return refuse(id, bad.advice()) }
-  shared_state.change(Shared, (state, tx) => state.run(edit tx, id, order)) catch refusal {
-    refuse(id, refusal.reason)
+  shared_state.change(Shared, (state, tx) => state.run(edit tx, id, order)) catch e {
+    match e {
+      Refusal(refusal) => refuse(id, refusal.reason)
+      Foul(foul) => refuse(id, foul.reason)
+    }
   }
 }
 

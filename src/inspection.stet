@@ -1,0 +1,79 @@
+// What happens once the caravan has passed: the questions, the cords that are shown for each, and
+// the marks. The game decides who may act.
+import random
+import ./arithmetic { Cord, adds_up, settled_ways_add_up }
+import ./inspector { Question, is_fair }
+import ./journey { Journey }
+import ./road { Tally }
+
+pub const max_points = 3  // for one question
+
+pub table Mark | points: Int {
+  wrong        | 0
+  unsupported  | 1
+  roundabout   | 2
+  perfect      | max_points
+}
+
+pub data Verdict { question: Question, given: Int, shown: List<Cord>, mark: Mark }
+
+pub type Inspection {
+  pub readonly journey: Frozen<Journey>,
+  pub readonly cords: List<Cord>,
+  pub readonly questions: List<Question>,
+  pub readonly marks: List<Mark> = [],  // one for each question that has been answered
+  pub readonly shown: List<Cord> = [],  // the cords that are out for the open question
+}
+  claim every question in @questions { is_fair(question, @cords, @journey.possible) }
+
+// Every way that's listed for a question comes to its true answer, in the caravan that passed.
+pub proof fn listed_ways_are_right(inspection: Inspection, i: Int, j: Int) {
+  require 0 <= i < inspection.questions.size and 0 <= j < inspection.questions[i].ways.size
+  claim adds_up(
+    inspection.questions[i].ways[j],
+    inspection.questions[i].wanted,
+    inspection.journey.caravan,
+  )
+
+  settled_ways_add_up(
+    inspection.questions[i].ways[j],
+    inspection.questions[i].wanted,
+    inspection.cords,
+    inspection.journey.possible,
+    inspection.journey.caravan,
+  )
+}
+
+pub fn Inspection.new(take trip: Frozen<Journey>, take cords: List<Cord>) -> Inspection {
+  var rng = random.stream(trip.seed, 1)
+  questions = inspector.choose_questions(cords, trip.possible, edit rng)
+  Inspection { journey: trip, cords, questions }
+}
+
+// What a cord with this tally holds, or the true answer to a question.
+pub fn Inspection.count(self, tally: Tally) -> Int {
+  claim result == @journey.caravan.count(it => it.passes(tally.trail) and tally.group.has(it.kind))
+
+  tally.count(@journey.caravan)
+}
+
+// Returns none once the inspection is over.
+pub fn Inspection.open_question(self) -> read Question? { @questions.get(@marks.size) }
+
+pub fn Inspection.show(edit self, cord: Cord) { @shown.push_unique(cord) }
+
+// Marks an answer to the open question, and gives the shown cords back.
+pub fn Inspection.answer(edit self, given: Int) -> Verdict {
+  question = copy (@open_question() else panic("the game asks only while a question is open"))
+  mark = @mark_for(question, given)
+  @marks.push(mark)
+  Verdict { question, given, shown: replace(edit @shown, []), mark }
+}
+
+fn Inspection.mark_for(self, question: Question, given: Int) -> Mark {
+  claim (result == :wrong) == (given != @count(question.wanted))
+
+  if given != @count(question.wanted) { return :wrong }
+  if arithmetic.find_way(question.wanted, @shown, @journey.possible) is none { return :unsupported }
+  if @shown.size > question.fewest_cords() { :roundabout } else { :perfect }
+}

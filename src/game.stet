@@ -1,20 +1,37 @@
 // One table's game: who stands where, and what they may do. Nothing here makes text or waits.
+import ./arithmetic { Cord }
+import ./inspection { Inspection, Verdict }
 import ./journey { Journey }
 import ./llama { Group }
-import ./road { Trail }
+import ./road { Tally, Trail }
 
 pub type PlayerId = Int
 
 // A station, with its player if it has one, and what each of its cords will total.
-pub data Counter { station: Trail, player: PlayerId? = none, choices: List<Group?> }
+pub data Counter {
+  station: Trail,
+  player: PlayerId? = none,
+  choices: List<Group?>,
+  is_ready: Bool = false,
+}
 
 // A seat is a position in `counters`, which are in order along the road.
-pub type Game { pub readonly journey: Frozen<Journey>, pub readonly counters: List<Counter> }
+pub type Game {
+  pub readonly journey: Frozen<Journey>,
+  pub readonly counters: List<Counter>,
+  pub readonly inspection: Inspection? = none,  // There's none until the caravan has passed.
+  pub readonly turn: Int = 0,                   // the seat that the inspector is waiting for
+}
 
-pub table Foul  | reason: Str {
-  table_full    | "Every station at that table is taken."
-  no_such_cord  | "There's no such cord. Type look to see them."
-  not_your_cord | "That cord is another counter's."
+pub table Foul   | reason: Str {
+  table_full     | "Every station at that table is taken."
+  no_such_cord   | "There's no such cord. Type look to see them."
+  not_your_cord  | "That cord is another counter's."
+  cords_unchosen | "Choose a group for each of your cords first."
+  already_passed | "The caravan has already passed."
+  no_question    | "The inspector isn't asking anything now."
+  out_of_turn    | "It isn't your turn."
+  already_shown  | "That cord has already been revealed."
 }
 
 // A cord as a player names it. With no station, it's one of their own.
@@ -42,11 +59,123 @@ pub fn Game.sit_down(edit self, player: PlayerId) -> Int {
   seat
 }
 
-pub fn Game.stand_up(edit self, seat: Int) { @counters[seat].player = none }
+pub fn Game.stand_up(edit self, seat: Int) {
+  @counters[seat].player = none
+  @counters[seat].is_ready = false
+  if @is_asking() and @turn == seat { @next_turn() }
+}
 
 pub fn Game.choose(edit self, seat: Int, name: CordName, group: Group) {
+  // Nobody can choose a cord after seeing the caravan.
+  claim if succeeds { (old @inspection) is none }
+
+  if @inspection is not none { fail Foul.already_passed }
   edit counter = @counters[seat]
   if (name.station else counter.station) != counter.station { fail Foul.not_your_cord }
   if not (1 <= name.number <= counter.choices.size) { fail Foul.no_such_cord }
   counter.choices[name.number - 1] = group
+  counter.is_ready = false
+}
+
+// The caravan passes once every station has a counter who is ready.
+pub fn Game.get_ready(edit self, seat: Int) {
+  if @inspection is not none { fail Foul.already_passed }
+  if @counters[seat].choices.has(none) { fail Foul.cords_unchosen }
+  @counters[seat].is_ready = true
+  if @counters.all(counter => counter.is_ready) {
+    @inspection = Inspection(@journey, @counters.flat_map(counter => counter.cords()))
+  }
+}
+
+fn Counter.cords(self) -> List<Cord> {
+  List.filled_by(@choices.size, i => {
+    group = @choices[i] else panic("a counter who is ready has chosen every cord")
+    Cord { number: i + 1, tally: Tally { trail: @station, group } }
+  })
+}
+
+pub fn Game.is_asking(self) -> Bool {
+  @inspection is some(current) and current.open_question() is not none
+}
+
+// The cords that are out for the open question.
+pub fn Game.shown(self) -> List<Cord> {
+  if @inspection is some(current) { current.shown } else { [] }
+}
+
+fn Game.check_turn(self, seat: Int) {
+  if not @is_asking() { fail Foul.no_question }
+  if seat != @turn { fail Foul.out_of_turn }
+}
+
+// Moves on to the next station along the road that has a player.
+fn Game.next_turn(edit self) {
+  for step in 1..@counters.size {
+    seat = (@turn + step) % @counters.size
+    if @counters[seat].player is not none {
+      @turn = seat
+      return
+    }
+  }
+}
+
+// Cords that were left at an empty station are anyone's to reveal, or a question could be stuck.
+fn Game.may_reveal(self, seat: Int, station: Trail) -> Bool {
+  station == @counters[seat].station
+    or not @counters.any(counter => counter.station == station and counter.player is not none)
+}
+
+// Reveals the named cords, and returns them. That ends the turn.
+pub fn Game.reveal_cords(edit self, seat: Int, names: [CordName]) -> List<Cord> {
+  require 0 <= seat < @counters.size
+  claim if succeeds { seat == old @turn }
+
+  // Nobody reveals a cord whose counter is another player at the table.
+  claim every cord in @shown() {
+    (old self).shown().has(cord)
+      or cord.tally.trail == (old @counters)[seat].station
+      or every counter in old @counters {
+        if counter.station == cord.tally.trail { counter.player is none }
+      }
+  }
+
+  @check_turn(seat)
+  var cords = List<Cord>()
+  for name in names {
+    invariant every cord in cords { @may_reveal(seat, cord.tally.trail) }
+
+    cords.push_unique(@cord_to_reveal(seat, name))
+  }
+
+  edit current = @inspection else panic("a question is open")
+  current.show(cords)
+  @next_turn()
+  cords
+}
+
+fn Game.cord_to_reveal(self, seat: Int, name: CordName) -> Cord {
+  current = @inspection else panic("a question is open")
+  station = name.station else @counters[seat].station
+  cord = current.cords.first_where(it => it.tally.trail == station and it.number == name.number)
+    else fail Foul.no_such_cord
+  if not @may_reveal(seat, station) { fail Foul.not_your_cord }
+  if current.shown.has(cord) { fail Foul.already_shown }
+  cord
+}
+
+pub fn Game.pass(edit self, seat: Int) {
+  claim if succeeds { seat == old @turn }
+
+  @check_turn(seat)
+  @next_turn()
+}
+
+pub fn Game.answer(edit self, seat: Int, given: Int) -> Verdict {
+  claim if succeeds { seat == old @turn }
+
+  @check_turn(seat)
+  edit current = @inspection else panic("a question is open")
+  verdict = current.answer(given)
+  @next_turn()
+  verdict
 }

@@ -60,7 +60,11 @@ pub fn Inspection.count(self, tally: Tally) -> Int {
 // Returns none once the inspection is over.
 pub fn Inspection.open_question(self) -> read Question? { @questions.get(@marks.size) }
 
-pub fn Inspection.show(edit self, cord: Cord) { @shown.push_unique(cord) }
+pub fn Inspection.show(edit self, cords: [Cord]) {
+  claim every cord in @shown { (old @shown).has(cord) or cords.has(cord) }
+
+  for cord in cords { @shown.push_unique(cord) }
+}
 
 // Marks an answer to the open question, and gives the shown cords back.
 pub fn Inspection.answer(edit self, given: Int) -> Verdict {

@@ -7,7 +7,7 @@ fn one_question() -> Inspection {
 
 fn mark_with(shown: [Int], error: Int) -> Mark {
   var inspection = one_question()
-  for i in shown { inspection.show(inspection.cords[i]) }
+  inspection.show(shown.map(i => inspection.cords[i]))
   inspection.answer(inspection.count(tally("bridge black")) + error).mark
 }
 
@@ -21,7 +21,7 @@ expect mark_with([0, 1], each(-1, 1)) == :wrong
 
 test "an answer closes the question, and the cords go back" {
   var inspection = one_question()
-  inspection.show(inspection.cords[0])
+  inspection.show(cords("gate black"))
   expect inspection.answer(0).shown == [inspection.cords[0]]
   expect inspection.shown.is_empty() and inspection.open_question() is none
 }

@@ -11,11 +11,19 @@ fn is_table_name(name: Str) -> Bool {
   1 <= name.size <= 32 and name.bytes.all(byte => byte is 'a'..='z' | '0'..='9' | '-')
 }
 
+// A command that changes the game.
+pub type Move =
+  | cord(name: CordName, group: Group)
+  | ready
+  | reveal_cords(names: List<CordName>)
+  | pass
+  | answer(count: Size)
+
 pub type Command =
   | new(name: TableName, counters: PartySize, seed: Seed?)
   | join(name: TableName)
   | look
-  | cord(name: CordName, group: Group)
+  | play(Move)
   | say(message: Text)
   | leave
   | help
@@ -26,6 +34,10 @@ pub table Verb | usage: Str                  | purpose: Str {
   join         | "join TABLE"                | "take an empty station at a table"
   look         | "look"                      | "see the road and the cords"
   cord         | "cord NUMBER GROUP"         | "choose what one of your cords will total"
+  ready        | "ready"                     | "let the caravan come, once everyone is ready"
+  reveal       | "reveal NUMBER..."          | "show cords to the inspector, on your turn"
+  pass         | "pass"                      | "end your turn without showing any"
+  answer       | "answer COUNT"              | "answer for the whole table, on your turn"
   say          | "say MESSAGE"               | "talk to your table"
   leave        | "leave"                     | "give up your station"
   help         | "help"                      | "list these commands"
@@ -70,8 +82,16 @@ fn parse_arguments(verb: Verb, text: Str) -> Command? fails BadLine {
     (:look, []) => :look
     (:cord, [name, _, ..]) => {
       cord = try parse_cord_name(name)
-      :cord(cord, llama.parse_group(lowered[name.size..]) else fail BadLine.bad_group)
+      :play(:cord(cord, llama.parse_group(lowered[name.size..]) else fail BadLine.bad_group))
     }
+    (:ready, []) => :play(:ready)
+    (:reveal, [_, ..]) => {
+      var names = List<CordName>()
+      for word in lowered.words() { names.push(try parse_cord_name(word)) }
+      :play(:reveal_cords(names))
+    }
+    (:pass, []) => :play(:pass)
+    (:answer, [count]) => :play(:answer(try Size.of(try count.to_int())))
     (:say, [_, ..]) => :say(text)
     (:leave, []) => :leave
     (:help, []) => :help

@@ -1,13 +1,20 @@
 expect parse("  NEW  Cusco\t3 ") == :new("cusco", 3, none)
 expect parse("new cusco 5 42") == :new("cusco", 5, 42)
 expect parse("new cusco 5 {each("-1", "9223372036854775808")}") fails :misused(:new)
-expect parse("cord 2 Salt") == :cord(CordName { station: none, number: 2 }, llama.Load.salt.group())
-expect parse("cord ford1 all") == :cord(CordName { station: :ford, number: 1 }, llama.whole_herd)
+
+expect parse("cord 2 Salt")
+  == :play(:cord(CordName { station: none, number: 2 }, llama.Load.salt.group()))
+
+expect parse("cord ford1 all")
+  == :play(:cord(CordName { station: :ford, number: 1 }, llama.whole_herd))
+
 expect parse("cord {each("brown salt", "ford salt", "1")}") fails :misused(:cord)
 expect parse("cord 1 pink") fails :bad_group
 expect parse("say  Hola, ñusta!") == :say("Hola, ñusta!")
 expect parse("new cusco {each("2", "6", "x", "")}") fails :misused(:new)
 expect parse("join {each("a/b", "a".repeat(33))}") fails :bad_table_name
+expect parse("reveal{each("", " 1 x")}") fails :misused(:reveal)
+expect parse("answer {each("-1", "1.5", "1 2", "99999999999999999999")}") fails :misused(:answer)
 expect parse("say") fails :misused(:say)
 expect parse("dance") fails :unknown_verb
 expect parse("say a{each("\r", "\u{1b}[2J", "\u{9b}", "\u{202e}")}b") fails :not_text

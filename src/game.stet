@@ -103,6 +103,23 @@ pub fn Game.shown(self) -> List<Cord> {
   if @inspection is some(current) { current.shown } else { [] }
 }
 
+// A counter can read their own cords, and those that are out, but no others.
+pub fn Game.visible_count(self, seat: Int, cord: Cord) -> Int? {
+  require 0 <= seat < @counters.size
+  claim (result is not none)
+    == (@inspection is not none
+      and (cord.tally.trail == @counters[seat].station or @shown().has(cord)))
+  claim if result is some(count) and @inspection is some(current) {
+    count == current.journey.caravan.count(it => {
+      it.passes(cord.tally.trail) and cord.tally.group.has(it.kind)
+    })
+  }
+
+  current = try @inspection
+  if cord.tally.trail != @counters[seat].station and not current.shown.has(cord) { return none }
+  current.count(cord.tally)
+}
+
 fn Game.check_turn(self, seat: Int) {
   if not @is_asking() { fail Foul.no_question }
   if seat != @turn { fail Foul.out_of_turn }

@@ -2,7 +2,7 @@
 // sent. A change runs on a draft, so one that fails or panics leaves everything as it was.
 import shared_state { SharedState, Table, Tx, Visitor }
 import tasks
-import ./command { Command, TableName }
+import ./command { Command, Move, TableName }
 import ./game { Game, PlayerId }
 import ./journey { Journey, PartySize, Seed }
 import ./view
@@ -73,6 +73,15 @@ fn Hall.tell_table(edit self, edit tx: Tx, name: TableName, text: Str) {
   for id in @games.at(name).players() { @tell(edit tx, id, text) }
 }
 
+// Tells each player at the table what `text_for` gives for their seat.
+fn Hall.tell_each(edit self, edit tx: Tx, name: TableName, text_for: fn(Game, Int) -> Text) {
+  for id in @games.at(name).players() {
+    state = @games.at(name)
+    text = text_for(state, state.seat_of(id))
+    @tell(edit tx, id, text)
+  }
+}
+
 pub fn Hall.run(edit self, edit tx: Tx, id: PlayerId, order: Command) {
   match order {
     :new(name, counters, seed) => @open_table(edit tx, id, name, counters, seed)
@@ -81,11 +90,7 @@ pub fn Hall.run(edit self, edit tx: Tx, id: PlayerId, order: Command) {
       (name, seat) = @place_of(id)
       @tell(edit tx, id, view.look(@games.at(name), seat))
     }
-    :cord(cord, group) => {
-      (name, seat) = @place_of(id)
-      @games.at_to_edit(name).choose(seat, cord, group)
-      @tell_table(edit tx, name, view.choice(@games.at(name), seat, cord.number))
-    }
+    :play(move) => @play(edit tx, id, move)
     :say(message) => {
       (name, seat) = @place_of(id)
       @tell_table(edit tx, name, "<{@games.at(name).counters[seat].station}> {message}\n")
@@ -100,6 +105,41 @@ pub fn Hall.run(edit self, edit tx: Tx, id: PlayerId, order: Command) {
       @tell(edit tx, id, "Safe travels.\n")
       @players.at_to_edit(id).outbox.is_last = true
     }
+  }
+}
+
+fn Hall.play(edit self, edit tx: Tx, id: PlayerId, move: Move) {
+  (name, seat) = @place_of(id)
+  edit state = @games.at_to_edit(name)
+  news = match move {
+    :cord(cord, group) => {
+      state.choose(seat, cord, group)
+      view.choice(state, seat, cord.number)
+    }
+    :ready => {
+      state.get_ready(seat)
+      view.readiness(state, seat)
+    }
+    :reveal_cords(names) => {
+      cords = state.reveal_cords(seat, names)
+      view.revealed(state, seat, cords)
+    }
+    :pass => {
+      state.pass(seat)
+      view.passed(state, seat)
+    }
+    :answer(count) => {
+      verdict = state.answer(seat, count)
+      view.verdict(state, seat, verdict)
+    }
+  }
+
+  has_just_passed = move is :ready and state.inspection is not none
+  @tell_table(edit tx, name, news)
+  if has_just_passed {
+    @tell_each(edit tx, name, view.look)
+  } else {
+    @tell_each(edit tx, name, view.prompt)
   }
 }
 
@@ -143,4 +183,5 @@ fn Hall.stand_up(edit self, edit tx: Tx, id: PlayerId, name: TableName) {
   state.stand_up(seat)
   if state.players().is_empty() { return @games.remove(name) }
   @tell_table(edit tx, name, view.departure(@games.at(name), seat))
+  @tell_each(edit tx, name, view.prompt)
 }

@@ -22,6 +22,85 @@ fn seat_three() {
   for player in ["ann", "bo", "cy"] { _ = receive(player) }
 }
 
+// Plays on until the first question, with cords that determine the whole caravan.
+fn plan_well() {
+  seat_three()
+  plan: List<(Text, List<Text>)> = [
+    ("ann", ["brown", "black", "brown wool", "black wool"]),
+    ("bo", ["brown salt", "white salt", "black salt", "brown"]),
+    ("cy", ["white", "white wool", "black", "brown wool"]),
+  ]
+
+  for (player, groups) in plan {
+    for i, group in groups { _ = send(player, "cord {i + 1} {group}") }
+    _ = send(player, "ready")
+  }
+}
+
+test "a question is asked, worked out in turns, and explained" with scenarios {
+  with_server(() => {
+    plan_well()
+    expect receive("cy") == ""
+    expect receive("ann").ends_with("""
+      Question 1 of 5. The inspector asks:
+        How many white llamas carrying wool or maize were in the caravan?
+      Your turn: reveal NUMBER..., pass, or answer COUNT.
+
+      """)
+    expect send("bo", "reveal 2") == "! It isn't your turn.\n"
+    expect send("ann", "pass") == "The gate passes.\nIt's the ford's turn.\n"
+    expect send("bo", "reveal 2").starts_with("The ford reveals ford2, white salt: 8\n")
+    expect send("cy", "reveal 1").starts_with("The lake reveals lake1, white: 30\n")
+    expect send("ann", "answer 22") == """
+      The gate answers 22.
+      Right, and with no cord to spare! 3 points.
+      What would have worked:
+        lake1 - ford2 = 30 - 8 = 22
+
+      Question 2 of 5. The inspector asks:
+        How many brown llamas went by the bridge?
+      It's the ford's turn.
+
+      """
+  })
+}
+
+test "a counter sees their own counts, and another's only while it's revealed" with scenarios {
+  with_server(() => {
+    plan_well()
+    opening = receive("bo")
+    expect opening.contains("ford2  white salt  8\n") and opening.count("  ?") == 8
+    _ = send("ann", "reveal 2")
+    expect send("bo", "look").contains("gate2  black       33  revealed\n")
+    _ = send("bo", "answer 0")
+    expect send("bo", "look").count("  ?") == 8
+  })
+}
+
+test "the game goes on when a counter drops out, and a newcomer takes over" with scenarios {
+  with_server(() => {
+    plan_well()
+    close("ann")
+    expect receive("bo").ends_with("""
+      The counter at the gate leaves.
+      Your turn: reveal NUMBER..., pass, or answer COUNT.
+      You may also reveal an empty station's cords, as in "reveal gate1".
+
+      """)
+    expect send("bo", "reveal gate2").starts_with("The ford reveals gate2, black: 33\n")
+    expect send("di", "join cusco").contains("gate1  brown       31")
+  })
+}
+
+test "of two answers sent at once, only the one in turn is taken" with scenarios {
+  with_server(() => {
+    plan_well()
+    _ = simulate(only: [], () => tasks.map(["ann", "cy"], player => send(player, "answer 22")))
+    heard = receive("bo")
+    expect heard.count("answers 22") == 1 and heard.contains("The gate answers 22.")
+  })
+}
+
 test "a message reaches its own table and no other" with scenarios {
   with_server(() => {
     seat_three()

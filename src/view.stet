@@ -1,9 +1,14 @@
 // Puts a game into words. Every text here is whole lines, each of which ends in a newline.
 import unicode
+import ./arithmetic { Cord, Way }
 import ./game { Counter, Game }
+import ./inspection { Inspection, Verdict }
+import ./inspector { Question }
 import ./journey { Journey }
 import ./llama
-import ./road { Fork, Trail }
+import ./road { Fork, Tally, Trail }
+
+const max_ways_listed = 6
 
 fn lines(texts: [Text]) -> Text { texts.map(text => "{text}\n").join("") }
 
@@ -28,22 +33,70 @@ fn road_map(trip: Journey) -> Text {
   "\n{drawing}\n  A counter stands at each [station].\n{lines(customs)}\n"
 }
 
-fn cord_rows(counter: Counter, is_mine: Bool) -> List<List<Text>> {
-  holder = if is_mine { "(you)" } else if counter.player is none { "(empty)" } else { "" }
-  List.filled_by(counter.choices.size, i => [
-    "{counter.station}{i + 1}",
-    counter.choices[i]?.label() else "-",
-    if i == 0 { holder } else { "" },
-  ])
+fn cord_row(state: Game, seat: Int, counter: Counter, number: Int) -> List<Text> {
+  name = "{counter.station}{number}"
+  notes = if number == 1 { station_notes(state, seat, counter) } else { "" }
+  group = counter.choices[number - 1] else return [name, "-", notes]
+  if state.inspection is none { return [name, group.label(), notes] }
+
+  cord = Cord { number, tally: Tally { trail: counter.station, group } }
+  count = if state.visible_count(seat, cord) is some(knots) { "{knots}" } else { "?" }
+  [name, group.label(), count, if state.shown().has(cord) { "revealed" } else { "" }, notes]
+}
+
+fn station_notes(state: Game, seat: Int, counter: Counter) -> Text {
+  var notes = List<Text>()
+  if counter.station == state.counters[seat].station { notes.push("you") }
+  if counter.player is none { notes.push("empty") }
+  if counter.is_ready and state.inspection is none { notes.push("ready") }
+  if notes.is_empty() { "" } else { "({notes.join(", ")})" }
 }
 
 // All that the player in this seat may see.
 pub fn look(state: Game, seat: Int) -> Text {
-  mine = state.counters[seat].station
-  rows = state.counters.flat_map(counter => cord_rows(counter, counter.station == mine))
-  road_map(state.journey)
-    + indented_table(rows)
-    + "\nYou count at the {mine}. Choose what each cord totals, as in \"cord 1 brown salt\".\n"
+  rows = state.counters.flat_map(counter => {
+    List.filled_by(counter.choices.size, i => cord_row(state, seat, counter, i + 1))
+  })
+
+  ending = if state.inspection is some(current) {
+    question(current) + prompt(state, seat)
+  } else {
+    lines([
+      "",
+      "You count at the {state.counters[seat].station}.",
+      "Choose what each cord totals, as in \"cord 1 brown salt\", and then type ready.",
+    ])
+  }
+
+  road_map(state.journey) + indented_table(rows) + ending
+}
+
+// Says whose turn it is, if it's anyone's.
+pub fn prompt(state: Game, seat: Int) -> Text {
+  if not state.is_asking() { return "" }
+  if state.turn != seat {
+    return "It's the {state.counters[state.turn].station}'s turn.\n"
+  }
+
+  left = state.counters.first_where(counter => counter.player is none)
+  hint = if left is some(counter) {
+    "You may also reveal an empty station's cords, as in \"reveal {counter.station}1\".\n"
+  } else {
+    ""
+  }
+
+  "Your turn: reveal NUMBER..., pass, or answer COUNT.\n{hint}"
+}
+
+fn question(current: Inspection) -> Text {
+  asked = current.open_question() else return "\nThe inspector has no more questions.\n"
+  Tally { trail, group } = asked.wanted
+  place = if trail == :gate { "were in the caravan" } else { "went by the {trail}" }
+  lines([
+    "",
+    "Question {current.marks.size + 1} of {current.questions.size}. The inspector asks:",
+    "  How many {group.phrase()} {place}?",
+  ])
 }
 
 pub fn choice(state: Game, seat: Int, number: Int) -> Text {
@@ -55,6 +108,54 @@ pub fn choice(state: Game, seat: Int, number: Int) -> Text {
 
   warning = if is_open { "" } else { " None of those go that way!" }
   "{counter.station}{number} will total all {group.phrase()}.{warning}\n"
+}
+
+pub fn readiness(state: Game, seat: Int) -> Text {
+  awaited = state.counters.filter(counter => not counter.is_ready).map(it => "the {it.station}")
+  next = if awaited.is_empty() {
+    "\n\nBells on the road! The caravan passes, and you knot your cords."
+  } else {
+    " Waiting for {awaited.join(", ")}."
+  }
+
+  "The {state.counters[seat].station} is ready.{next}\n"
+}
+
+pub fn revealed(state: Game, seat: Int, cords: [Cord]) -> Text {
+  lines(cords.map(cord => {
+    count = state.visible_count(seat, cord) else panic("anyone can read a revealed cord")
+    "The {state.counters[seat].station} reveals {cord.name()}, {cord.tally.group.label()}: {count}"
+  }))
+}
+
+pub fn passed(state: Game, seat: Int) -> Text { "The {state.counters[seat].station} passes.\n" }
+
+// Shows the sum in cords and then in numbers, as in "gate1 - ridge2 = 19 - 7 = 12".
+fn working(current: Inspection, way: Way, wanted: Tally) -> Text {
+  names = way.formula(cord => cord.name())
+  counts = way.formula(cord => "{current.count(cord.tally)}")
+  "{names} = {counts} = {current.count(wanted)}"
+}
+
+// Gives the mark, the ways that would have worked, and the next question.
+pub fn verdict(state: Game, seat: Int, judged: Verdict) -> Text {
+  current = state.inspection else panic("a verdict comes from an inspection")
+  Question { wanted, ways } = judged.question
+  remark = match judged.mark {
+    :wrong => "No, it was {current.count(wanted)}."
+    :unsupported => "Right, but the revealed cords don't settle it."
+    :roundabout => "Right, but {judged.question.fewest_cords()} cords were enough."
+    :perfect => "Right, and with no cord to spare!"
+  }
+
+  var text = lines([
+    "The {state.counters[seat].station} answers {judged.given}.",
+    "{remark} {judged.mark.points.with_noun("point", "points")}.",
+    "What would have worked:",
+  ])
+  for way in ways.first_items(max_ways_listed) { text.add("  {working(current, way, wanted)}\n") }
+  if ways.size > max_ways_listed { text.add("  and {ways.size - max_ways_listed} more\n") }
+  text + question(current)
 }
 
 pub fn arrival(state: Game, seat: Int) -> Text {

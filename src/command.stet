@@ -18,6 +18,7 @@ pub type Move =
   | reveal_cords(names: List<CordName>)
   | pass
   | answer(count: Size)
+  | again(seed: Seed?)
 
 pub type Command =
   | new(name: TableName, counters: PartySize, seed: Seed?)
@@ -38,6 +39,7 @@ pub table Verb | usage: Str                  | purpose: Str {
   reveal       | "reveal NUMBER..."          | "show cords to the inspector, on your turn"
   pass         | "pass"                      | "end your turn without showing any"
   answer       | "answer COUNT"              | "answer for the whole table, on your turn"
+  again        | "again [SEED]"              | "start a new road, once the game is over"
   say          | "say MESSAGE"               | "talk to your table"
   leave        | "leave"                     | "give up your station"
   help         | "help"                      | "list these commands"
@@ -92,6 +94,8 @@ fn parse_arguments(verb: Verb, text: Str) -> Command? fails BadLine {
     }
     (:pass, []) => :play(:pass)
     (:answer, [count]) => :play(:answer(try Size.of(try count.to_int())))
+    (:again, []) => :play(:again(none))
+    (:again, [seed]) => :play(:again(try parse_seed(seed)))
     (:say, [_, ..]) => :say(text)
     (:leave, []) => :leave
     (:help, []) => :help

@@ -1,7 +1,7 @@
 // One table's game: who stands where, and what they may do. Nothing here makes text or waits.
 import ./arithmetic { Cord }
 import ./inspection { Inspection, Verdict }
-import ./journey { Journey }
+import ./journey { Journey, PartySize, Seed }
 import ./llama { Group }
 import ./road { Tally, Trail }
 
@@ -32,6 +32,7 @@ pub table Foul   | reason: Str {
   no_question    | "The inspector isn't asking anything now."
   out_of_turn    | "It isn't your turn."
   already_shown  | "That cord has already been revealed."
+  not_over       | "This game isn't over yet."
 }
 
 // A cord as a player names it. With no station, it's one of their own.
@@ -195,4 +196,13 @@ pub fn Game.answer(edit self, seat: Int, given: Int) -> Verdict {
   verdict = current.answer(given)
   @next_turn()
   verdict
+}
+
+// Starts a new game, in which everyone keeps their place in the order.
+pub fn Game.start_again(edit self, seed: Seed) {
+  if @inspection is none or @is_asking() { fail Foul.not_over }
+  size = PartySize.of(@counters.size) else panic("a journey has a station for each counter")
+  var next = Game(Journey(size, seed))
+  for seat, counter in @counters { next.counters[seat].player = counter.player }
+  self = next
 }

@@ -132,11 +132,15 @@ fn Hall.play(edit self, edit tx: Tx, id: PlayerId, move: Move) {
       verdict = state.answer(seat, count)
       view.verdict(state, seat, verdict)
     }
+    :again(seed) => {
+      state.start_again(seed else fresh_seed())
+      "You set out for another road.\n"
+    }
   }
 
-  has_just_passed = move is :ready and state.inspection is not none
+  is_new_scene = move is :again(_) or (move is :ready and state.inspection is not none)
   @tell_table(edit tx, name, news)
-  if has_just_passed {
+  if is_new_scene {
     @tell_each(edit tx, name, view.look)
   } else {
     @tell_each(edit tx, name, view.prompt)

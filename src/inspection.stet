@@ -1,12 +1,16 @@
 // What happens once the caravan has passed: the questions, the cords that are shown for each, and
 // the marks. The game decides who may act.
 import random
-import ./arithmetic { Cord, adds_up, settled_ways_add_up }
+import ./arithmetic { Cord, Way, adds_up, settled_ways_add_up }
 import ./inspector { Question, is_fair }
 import ./journey { Journey }
+import ./llama { Kind }
 import ./road { Tally }
 
-pub const max_points = 3  // for one question
+const max_points = 3  // for one question
+
+// Each kind of llama that the cords determine is worth a point too.
+pub const best_score = inspector.question_count * max_points + llama.kinds.size
 
 pub table Mark | points: Int {
   wrong        | 0
@@ -80,4 +84,27 @@ fn Inspection.mark_for(self, question: Question, given: Int) -> Mark {
   if given != @count(question.wanted) { return :wrong }
   if arithmetic.find_way(question.wanted, @shown, @journey.possible) is none { return :unsupported }
   if @shown.size > question.fewest_cords() { :roundabout } else { :perfect }
+}
+
+// How the cords give the number of this kind in the whole caravan, if they do.
+pub fn Inspection.way_to_count(self, kind: Kind) -> Way? {
+  claim if result is some(way) { adds_up(way, whole_caravan(kind), @journey.caravan) }
+  claim if result is some(way) {
+    every term in way.terms { @cords.has(term.cord) }
+  }
+
+  way = try arithmetic.find_way(whole_caravan(kind), @cords, @journey.possible)
+  proof settled_ways_add_up(way, whole_caravan(kind), @cords, @journey.possible, @journey.caravan)
+  way
+}
+
+pub fn whole_caravan(kind: Kind) -> Tally { Tally { trail: :gate, group: kind.group() } }
+
+pub data Score { answers: Int, kinds: Int }
+
+pub fn Inspection.score(self) -> Score {
+  Score {
+    answers: @marks.sum(mark => mark.points),
+    kinds: llama.kinds.count(kind => @way_to_count(kind) is not none),
+  }
 }

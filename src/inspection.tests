@@ -25,3 +25,28 @@ test "an answer closes the question, and the cords go back" {
   expect inspection.answer(0).shown == [inspection.cords[0]]
   expect inspection.shown.is_empty() and inspection.open_question() is none
 }
+
+test "the score counts the marks, and the kinds that the cords determine" {
+  // Salt never goes by the bridge here, so the ford sees all of it.
+  knotted = cords("gate black, gate black wool, ford black salt, ford white wool")
+  var inspection = Inspection(Frozen.of(Journey(3, 1)), knotted)
+  _ = inspection.answer(inspection.count(inspection.questions[0].wanted))
+  expect inspection.score() == Score { answers: 1, kinds: 3 }
+  expect inspection.way_to_count(Kind { coat: :white, load: :wool }) is none
+}
+
+test "a party that follows the winning plan can get the best score" (
+  counters: journey.PartySize,
+  seed: u32,
+) {
+  trip = Journey(counters, seed)
+  var inspection = Inspection(Frozen.of(trip), helpers.cords_for(trip.winning_plan))
+  for question in copy inspection.questions {
+    way = question.ways[0]
+    inspection.show(way.terms.map(term => term.cord))
+    total = way.terms.sum(term => term.weight * inspection.count(term.cord.tally))
+    expect inspection.answer(total / way.divisor).mark == :perfect
+  }
+
+  expect inspection.score() == Score { answers: 15, kinds: 9 }
+}

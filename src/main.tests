@@ -65,6 +65,39 @@ test "a question is asked, worked out in turns, and explained" with scenarios {
   })
 }
 
+test "a game ends with the whole caravan and the score, and the table plays again" with scenarios {
+  with_server(() => {
+    plan_well()
+    expect send("ann", "again") == "! This game isn't over yet.\n"
+    for player in ["ann", "bo", "cy", "ann"] { _ = send(player, "answer 22") }
+    ending = send("bo", "answer 36")
+    expect ending.contains("  brown wool   gate3 = 7\n")
+    expect ending.contains("  white maize  lake1 - ford2 - lake2 = ")
+    expect ending.contains("Score: 2 for answers + 9 for kinds = 11 of 24.\n")
+    expect ending.contains("That was seed 1.") and not ending.contains("would have determined")
+    expect send("cy", "pass") == "! The inspector isn't asking anything now.\n"
+
+    expect send("bo", "again 2").contains("You count at the river.")
+    expect receive("cy").contains("lake1   -  (you)\n")
+  })
+}
+
+test "cords that settle nothing end the game at once, with a better plan" with scenarios {
+  with_server(() => {
+    seat_three()
+    for player in ["ann", "bo", "cy"] {
+      for number in 1..=4 { _ = send(player, "cord {number} white salt") }
+      _ = send(player, "ready")
+    }
+
+    ending = receive("ann")
+    expect ending.contains("Your cords combine to settle 0 questions")
+    expect ending.count("not determined") == 8
+    expect ending.contains("These cords would have determined it all:\n  gate  brown ")
+    expect ending.contains("Score: 0 for answers + 1 for kinds = 1 of 24.\n")
+  })
+}
+
 test "a counter sees their own counts, and another's only while it's revealed" with scenarios {
   with_server(() => {
     plan_well()

@@ -2,7 +2,7 @@
 import unicode
 import ./arithmetic { Cord, Way }
 import ./game { Counter, Game }
-import ./inspection { Inspection, Verdict }
+import ./inspection { Inspection, Verdict, best_score, whole_caravan }
 import ./inspector { Question }
 import ./journey { Journey }
 import ./llama
@@ -89,7 +89,7 @@ pub fn prompt(state: Game, seat: Int) -> Text {
 }
 
 fn question(current: Inspection) -> Text {
-  asked = current.open_question() else return "\nThe inspector has no more questions.\n"
+  asked = current.open_question() else return report(current)
   Tally { trail, group } = asked.wanted
   place = if trail == :gate { "were in the caravan" } else { "went by the {trail}" }
   lines([
@@ -134,6 +134,7 @@ pub fn passed(state: Game, seat: Int) -> Text { "The {state.counters[seat].stati
 fn working(current: Inspection, way: Way, wanted: Tally) -> Text {
   names = way.formula(cord => cord.name())
   counts = way.formula(cord => "{current.count(cord.tally)}")
+  if way.terms.size == 1 { return "{names} = {counts}" }
   "{names} = {counts} = {current.count(wanted)}"
 }
 
@@ -156,6 +157,58 @@ pub fn verdict(state: Game, seat: Int, judged: Verdict) -> Text {
   for way in ways.first_items(max_ways_listed) { text.add("  {working(current, way, wanted)}\n") }
   if ways.size > max_ways_listed { text.add("  and {ways.size - max_ways_listed} more\n") }
   text + question(current)
+}
+
+// The end of the game: what the cords say of the whole caravan, and the score.
+fn report(current: Inspection) -> Text {
+  asked = current.questions.size
+  farewell = if asked == inspector.question_count {
+    "The inspector has no more questions."
+  } else {
+    "Your cords combine to settle {asked.with_noun("question", "questions")}, so the inspector stops there."
+  }
+
+  census: List<List<Text>> = llama.kinds.map(kind => {
+    wanted = whole_caravan(kind)
+    finding = if current.way_to_count(kind) is some(way) {
+      working(current, way, wanted)
+    } else {
+      "not determined (it was {current.count(wanted)})"
+    }
+
+    [wanted.group.label(), finding]
+  })
+
+  score = current.score()
+  total = score.answers + score.kinds
+  lines(["", farewell, "", "The whole caravan had {current.journey.caravan.size} llamas:"])
+    + indented_table(census)
+    + (if score.kinds < llama.kinds.size { winning_plan(current.journey) } else { "" })
+    + lines([
+      "",
+      "Score: {score.answers} for answers + {score.kinds} for kinds = {total} of {best_score}.",
+      praise(total),
+      "That was seed {current.journey.seed}. Type again for a new road, or again SEED.",
+    ])
+}
+
+fn winning_plan(trip: Journey) -> Text {
+  rows: List<List<Text>> = trip.stations.map(station => {
+    tallies = trip.winning_plan.filter(tally => tally.trail == station)
+    ["{station}", tallies.map(tally => tally.group.label()).join(", ")]
+  })
+
+  "\nThese cords would have determined it all:\n{indented_table(rows)}"
+}
+
+fn praise(total: Int) -> Str {
+  if total == best_score {
+    return "Not a llama unaccounted for. Your cords go to Cusco as a model!"
+  }
+
+  if total >= 18 { return "The inspector nods, and ties off the record." }
+  if total >= 10 { return "The inspector frowns, but lets the record stand." }
+  "The inspector sighs. Even the llamas look doubtful."
 }
 
 pub fn arrival(state: Game, seat: Int) -> Text {

@@ -22,16 +22,19 @@ pub type Move =
 
 pub type Command =
   | new(name: TableName, counters: PartySize, seed: Seed?)
+  | tables
   | join(name: TableName)
   | look
   | play(Move)
   | say(message: Text)
   | leave
+  | rules
   | help
   | quit
 
 pub table Verb | usage: Str                  | purpose: Str {
   new          | "new TABLE COUNTERS [SEED]" | "start a table for 3 to 5 counters"
+  tables       | "tables"                    | "list the tables that have an empty station"
   join         | "join TABLE"                | "take an empty station at a table"
   look         | "look"                      | "see the road and the cords"
   cord         | "cord NUMBER GROUP"         | "choose what one of your cords will total"
@@ -42,6 +45,7 @@ pub table Verb | usage: Str                  | purpose: Str {
   again        | "again [SEED]"              | "start a new road, once the game is over"
   say          | "say MESSAGE"               | "talk to your table"
   leave        | "leave"                     | "give up your station"
+  rules        | "rules"                     | "learn how to play"
   help         | "help"                      | "list these commands"
   quit         | "quit"                      | "disconnect"
 }
@@ -80,6 +84,7 @@ fn parse_arguments(verb: Verb, text: Str) -> Command? fails BadLine {
     (:new, [name, counters, seed]) => {
       :new(parse_name(name), try parse_party_size(counters), try parse_seed(seed))
     }
+    (:tables, []) => :tables
     (:join, [name]) => :join(parse_name(name))
     (:look, []) => :look
     (:cord, [name, _, ..]) => {
@@ -98,6 +103,7 @@ fn parse_arguments(verb: Verb, text: Str) -> Command? fails BadLine {
     (:again, [seed]) => :play(:again(try parse_seed(seed)))
     (:say, [_, ..]) => :say(text)
     (:leave, []) => :leave
+    (:rules, []) => :rules
     (:help, []) => :help
     (:quit, []) => :quit
     else => none

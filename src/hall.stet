@@ -8,6 +8,7 @@ import ./journey { Journey, PartySize, Seed }
 import ./view
 
 const max_backlog = 64 << 10  // A player who falls further behind than this is disconnected.
+const max_tables_listed = 50
 const output_added = tasks.Notify.new()
 
 // What a player has yet to be sent. If `is_last` is set, the connection ends after that.
@@ -45,7 +46,7 @@ pub fn Hall.arrive(edit self, edit tx: Tx) -> PlayerId {
   id = @next_id
   @next_id += 1
   @players.put(id, Player {})
-  @tell(edit tx, id, "Counting the Llama Train\nType help to list the commands.\n")
+  @tell(edit tx, id, view.welcome)
   id
 }
 
@@ -85,6 +86,7 @@ fn Hall.tell_each(edit self, edit tx: Tx, name: TableName, text_for: fn(Game, In
 pub fn Hall.run(edit self, edit tx: Tx, id: PlayerId, order: Command) {
   match order {
     :new(name, counters, seed) => @open_table(edit tx, id, name, counters, seed)
+    :tables => @tell(edit tx, id, @vacancies())
     :join(name) => @sit_down(edit tx, id, name)
     :look => {
       (name, seat) = @place_of(id)
@@ -100,6 +102,7 @@ pub fn Hall.run(edit self, edit tx: Tx, id: PlayerId, order: Command) {
       @stand_up(edit tx, id, name)
       @tell(edit tx, id, "You leave the table.\n")
     }
+    :rules => @tell(edit tx, id, view.rules)
     :help => @tell(edit tx, id, command.help())
     :quit => {
       @tell(edit tx, id, "Safe travels.\n")
@@ -145,6 +148,18 @@ fn Hall.play(edit self, edit tx: Tx, id: PlayerId, move: Move) {
   } else {
     @tell_each(edit tx, name, view.prompt)
   }
+}
+
+fn Hall.vacancies(self) -> Text {
+  names = @games.keys_where((_, state) => state.counters.any(it => it.player is none)).sorted()
+  if names.is_empty() {
+    return "No table has an empty station. Start one with new.\n"
+  }
+
+  var text = ""
+  for name in names.first_items(max_tables_listed) { text.add(view.vacancy(name, @games.at(name))) }
+  if names.size > max_tables_listed { text.add("  and {names.size - max_tables_listed} more\n") }
+  text
 }
 
 // Returns the player's table and seat.

@@ -178,6 +178,18 @@ test "a newcomer is shown the road, its customs and their station" with scenario
   })
 }
 
+test "a stranger can read the rules, and find a table with room" with scenarios {
+  with_server(() => {
+    expect send("di", "rules").contains("1. PLAN.")
+    seat_three()
+    expect send("di", "tables") == "No table has an empty station. Start one with new.\n"
+    _ = send("ed", "new puno 5")
+    close("cy")
+    expect send("di", "tables")
+      == "  cusco: 2 of 3 counters, planning\n  puno: 1 of 5 counters, planning\n"
+  })
+}
+
 test "a mistake is explained, and changes nothing" with scenarios {
   with_server(() => {
     expect receive("di").starts_with("Counting the Llama Train\n")

@@ -10,6 +10,14 @@ import ./road { Fork, Tally, Trail }
 
 const max_ways_listed = 6
 
+pub const rules: Str = embed "rules.txt"
+pub const welcome = """
+  Counting the Llama Train
+  Three to five counters, a few knotted cords, and one inspector.
+  Type "new TABLE 3" to start a table, tables to find one, rules, or help.
+
+  """
+
 fn lines(texts: [Text]) -> Text { texts.map(text => "{text}\n").join("") }
 
 fn indented_table(rows: [List<Text>]) -> Text {
@@ -209,6 +217,19 @@ fn praise(total: Int) -> Str {
   if total >= 18 { return "The inspector nods, and ties off the record." }
   if total >= 10 { return "The inspector frowns, but lets the record stand." }
   "The inspector sighs. Even the llamas look doubtful."
+}
+
+// One line of the list of tables.
+pub fn vacancy(name: Str, state: Game) -> Text {
+  stage = if state.inspection is none {
+    "planning"
+  } else if state.is_asking() {
+    "before the inspector"
+  } else {
+    "between games"
+  }
+
+  "  {name}: {state.players().size} of {state.counters.size} counters, {stage}\n"
 }
 
 pub fn arrival(state: Game, seat: Int) -> Text {

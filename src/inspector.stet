@@ -90,6 +90,7 @@ fn appeal(question: Question, earlier: [Question]) -> Int {
     terms.any(term => not used.has(term.cord)),
     terms.any(term => not used.any(cord => cord.tally.trail == term.cord.tally.trail)),
     not earlier.any(other => other.wanted.trail == question.wanted.trail),
+    not earlier.any(other => other.wanted.group == question.wanted.group),
   ]
 
   merits.count(has_merit => has_merit)

@@ -18,7 +18,7 @@ expect asked("gate brown, ridge brown", dry_salt_road) == [tally("river brown")]
 
 test "given the choice, the inspector asks what takes two counters" {
   questions =
-    asked("gate brown, gate white, gate black, gate salt, ridge brown, bridge white, ruins salt")
+    asked("gate brown, gate white, gate black, gate salt, ridge brown, bridge white, shrine salt")
   expect questions.size == 5
   for text in ["river brown", "ford white", "lake salt"] { expect questions.has(tally(text)) }
 }

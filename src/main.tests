@@ -163,14 +163,14 @@ test "a newcomer is shown the road, its customs and their station" with scenario
   with_server(() => {
     expect send("ann", "new cusco 3 1").starts_with("""
 
-                    .-- ridge ---.    .-- bridge --.    .-- ruins ---.
+                    .-- ridge ---.    .-- bridge --.    .-- shrine --.
         --[gate]----<            >----<            >----<            >----> market
                     '-- river ---'    '--[ford]----'    '--[lake]----'
 
         A counter stands at each [station].
         No brown llamas go by the ridge.
         No llamas carrying salt go by the bridge.
-        No white llamas go by the ruins.
+        No white llamas go by the shrine.
 
         gate1  -  (you)
       """)

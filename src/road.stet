@@ -3,13 +3,13 @@ import random
 import ./llama { Group, Kind }
 
 // Every llama comes through the gate. Then the road splits in two and rejoins, three times.
-pub type Trail = gate | ridge | river | bridge | ford | ruins | lake
+pub type Trail = gate | ridge | river | bridge | ford | shrine | lake
 pub type Side = high | low
 
 pub table Fork | high: Trail | low: Trail {
   first        | :ridge      | :river
   second       | :bridge     | :ford
-  third        | :ruins      | :lake
+  third        | :shrine     | :lake
 }
 
 // A llama, with the side that it takes at each fork.
@@ -22,7 +22,7 @@ pub fn Llama.passes(self, trail: Trail) -> Bool {
     :river => @first == :low
     :bridge => @second == :high
     :ford => @second == :low
-    :ruins => @third == :high
+    :shrine => @third == :high
     :lake => @third == :low
   }
 }

@@ -6,9 +6,6 @@ import ./road { Llama, Tally, Trail }
 
 pub const question_count = 5
 
-// How many fair questions are weighed against each other. Listing the ways for each takes time.
-const shortlist_size = 30
-
 // The shortest of its ways comes first.
 pub data Question { wanted: Tally, ways: List<Way> }
 
@@ -18,11 +15,13 @@ pub fn Question.fewest_cords(self) -> Int { @ways[0].terms.size }
 pub spec fn is_fair(question: Question, cords: [Cord], possible: [Llama]) -> Bool {
   question.ways.size >= 1
     and (every way in question.ways { settles(way, question.wanted, cords, possible) })
-    and (every cord in cords {
-      any animal in possible {
-        cord.tally.includes(animal) != question.wanted.includes(animal)
-      }
-    })
+    and is_uncounted(question.wanted, cords, possible)
+}
+
+spec fn is_uncounted(wanted: Tally, cords: [Cord], possible: [Llama]) -> Bool {
+  every cord in cords {
+    any animal in possible { cord.tally.includes(animal) != wanted.includes(animal) }
+  }
 }
 
 // Returns the questions, easiest first. There are fewer than `question_count` only if the cords
@@ -30,46 +29,45 @@ pub spec fn is_fair(question: Question, cords: [Cord], possible: [Llama]) -> Boo
 pub fn choose_questions(cords: [Cord], possible: [Llama], edit rng: random.Rng) -> List<Question> {
   claim every question in result { is_fair(question, cords, possible) }
 
-  var candidates = distinct_tallies(possible), shortlist = List<Question>()
-  rng.shuffle(edit candidates)
-  for wanted in candidates {
-    invariant every question in shortlist { is_fair(question, cords, possible) }
+  var leads = List<Lead>()
+  for wanted in distinct_tallies(possible) {
+    invariant every lead in leads { is_uncounted(lead.wanted, cords, possible) }
 
-    if shortlist.size == shortlist_size { break }
-    if fair_question(wanted, cords, possible) is some(question) { shortlist.push(question) }
+    if cords.any(cord => count_the_same(cord.tally, wanted, possible)) { continue }
+    way = arithmetic.find_way(wanted, cords, possible) else continue
+    leads.push(Lead { wanted, way })
   }
 
+  rng.shuffle(edit leads)
   var chosen = List<Question>()
   while chosen.size < question_count {
-    invariant every question in shortlist { is_fair(question, cords, possible) }
+    invariant every lead in leads { is_uncounted(lead.wanted, cords, possible) }
     invariant every question in chosen { is_fair(question, cords, possible) }
 
-    best = shortlist.find_max_by(question => appeal(question, chosen)) else break
-    chosen.push(shortlist.remove(best))
+    best = leads.remove(leads.find_max_by(lead => appeal(lead, chosen)) else break)
+    ways = arithmetic.all_ways(best.wanted, cords, possible)
+    if ways.is_empty() { panic("a lead has a way") }
+    chosen.push(Question { wanted: best.wanted, ways })
   }
 
   chosen.sorted_by(question => question.fewest_cords())
 }
 
-fn fair_question(wanted: Tally, cords: [Cord], possible: [Llama]) -> Question? {
-  claim if result is some(question) { is_fair(question, cords, possible) }
+// Something that could be asked, with one way to answer it. Listing every way is slow when many
+// cords overlap, so that waits until a lead is chosen.
+data Lead { wanted: Tally, way: Way }
 
-  for cord in cords {
-    if possible.all(animal => cord.tally.includes(animal) == wanted.includes(animal)) {
-      return none
-    }
-  }
-
-  ways = arithmetic.all_ways(wanted, cords, possible)
-  if ways.is_empty() { none } else { Question { wanted, ways } }
+fn count_the_same(a: Tally, b: Tally, possible: [Llama]) -> Bool {
+  possible.all(animal => a.includes(animal) == b.includes(animal))
 }
 
 // Customs make some tallies empty, and some the same as others. This leaves out the empty ones,
-// and keeps the simplest wording of the rest: at the gate if it can be, and by the widest group.
+// and keeps the simplest wording of the rest: at the gate if it can be, and in the fewest words.
 fn distinct_tallies(possible: [Llama]) -> List<Tally> {
   var seen = Set<List<Bool>>(), tallies = List<Tally>()
+  groups = llama.groups.sorted_by(group => group.phrase().words().count())
   for trail in Trail.all {
-    for group in llama.groups.reversed() {
+    for group in groups {
       tally = Tally { trail, group }
       included = possible.map(animal => tally.includes(animal))
       if included.has(true) and seen.add(included) { tallies.push(tally) }
@@ -80,8 +78,8 @@ fn distinct_tallies(possible: [Llama]) -> List<Tally> {
 }
 
 // A good question is short, takes several counters, and has something that the earlier ones lack.
-fn appeal(question: Question, earlier: [Question]) -> Int {
-  terms = question.ways[0].terms
+fn appeal(lead: Lead, earlier: [Question]) -> Int {
+  terms = lead.way.terms
   used = earlier.flat_map(other => other.ways[0].terms.map(term => term.cord))
   merits = [
     terms.size <= 4,
@@ -89,8 +87,8 @@ fn appeal(question: Question, earlier: [Question]) -> Int {
     terms.any(term => term.weight < 0),
     terms.any(term => not used.has(term.cord)),
     terms.any(term => not used.any(cord => cord.tally.trail == term.cord.tally.trail)),
-    not earlier.any(other => other.wanted.trail == question.wanted.trail),
-    not earlier.any(other => other.wanted.group == question.wanted.group),
+    not earlier.any(other => other.wanted.trail == lead.wanted.trail),
+    not earlier.any(other => other.wanted.group == lead.wanted.group),
   ]
 
   merits.count(has_merit => has_merit)

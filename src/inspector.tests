@@ -16,6 +16,9 @@ expect asked("ridge salt", dry_salt_road) == []
 // Only wool and maize take the river, and there's no need to say so.
 expect asked("gate brown, ridge brown", dry_salt_road) == [tally("river brown")]
 
+// No salt takes the river, so a question about it doesn't name salt.
+expect asked("gate salt/wool, ridge salt/wool", dry_salt_road) == [tally("river wool")]
+
 test "given the choice, the inspector asks what takes two counters" {
   questions =
     asked("gate brown, gate white, gate black, gate salt, ridge brown, bridge white, shrine salt")

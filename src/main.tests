@@ -43,22 +43,22 @@ test "a question is asked, worked out in turns, and explained" with scenarios {
     expect receive("cy") == ""
     expect receive("ann").ends_with("""
       Question 1 of 5. The inspector asks:
-        How many white llamas carrying wool or maize were in the caravan?
+        How many brown llamas went by the bridge?
       Your turn: reveal NUMBER..., pass, or answer COUNT.
 
       """)
-    expect send("bo", "reveal 2") == "! It isn't your turn.\n"
-    expect send("ann", "pass") == "The gate passes.\nIt's the ford's turn.\n"
-    expect send("bo", "reveal 2").starts_with("The ford reveals ford2, white salt: 8\n")
-    expect send("cy", "reveal 1").starts_with("The lake reveals lake1, white: 30\n")
-    expect send("ann", "answer 22") == """
-      The gate answers 22.
+    expect send("bo", "reveal 4") == "! It isn't your turn.\n"
+    expect send("ann", "reveal 1").starts_with("The gate reveals gate1, brown: 31\n")
+    expect send("bo", "reveal 4").starts_with("The ford reveals ford4, brown: 20\n")
+    expect send("cy", "pass") == "The lake passes.\nIt's the gate's turn.\n"
+    expect send("ann", "answer 11") == """
+      The gate answers 11.
       Right, and with no cord to spare! 3 points.
       What would have worked:
-        lake1 - ford2 = 30 - 8 = 22
+        gate1 - ford4 = 31 - 20 = 11
 
       Question 2 of 5. The inspector asks:
-        How many brown llamas went by the bridge?
+        How many white llamas carrying wool or maize were in the caravan?
       It's the ford's turn.
 
       """
@@ -70,7 +70,7 @@ test "a game ends with the whole caravan and the score, and the table plays agai
     plan_well()
     expect send("ann", "again") == "! This game isn't over yet.\n"
     for player in ["ann", "bo", "cy", "ann"] { _ = send(player, "answer 22") }
-    ending = send("bo", "answer 36")
+    ending = send("bo", "answer 41")
     expect ending.contains("  brown wool   gate3 = 7\n")
     expect ending.contains("  white maize  lake1 - ford2 - lake2 = ")
     expect ending.contains("Score: 2 for answers + 9 for kinds = 11 of 24.\n")

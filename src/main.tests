@@ -246,3 +246,21 @@ test "a shutdown tells the players, and doesn't wait for them" with scenarios {
     expect receive("ann") == "! The server is shutting down.\n"
   })
 }
+
+test "a player who stops reading is dropped, and holds nobody up" with scenarios {
+  with_server(() => {
+    _ = send("ann", "new cusco 3 1")
+    _ = send("bo", "join cusco")
+    message = "a".repeat(1000)
+    for _ in 0..15 {
+      expect write_bytes("ann", "say {message}\n".repeat(10), 1s)
+          .bytes()
+          .utf8_lossy()
+          .count(message)
+        == 10
+    }
+
+    wait(61s)
+    expect receive("ann") == "The counter at the ford leaves.\n"
+  })
+}

@@ -1,0 +1,65 @@
+// Plays whole games against the built server, with many full tables open at once. Their cords
+// overlap heavily, which is the most work for the inspector.
+import exec
+import net
+import settings
+import unix
+
+const table_count = 40
+const groups: List<Text> = ["salt", "wool", "maize", "salt/wool", "wool/maize", "salt/maize", "all"]
+
+// Sends some lines, and returns all that arrives until the server has run them.
+fn run(client: net.Conn, lines: Str, edit serial: Int) -> Text {
+  serial += 1
+  marker = "marker-{serial}."
+  client.add("{lines}\nsay {marker}\n".bytes)
+
+  var heard = ""
+  while not heard.contains(marker) {
+    heard.add((client.next() else panic("the server hung up")).utf8_lossy())
+  }
+
+  if heard.lines().any(line => line.starts_with("! ")) { panic("a command was refused") }
+  heard
+}
+
+fn main() {
+  program = Env.get("PROGRAM") else panic("PROGRAM isn't set")
+  port = settings.port("PORT") else panic("PORT isn't set")
+  command = exec.any_program(program, ["--listen", "127.0.0.1:{port}"])
+  :started(server) = exec.start(command, exec.Start { output: :pipe, error: :inherit })
+    else panic("the server didn't start")
+  if Exec.stream(server, :output)?.next() is none { panic("the server didn't start") }
+
+  var clients = List<net.Conn>(), serial = 0
+  for i in 0..table_count * 5 {
+    client = net.connect("127.0.0.1", port)
+    name = "t{i / 5}"
+    _ = run(client, if i % 5 == 0 { "new {name} 5 {i}" } else { "join {name}" }, edit serial)
+    for number in 1..=3 {
+      _ = run(client, "cord {number} {groups[(i + number) % groups.size]}", edit serial)
+    }
+
+    clients.push(client)
+  }
+
+  for client in clients { _ = run(client, "ready", edit serial) }
+
+  for i, client in clients {
+    heard = run(client, "reveal 1 2 3", edit serial)
+    if not heard.contains(" reveals ") { panic("nothing was revealed at seat {i}") }
+  }
+
+  // Each player answers one question, and then sends the longest line that's allowed.
+  for i, client in clients {
+    heard = run(client, "answer 0\nsay {"a".repeat(1020)}", edit serial)
+    if not heard.contains("What would have worked:") { panic("an answer got no verdict") }
+    if heard.contains("Score: ") != (i % 5 == 4) { panic("a game didn't end after five answers") }
+  }
+
+  // On Windows, :term is a kill.
+  stopped = exec.stop(server, :term, 10s)
+  if stopped is not :exited(0) and Process.system() is not :windows {
+    panic("the server didn't stop cleanly")
+  }
+}

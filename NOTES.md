@@ -20,7 +20,7 @@
 - At each fork, one coat or load never takes one side. Everyone is told, and a sum may rely on it.
 - A newcomer takes the first empty station along the road. A table is cleared when its last player leaves.
 - The caravan passes when every station has a player who is ready, with every cord chosen. Changing a cord or leaving takes back that player's `ready`, and nobody else's.
-- Everyone sees what every cord totals. A count is seen only by its counter, until it's revealed or appears in what would have worked.
+- Everyone sees what every cord totals. A count is seen only by its counter, until it's revealed or appears in a sum that the server shows.
 - Turns go along the road, from the first station. Revealing, passing and answering each end a turn, and one turn may reveal several cords.
 - An empty station's turn is skipped, and whoever has the turn may reveal its cords, as in `reveal ford2`.
 - The inspector never asks for a count that the road's customs make 0. If the cords settle fewer than five questions, the points for the rest are lost.

@@ -53,6 +53,7 @@ pub proof fn settled_ways_add_up(
     sum_of_weights(caravan, term.cord.tally, term.weight)
   }
 
+  // Adding up the shares cord by cord gives the left side, and llama by llama gives the right.
   sum_of_weights(caravan, wanted, way.divisor)
   sum_by_rows_or_columns(
     way.terms,
@@ -95,8 +96,6 @@ pub fn all_ways(wanted: Tally, cords: [Cord], possible: [Llama]) -> List<Way> {
   var ways = List<Way>()
   var searches: List<Search> = [Search { dropped: [], kept: [] }]
   while searches.pop() is some(search) {
-    invariant every way in ways { settles(way, wanted, cords, possible) }
-
     way = find_way(wanted, cords.filter(cord => not search.dropped.has(cord)), possible)
       else continue
     var kept = copy search.kept

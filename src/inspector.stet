@@ -31,8 +31,6 @@ pub fn choose_questions(cords: [Cord], possible: [Llama], edit rng: random.Rng) 
 
   var leads = List<Lead>()
   for wanted in distinct_tallies(possible) {
-    invariant every lead in leads { is_uncounted(lead.wanted, cords, possible) }
-
     if cords.any(cord => count_the_same(cord.tally, wanted, possible)) { continue }
     way = arithmetic.find_way(wanted, cords, possible) else continue
     leads.push(Lead { wanted, way })

@@ -56,3 +56,28 @@ test "whatever players do, seats stay straight and the turn is never an empty st
     }
   }
 }
+
+test "new and again deal the journey of the seed that's given" (first: Seed, second: Seed) {
+  counters = each(3..6)
+  var state = Hall {}, tx = Tx.for_test()
+  for id in 0..counters {
+    _ = state.arrive(edit tx)
+    state.run(edit tx, id, if id == 0 { :new("cusco", counters, first) } else { :join("cusco") })
+  }
+
+  expect state.games.at("cusco").journey.value == Journey(counters, first)
+  for id in 0..counters {
+    for number in 1..=state.games.at("cusco").journey.cords_each {
+      state.run(edit tx, id, :play(:cord(CordName { station: none, number }, llama.whole_herd)))
+    }
+
+    state.run(edit tx, id, :play(:ready))
+  }
+
+  while state.games.at("cusco").is_asking() {
+    state.run(edit tx, state.games.at("cusco").turn, :play(:answer(0)))
+  }
+
+  state.run(edit tx, 1, :play(:again(second)))
+  expect state.games.at("cusco").journey.value == Journey(counters, second)
+}

@@ -17,8 +17,11 @@ pub type Journey {
 }
   claim every animal in @caravan { @possible.has(animal) }
 
-// Draws roads until there's one that the party can win, and that it needs every counter for.
-pub fn Journey.new(counters: PartySize, seed: Seed) -> Journey {
+// Draws roads until there's one that the party can win, and that it needs every counter for. It
+// uses no clock or other port, so the same arguments give the same journey.
+pub fn Journey.new(counters: PartySize, seed: Seed) -> Journey uses nothing {
+  claim result.seed == seed and result.stations.size == counters
+
   cords_each = if counters == 3 { 4 } else { 3 }
   var rng = random.new(seed)
   loop {

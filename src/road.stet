@@ -99,7 +99,9 @@ pub fn draw_caravan(possible: [Llama], edit rng: random.Rng) -> List<Llama> {
   var caravan = List<Llama>()
   for kind in llama.kinds {
     routes = possible.filter(animal => animal.kind == kind)
-    for _ in 0..rng.between(3, 14) { caravan.push(routes[rng.below(routes.size)]) }
+
+    // `below` gives the same numbers in every release of Stet, which isn't promised of `between`.
+    for _ in 0..3 + rng.below(12) { caravan.push(routes[rng.below(routes.size)]) }
   }
 
   caravan

@@ -64,6 +64,28 @@ pub proof fn settled_ways_add_up(
   )
 }
 
+// Caravans that leave the same counts on the cords agree on whatever those cords settle.
+pub proof fn settled_counts_agree(
+  way: Way,
+  wanted: Tally,
+  cords: [Cord],
+  possible: [Llama],
+  one: [Llama],
+  other: [Llama],
+) {
+  require settles(way, wanted, cords, possible)
+  require every animal in one { possible.has(animal) }
+  require every animal in other { possible.has(animal) }
+  require every cord in cords { cord.tally.agrees(one, other) }
+  claim wanted.agrees(one, other)
+
+  settled_ways_add_up(way, wanted, cords, possible, one)
+  settled_ways_add_up(way, wanted, cords, possible, other)
+  prove every term in way.terms { term.cord.tally.agrees(one, other) }
+  prove way.terms.sum(term => term.weight * one.count(animal => term.cord.tally.includes(animal)))
+    == way.terms.sum(term => term.weight * other.count(animal => term.cord.tally.includes(animal)))
+}
+
 proof fn sum_of_weights(caravan: [Llama], tally: Tally, weight: Int) {
   claim caravan.sum(animal => if tally.includes(animal) { weight } else { 0 })
     == weight * caravan.count(animal => tally.includes(animal))

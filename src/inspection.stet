@@ -5,7 +5,7 @@ import ./arithmetic { Cord, Way, adds_up, settled_ways_add_up }
 import ./inspector { Question, is_fair }
 import ./journey { Journey }
 import ./llama { Kind }
-import ./road { Tally }
+import ./road { Llama, Tally }
 
 const max_points = 3  // for one question
 
@@ -45,6 +45,26 @@ pub proof fn listed_ways_are_right(inspection: Inspection, i: Int, j: Int) {
     inspection.cords,
     inspection.journey.possible,
     inspection.journey.caravan,
+  )
+}
+
+// Nobody has to guess: any caravan that keeps the customs, and leaves the same counts on the cords,
+// has the same answer to each question.
+pub proof fn cords_leave_one_answer(inspection: Inspection, i: Int, other: [Llama]) {
+  require 0 <= i < inspection.questions.size
+  require every animal in other { inspection.journey.road.allows(animal) }
+  require every cord in inspection.cords { cord.tally.agrees(inspection.journey.caravan, other) }
+  claim inspection.questions[i].wanted.agrees(inspection.journey.caravan, other)
+
+  question = inspection.questions[i]
+  trip = inspection.journey
+  arithmetic.settled_counts_agree(
+    question.ways[0],
+    question.wanted,
+    inspection.cords,
+    trip.possible,
+    trip.caravan,
+    other,
   )
 }
 

@@ -15,6 +15,8 @@ pub type Journey {
   pub readonly possible: List<Llama>,
   pub readonly caravan: List<Llama>,
 }
+  // What the cords settle is worked out from `possible`, and what players are shown is `road`.
+  claim every animal: Llama { @possible.has(animal) == @road.allows(animal) }
   claim every animal in @caravan { @possible.has(animal) }
 
 // Draws roads until there's one that the party can win, and that it needs every counter for. It

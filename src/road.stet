@@ -40,6 +40,11 @@ pub fn Tally.count(self, caravan: [Llama]) -> Int {
   caravan.count(animal => @includes(animal))
 }
 
+// The tally can't tell these caravans apart.
+pub spec fn Tally.agrees(self, one: [Llama], other: [Llama]) -> Bool {
+  one.count(animal => @includes(animal)) == other.count(animal => @includes(animal))
+}
+
 // Of any group, as many llamas take the two sides of a fork as came through the gate.
 pub proof fn forks_lose_nobody(caravan: [Llama], fork: Fork, group: Group) {
   claim Tally { trail: fork.high, group }.count(caravan)
@@ -53,6 +58,13 @@ pub proof fn forks_lose_nobody(caravan: [Llama], fork: Fork, group: Group) {
 pub data Custom { trail: Trail, barred: Group }
 pub data Road { customs: List<Custom> }
 
+// The llama's route breaks none of the customs.
+pub spec fn Road.allows(self, animal: Llama) -> Bool {
+  every custom in @customs {
+    not (animal.passes(custom.trail) and custom.barred.has(animal.kind))
+  }
+}
+
 pub fn Road.is_open(self, trail: Trail, kind: Kind) -> Bool {
   not @customs.any(custom => custom.trail == trail and custom.barred.has(kind))
 }
@@ -60,22 +72,29 @@ pub fn Road.is_open(self, trail: Trail, kind: Kind) -> Bool {
 // One llama for each kind and each route that the customs leave it. Whatever is true of each of
 // these is true of every llama in every caravan.
 pub fn Road.possible_llamas(self) -> List<Llama> {
-  var possible = List<Llama>()
-  for kind in llama.kinds {
-    for first in @open_sides(:first, kind) {
-      for second in @open_sides(:second, kind) {
-        for third in @open_sides(:third, kind) {
-          possible.push(Llama { kind, first, second, third })
-        }
-      }
-    }
-  }
+  claim every animal: Llama { result.has(animal) == @allows(animal) }
 
-  possible
+  prove every animal: Llama { all_llamas.has(animal) } by { is_listed(animal) }
+  all_llamas.filter(animal => {
+    not @customs.any(custom => Tally { trail: custom.trail, group: custom.barred }.includes(animal))
+  })
 }
 
-fn Road.open_sides(self, fork: Fork, kind: Kind) -> List<Side> {
-  Side.all.filter(side => @is_open(if side == :high { fork.high } else { fork.low }, kind))
+const all_llamas: List<Llama> = llama.kinds.flat_map(kind => {
+  Side.all.flat_map(first => {
+    Side.all.flat_map(second => Side.all.map(third => Llama { kind, first, second, third }))
+  })
+})
+
+proof fn is_listed(animal: Llama) {
+  claim all_llamas.has(animal)
+
+  spec at = Int(animal.kind.coat) * 24
+    + Int(animal.kind.load) * 8
+    + Int(animal.first) * 4
+    + Int(animal.second) * 2
+    + Int(animal.third)
+  prove all_llamas[at] == animal by { cases at }
 }
 
 // Bars one coat or load from one side of each fork, so every llama still has a way through.

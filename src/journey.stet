@@ -1,7 +1,8 @@
 // All that a seed decides: the road, where the counters stand, and the caravan.
 import random
 import ./llama { Kind }
-import ./road { Fork, Llama, Road, Tally, Trail }
+import ./planner { find_plan, fits, is_census }
+import ./road { Llama, Road, Tally, Trail }
 
 pub type PartySize = Int where 3 <= it <= 5
 pub type Seed = Int where it >= 0
@@ -18,6 +19,37 @@ pub type Journey {
   // What the cords settle is worked out from `possible`, and what players are shown is `road`.
   claim every animal: Llama { @possible.has(animal) == @road.allows(animal) }
   claim every animal in @caravan { @possible.has(animal) }
+
+  claim 3 <= @stations.size <= 5
+  claim every j in 0..@stations.size {
+    every i in 0..j { Int(@stations[i]) < Int(@stations[j]) }
+  }
+  claim @cords_each == if @stations.size == 3 { 4 } else { 3 }
+
+  // Every road can be won.
+  claim fits(@winning_plan, @stations, @cords_each)
+  claim is_census(@winning_plan, @road)
+
+// On every road, the plan's cords for a kind add up to that kind's number in any caravan that keeps
+// the customs.
+pub proof fn plan_determines_the_caravan(trip: Journey, caravan: [Llama], kind: Kind) {
+  require every animal in caravan { trip.road.allows(animal) }
+  claim trip.winning_plan.sum(tally => {
+    if tally.group == kind.group() { caravan.count(animal => tally.includes(animal)) } else { 0 }
+  }) == caravan.count(animal => animal.kind == kind)
+
+  sum_by_rows_or_columns(
+    trip.winning_plan,
+    caravan,
+    (tally, animal) => if tally.group == kind.group() and tally.includes(animal) { 1 } else { 0 },
+    tally => if tally.group == kind.group() {
+      caravan.count(animal => tally.includes(animal))
+    } else {
+      0
+    },
+    animal => if animal.kind == kind { 1 } else { 0 },
+  )
+}
 
 // Draws roads until there's one that the party can win, and that it needs every counter for. It
 // uses no clock or other port, so the same arguments give the same journey.
@@ -40,45 +72,4 @@ pub fn Journey.new(counters: PartySize, seed: Seed) -> Journey uses nothing {
     caravan = road.draw_caravan(possible, edit rng)
     return Journey { seed, road: drawn, stations, cords_each, winning_plan, possible, caravan }
   }
-}
-
-// Looks for a plan that counts each kind by itself, at stations that it can't get around.
-fn find_plan(along: Road, stations: [Trail], cords_each: Size) -> List<Tally>? {
-  var plan = List<Tally>()
-  options = llama.kinds.map(kind => checkpoints(along, stations, kind))
-  if complete_plan(edit plan, options, cords_each) { plan } else { none }
-}
-
-// Lists each set of cords that sees every llama of this kind once: one at the gate, or one on each
-// side of a fork that's open to it.
-fn checkpoints(along: Road, stations: [Trail], kind: Kind) -> List<List<Tally>> {
-  var crossings: List<List<Trail>> = [[:gate]]
-  for fork in Fork.all {
-    crossings.push([fork.high, fork.low].filter(trail => along.is_open(trail, kind)))
-  }
-
-  crossings
-    .filter(trails => trails.all(trail => stations.has(trail)))
-    .map(trails => trails.map(trail => Tally { trail, group: kind.group() }))
-}
-
-// Adds one option for each kind that's left, or returns false and leaves the plan as it was.
-// allow(deep-input): it goes one level deep for each of the nine kinds.
-fn complete_plan(edit plan: List<Tally>, options: [List<List<Tally>>], cords_each: Size) -> Bool {
-  claim terminates
-
-  if options.is_empty() { return true }
-
-  size = plan.size
-  for option in options[0] {
-    if option.any(tally => plan.count(other => other.trail == tally.trail) == cords_each) {
-      continue
-    }
-
-    plan.extend(option)
-    if complete_plan(edit plan, options[1..], cords_each) { return true }
-    plan.truncate(size)
-  }
-
-  false
 }

@@ -22,6 +22,40 @@ pub type Game {
   pub readonly inspection: Inspection? = none,  // There's none until the caravan has passed.
   pub readonly turn: Int = 0,                   // the seat that the inspector is waiting for
 }
+  // There's a counter for each of the journey's stations, with that journey's number of cords.
+  claim @counters.size == @journey.stations.size
+  claim every seat, counter in @counters {
+    counter.station == @journey.stations[seat] and counter.choices.size == @journey.cords_each
+  }
+
+  // The inspector looks at this game's caravan, and at just the cords that the counters chose.
+  claim if @inspection is some(current) {
+    identical(current.journey, @journey) and are_chosen_by(current.cords, @counters)
+  }
+
+  // Only `choose` changes a choice, and only a new game has another road or caravan.
+  claim every method except [choose, start_again] {
+    identical(@journey, old @journey)
+      and every seat, counter in old @counters { @counters[seat].choices == counter.choices }
+  }
+
+// Each cord is one of a counter's choices, at that counter's station, and each choice has its cord.
+pub spec fn are_chosen_by(cords: [Cord], counters: [Counter]) -> Bool {
+  (every cord in cords {
+    any counter in counters { counter.chose(cord) }
+  })
+    and (every counter in counters {
+      every i in 0..counter.choices.size {
+        any cord in cords { cord.number == i + 1 and counter.chose(cord) }
+      }
+    })
+}
+
+pub spec fn Counter.chose(self, cord: Cord) -> Bool {
+  cord.tally.trail == @station
+    and 1 <= cord.number <= @choices.size
+    and @choices[cord.number - 1] == cord.tally.group
+}
 
 pub table Foul   | reason: Str {
   table_full     | "Every station at that table is taken."
@@ -67,8 +101,20 @@ pub fn Game.stand_up(edit self, seat: Int) {
 }
 
 pub fn Game.choose(edit self, seat: Int, name: CordName, group: Group) {
+  require 0 <= seat < @counters.size
+
   // Nobody can choose a cord after seeing the caravan.
   claim if succeeds { (old @inspection) is none }
+
+  // The named cord gets the group, and its counter is no longer ready. Nothing else changes.
+  spec counter_was = old @counters[seat]
+  claim if succeeds {
+    identical(self, Game { ..old self, counters: @counters })
+      and @counters == (old @counters).with_item_at(seat, @counters[seat])
+      and @counters[seat].choices == counter_was.choices.with_item_at(name.number - 1, group)
+      and @counters[seat].player == counter_was.player
+      and not @counters[seat].is_ready
+  }
 
   if @inspection is not none { fail Foul.already_passed }
   edit counter = @counters[seat]
@@ -89,6 +135,9 @@ pub fn Game.get_ready(edit self, seat: Int) {
 }
 
 fn Counter.cords(self) -> List<Cord> {
+  claim result.size == @choices.size
+  claim every i, cord in result { cord.number == i + 1 and @chose(cord) }
+
   List.filled_by(@choices.size, i => {
     group = @choices[i] else panic("a counter who is ready has chosen every cord")
     Cord { number: i + 1, tally: Tally { trail: @station, group } }
@@ -110,8 +159,8 @@ pub fn Game.visible_count(self, seat: Int, cord: Cord) -> Int? {
   claim (result is not none)
     == (@inspection is not none
       and (cord.tally.trail == @counters[seat].station or @shown().has(cord)))
-  claim if result is some(count) and @inspection is some(current) {
-    count == current.journey.caravan.count(it => {
+  claim if result is some(count) {
+    count == @journey.caravan.count(it => {
       it.passes(cord.tally.trail) and cord.tally.group.has(it.kind)
     })
   }

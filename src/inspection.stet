@@ -29,6 +29,10 @@ pub type Inspection {
   pub readonly shown: List<Cord> = [],  // the cords that are out for the open question
 }
   claim every question in @questions { is_fair(question, @cords, @journey.possible) }
+  claim every cord in @shown { @cords.has(cord) }
+  claim every method {
+    identical(@journey, old @journey) and @cords == old @cords and @questions == old @questions
+  }
 
 // Every way that's listed for a question comes to its true answer, in the caravan that passed.
 pub proof fn listed_ways_are_right(inspection: Inspection, i: Int, j: Int) {
@@ -85,6 +89,7 @@ pub fn Inspection.count(self, tally: Tally) -> Int {
 pub fn Inspection.open_question(self) -> read Question? { @questions.get(@marks.size) }
 
 pub fn Inspection.show(edit self, cords: [Cord]) {
+  proved require every cord in cords { @cords.has(cord) }
   claim every cord in @shown { (old @shown).has(cord) or cords.has(cord) }
 
   for cord in cords { @shown.push_unique(cord) }

@@ -33,6 +33,25 @@ pub type Game {
     identical(current.journey, @journey) and are_chosen_by(current.cords, @counters)
   }
 
+  // The caravan passes as soon as everyone is ready, and nobody is ready too soon.
+  claim every counter in @counters {
+    if counter.is_ready { counter.player is not none and not counter.choices.has(none) }
+  }
+  claim if @inspection is none {
+    @turn == 0 and any counter in @counters { not counter.is_ready }
+  }
+
+  // The inspector never waits for an empty station while anyone is at the table.
+  claim 0 <= @turn < @counters.size
+  claim if @inspection is some(current) and current.marks.size < current.questions.size {
+    @counters[@turn].player is not none or every counter in @counters { counter.player is none }
+  }
+
+  // A mistake changes nothing.
+  claim every method {
+    if fails { identical(self, old self) }
+  }
+
   // Only `choose` changes a choice, and only a new game has another road or caravan.
   claim every method except [choose, start_again] {
     identical(@journey, old @journey)
@@ -57,6 +76,17 @@ pub spec fn Counter.chose(self, cord: Cord) -> Bool {
     and @choices[cord.number - 1] == cord.tally.group
 }
 
+// `next` is the first seat with a player after `seat`, going along the road and round again. If
+// there's no other, it's `seat` itself.
+pub spec fn is_next(next: Int, seat: Int, counters: [Counter]) -> Bool {
+  0 <= next < counters.size
+    and (next == seat or counters[next].player is not none)
+    and every other, counter in counters {
+      is_skipped = if seat < next { seat < other < next } else { seat < other or other < next }
+      if is_skipped { counter.player is none }
+    }
+}
+
 pub table Foul   | reason: Str {
   table_full     | "Every station at that table is taken."
   no_such_cord   | "There's no such cord. Type look to see them."
@@ -72,6 +102,10 @@ pub table Foul   | reason: Str {
 // A cord as a player names it. With no station, it's one of their own.
 pub data CordName { station: Trail?, number: Int }
 
+pub spec fn CordName.means(self, cord: Cord, own_station: Trail) -> Bool {
+  cord.tally.trail == (@station else own_station) and cord.number == @number
+}
+
 pub fn Game.new(take trip: Journey) -> Game {
   counters = trip.stations.map(station => {
     Counter { station, choices: List.filled(trip.cords_each, none) }
@@ -83,28 +117,59 @@ pub fn Game.new(take trip: Journey) -> Game {
 pub fn Game.players(self) -> List<PlayerId> { @counters.filter_map(counter => counter.player) }
 
 pub fn Game.seat_of(self, player: PlayerId) -> Int {
+  claim 0 <= result < @counters.size and @counters[result].player == player
+
   @counters.find_where(counter => counter.player == player)
     else panic("the player is at this table")
 }
 
 // Gives the player the first empty station, with whatever cords were left there.
 pub fn Game.sit_down(edit self, player: PlayerId) -> Int {
+  claim succeeds == any counter in old @counters { counter.player is none }
+  claim if succeeds {
+    (old @counters).find_where(counter => counter.player is none) == result
+      and @counters
+        == (old @counters).with_item_at(result, Counter { ..(old @counters)[result], player })
+      and identical(@inspection, old @inspection)
+  }
+
+  // A newcomer takes nobody's turn.
+  claim if (old @counters)[old @turn].player is not none { @turn == old @turn }
+
   seat = @counters.find_where(counter => counter.player is none) else fail Foul.table_full
   @counters[seat].player = player
+  if @counters[@turn].player is none and @inspection is not none { @turn = seat }
   seat
 }
 
 pub fn Game.stand_up(edit self, seat: Int) {
+  require 0 <= seat < @counters.size
+  claim @counters == (old @counters).with_item_at(seat, Counter {
+    ..(old @counters)[seat],
+    player: none,
+    is_ready: false,
+  })
+
+  claim identical(@inspection, old @inspection)
+  claim if @is_asking() and seat == old @turn {
+    is_next(@turn, seat, @counters)
+  } else {
+    @turn == old @turn
+  }
+
+  if @is_asking() and @turn == seat { @turn = @next_turn() }
   @counters[seat].player = none
   @counters[seat].is_ready = false
-  if @is_asking() and @turn == seat { @next_turn() }
 }
 
 pub fn Game.choose(edit self, seat: Int, name: CordName, group: Group) {
   require 0 <= seat < @counters.size
 
-  // Nobody can choose a cord after seeing the caravan.
-  claim if succeeds { (old @inspection) is none }
+  // A counter can choose any of their own cords, but never after seeing the caravan.
+  claim succeeds
+    == ((old @inspection) is none
+      and (name.station is none or name.station == @journey.stations[seat])
+      and 1 <= name.number <= @journey.cords_each)
 
   // The named cord gets the group, and its counter is no longer ready. Nothing else changes.
   spec counter_was = old @counters[seat]
@@ -126,6 +191,16 @@ pub fn Game.choose(edit self, seat: Int, name: CordName, group: Group) {
 
 // The caravan passes once every station has a counter who is ready.
 pub fn Game.get_ready(edit self, seat: Int) {
+  require 0 <= seat < @counters.size and @counters[seat].player is not none
+  claim succeeds == ((old @inspection) is none and not (old @counters)[seat].choices.has(none))
+  claim if succeeds {
+    @counters
+        == (old @counters).with_item_at(seat, Counter { ..(old @counters)[seat], is_ready: true })
+      and (@inspection is not none) == (every counter in @counters { counter.is_ready })
+      and @turn == 0
+      and @shown().is_empty()
+  }
+
   if @inspection is not none { fail Foul.already_passed }
   if @counters[seat].choices.has(none) { fail Foul.cords_unchosen }
   @counters[seat].is_ready = true
@@ -175,15 +250,16 @@ fn Game.check_turn(self, seat: Int) {
   if seat != @turn { fail Foul.out_of_turn }
 }
 
-// Moves on to the next station along the road that has a player.
-fn Game.next_turn(edit self) {
+// The seat whose turn comes after the current one.
+fn Game.next_turn(self) -> Int {
+  claim is_next(result, @turn, @counters)
+
   for step in 1..@counters.size {
     seat = (@turn + step) % @counters.size
-    if @counters[seat].player is not none {
-      @turn = seat
-      return
-    }
+    if @counters[seat].player is not none { return seat }
   }
+
+  @turn
 }
 
 // Cords that were left at an empty station are anyone's to reveal, or a question could be stuck.
@@ -195,7 +271,35 @@ fn Game.may_reveal(self, seat: Int, station: Trail) -> Bool {
 // Reveals the named cords, and returns them. That ends the turn.
 pub fn Game.reveal_cords(edit self, seat: Int, names: [CordName]) -> List<Cord> {
   require 0 <= seat < @counters.size
-  claim if succeeds { seat == old @turn }
+  claim if succeeds {
+    (old self).is_asking() and seat == old @turn and is_next(@turn, seat, @counters)
+  }
+
+  claim @counters == old @counters
+
+  // In their turn, a counter can reveal any of their own cords that aren't out yet.
+  claim if (old self).is_asking() and seat == old @turn and every name in names {
+    name.station is none
+      and 1 <= name.number <= @journey.cords_each
+      and every cord in (old self).shown() {
+        cord.tally.trail != @journey.stations[seat] or cord.number != name.number
+      }
+  } {
+    succeeds
+  }
+
+  // The named cords come out, and no others.
+  claim if succeeds {
+    (every cord: Cord {
+      @shown().has(cord) == ((old self).shown().has(cord) or result.has(cord))
+    })
+      and (every cord in result {
+        any name in names { name.means(cord, @journey.stations[seat]) }
+      })
+      and (every name in names {
+        any cord in result { name.means(cord, @journey.stations[seat]) }
+      })
+  }
 
   // Nobody reveals a cord whose counter is another player at the table.
   claim every cord in @shown() {
@@ -208,15 +312,22 @@ pub fn Game.reveal_cords(edit self, seat: Int, names: [CordName]) -> List<Cord> 
 
   @check_turn(seat)
   var cords = List<Cord>()
-  for name in names {
+  for i, name in names {
     invariant every cord in cords { @may_reveal(seat, cord.tally.trail) }
+    invariant every cord in cords {
+      any named in names { named.means(cord, @journey.stations[seat]) }
+    }
+
+    invariant every named in names[..i] {
+      any cord in cords { named.means(cord, @journey.stations[seat]) }
+    }
 
     cords.push_unique(@cord_to_reveal(seat, name))
   }
 
   edit current = @inspection else panic("a question is open")
   current.show(cords)
-  @next_turn()
+  @turn = @next_turn()
   cords
 }
 
@@ -231,24 +342,41 @@ fn Game.cord_to_reveal(self, seat: Int, name: CordName) -> Cord {
 }
 
 pub fn Game.pass(edit self, seat: Int) {
-  claim if succeeds { seat == old @turn }
+  claim succeeds == ((old self).is_asking() and seat == old @turn)
+  claim if succeeds { is_next(@turn, seat, @counters) }
+  claim identical(self, Game { ..old self, turn: @turn })
 
   @check_turn(seat)
-  @next_turn()
+  @turn = @next_turn()
 }
 
 pub fn Game.answer(edit self, seat: Int, given: Int) -> Verdict {
-  claim if succeeds { seat == old @turn }
+  claim succeeds == ((old self).is_asking() and seat == old @turn)
+  claim if succeeds { is_next(@turn, seat, @counters) and @shown().is_empty() }
+  claim @counters == old @counters
+
+  // It's the open question that's marked, and it's wrong just when it isn't this caravan's count.
+  claim if succeeds and (old @inspection) is some(was) and @inspection is some(current) {
+    result.question == was.questions[was.marks.size]
+      and current.marks == was.marks + [result.mark]
+      and (result.mark == :wrong)
+        == (given != @journey.caravan.count(it => result.question.wanted.includes(it)))
+  }
 
   @check_turn(seat)
   edit current = @inspection else panic("a question is open")
   verdict = current.answer(given)
-  @next_turn()
+  @turn = @next_turn()
   verdict
 }
 
 // Starts a new game, in which everyone keeps their place in the order.
 pub fn Game.start_again(edit self, seed: Seed) {
+  claim succeeds == ((old @inspection) is not none and not (old self).is_asking())
+  claim if succeeds { @journey.seed == seed and @inspection is none }
+  claim @counters.size == (old @counters).size
+  claim every seat, counter in old @counters { @counters[seat].player == counter.player }
+
   if @inspection is none or @is_asking() { fail Foul.not_over }
   size = PartySize.of(@counters.size) else panic("a journey has a station for each counter")
   var next = Game(Journey(size, seed))

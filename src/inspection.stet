@@ -90,7 +90,9 @@ pub fn Inspection.open_question(self) -> read Question? { @questions.get(@marks.
 
 pub fn Inspection.show(edit self, cords: [Cord]) {
   proved require every cord in cords { @cords.has(cord) }
-  claim every cord in @shown { (old @shown).has(cord) or cords.has(cord) }
+  claim every cord: Cord {
+    @shown.has(cord) == ((old @shown).has(cord) or cords.has(cord))
+  }
 
   for cord in cords { @shown.push_unique(cord) }
 }

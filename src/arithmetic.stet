@@ -12,6 +12,8 @@ pub data Way { terms: List<Term>, divisor: Int }
 
 pub fn Cord.name(self) -> Text { "{@tally.trail}{@number}" }
 
+pub fn Way.names(self) -> List<Text> { @terms.map(term => term.cord.name()) }
+
 pub fn Way.is_plain(self) -> Bool { @divisor == 1 and @terms.all(term => term.weight.abs() == 1) }
 
 // The way uses only these cords, and counts each possible llama once if it's wanted and not at all
@@ -193,13 +195,15 @@ fn Row.cancel(edit self, other: Row, pivot: Int) {
   for edit weight in @weights { weight /= factor }
 }
 
-// Writes a way out, with `show` for each cord, as in "gate1 - ridge2" or "(9 + 7 - 4) / 2".
-pub fn Way.formula(self, show: fn(Cord) -> Text) -> Text {
+// Writes a way out, with an operand for each term, as in "gate1 - ridge2" or "(9 + 7 - 4) / 2".
+pub fn Way.formula(self, operands: [Text]) -> Text {
+  require operands.size == @terms.size
+
   var text = ""
   for i, term in @terms {
     if term.weight < 0 { text.add(" - ") } else if i > 0 { text.add(" + ") }
     if term.weight.abs() > 1 { text.add("{term.weight.abs()} * ") }
-    text.add(show(term.cord))
+    text.add(operands[i])
   }
 
   if @divisor == 1 { text } else { "({text}) / {@divisor}" }

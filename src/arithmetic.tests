@@ -3,7 +3,7 @@ import ./helpers { cords, dry_salt_road, open_road, tally }
 
 fn solve(wanted: Str, knotted: Str, on: road.Road = open_road) -> Text? {
   way = try find_way(tally(wanted), cords(knotted), on.possible_llamas())
-  way.formula(cord => cord.name())
+  way.formula(way.names())
 }
 
 expect solve("gate brown", "ridge brown, river brown") == "ridge1 + river1"
@@ -65,7 +65,7 @@ test "a way is found whenever there is one" (seed: u32) {
 test "every way is listed, shortest first" {
   knotted = cords("ridge all, river all, gate all, bridge all, lake wool")
   ways = all_ways(tally("ford all"), knotted, open_road.possible_llamas())
-  expect ways.map(way => way.formula(cord => cord.name()))
+  expect ways.map(way => way.formula(way.names()))
     == ["gate1 - bridge1", "ridge1 + river1 - bridge1"]
 }
 

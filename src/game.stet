@@ -245,6 +245,22 @@ pub fn Game.visible_count(self, seat: Int, cord: Cord) -> Int? {
   current.count(cord.tally)
 }
 
+// A cord as one counter sees it.
+pub data Reading { cord: Cord, count: Int?, is_shown: Bool }
+
+pub fn Game.readings(self, seat: Int, cords: [Cord]) -> List<Reading> {
+  require 0 <= seat < @counters.size
+  claim result.size == cords.size
+  claim every i, cord in cords {
+    result[i].cord == cord
+      and result[i].count == @visible_count(seat, cord)
+      and result[i].is_shown == @shown().has(cord)
+  }
+
+  shown = @shown()
+  cords.map(cord => Reading { cord, count: @visible_count(seat, cord), is_shown: shown.has(cord) })
+}
+
 fn Game.check_turn(self, seat: Int) {
   if not @is_asking() { fail Foul.no_question }
   if seat != @turn { fail Foul.out_of_turn }

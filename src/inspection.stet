@@ -85,6 +85,17 @@ pub fn Inspection.count(self, tally: Tally) -> Int {
   tally.count(@journey.caravan)
 }
 
+// A way with its numbers filled in: what each of its cords holds, and the count that it's for.
+pub data Working { way: Way, counts: List<Int>, total: Int }
+
+pub fn Inspection.work_out(self, way: Way, wanted: Tally) -> Working {
+  claim result.way == way and result.total == @count(wanted)
+  claim result.counts.size == way.terms.size
+  claim every i, term in way.terms { result.counts[i] == @count(term.cord.tally) }
+
+  Working { way, counts: way.terms.map(term => @count(term.cord.tally)), total: @count(wanted) }
+}
+
 // Returns none once the inspection is over.
 pub fn Inspection.open_question(self) -> read Question? { @questions.get(@marks.size) }
 

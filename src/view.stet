@@ -1,12 +1,17 @@
 // Puts a game into words. Every text here is whole lines, each of which ends in a newline.
+//
+// A function that writes counts out is handed just those, and not the game that they came from.
+// That's what lets secrecy.stet prove that the text gives no other count away.
+part secrecy
+
 import unicode
-import ./arithmetic { Cord, Way }
-import ./game { Counter, Game }
-import ./inspection { Inspection, Verdict, best_score, whole_caravan }
+import ./arithmetic { Cord }
+import ./game { Counter, Game, Reading }
+import ./inspection { Inspection, Verdict, Working, best_score, whole_caravan }
 import ./inspector { Question }
 import ./journey { Journey }
 import ./llama
-import ./road { Fork, Tally, Trail }
+import ./road { Fork, Road, Tally, Trail }
 
 const max_ways_listed = 6
 
@@ -24,59 +29,73 @@ fn indented_table(rows: [List<Text>]) -> Text {
   lines(unicode.format_table(rows, []).lines().map(line => "  {line.trim_end()}"))
 }
 
-fn signpost(trip: Journey, trail: Trail) -> Text {
-  name = if trip.stations.has(trail) { "[{trail}]" } else { " {trail} " }
+fn signpost(stations: [Trail], trail: Trail) -> Text {
+  name = if stations.has(trail) { "[{trail}]" } else { " {trail} " }
   "--{name}".pad_end(12, '-')
 }
 
-fn road_map(trip: Journey) -> Text {
+fn road_map(along: Road, stations: [Trail]) -> Text {
   margin = " ".repeat(14)
   drawing = lines([
-    margin + Fork.all.map(fork => ".{signpost(trip, fork.high)}.").join("    "),
-    "  {signpost(trip, :gate)}" + "<            >----".repeat(3) + "> market",
-    margin + Fork.all.map(fork => "'{signpost(trip, fork.low)}'").join("    "),
+    margin + Fork.all.map(fork => ".{signpost(stations, fork.high)}.").join("    "),
+    "  {signpost(stations, :gate)}" + "<            >----".repeat(3) + "> market",
+    margin + Fork.all.map(fork => "'{signpost(stations, fork.low)}'").join("    "),
   ])
 
-  customs = trip.road.customs.map(it => "  No {it.barred.phrase()} go by the {it.trail}.")
+  customs = along.customs.map(it => "  No {it.barred.phrase()} go by the {it.trail}.")
   "\n{drawing}\n  A counter stands at each [station].\n{lines(customs)}\n"
 }
 
-fn cord_row(state: Game, seat: Int, counter: Counter, number: Int) -> List<Text> {
-  name = "{counter.station}{number}"
-  notes = if number == 1 { station_notes(state, seat, counter) } else { "" }
-  group = counter.choices[number - 1] else return [name, "-", notes]
-  if state.inspection is none { return [name, group.label(), notes] }
+// While the cords are being chosen.
+fn planning_table(counters: [Counter], seat: Int) -> Text {
+  rows: List<List<Text>> = counters.flat_map(counter => {
+    notes = station_notes(counter, counters[seat].station, counter.is_ready)
+    List.filled_by(counter.choices.size, i => {
+      [
+        "{counter.station}{i + 1}",
+        counter.choices[i]?.label() else "-",
+        if i == 0 { notes } else { "" },
+      ]
+    })
+  })
 
-  cord = Cord { number, tally: Tally { trail: counter.station, group } }
-  count = if state.visible_count(seat, cord) is some(knots) { "{knots}" } else { "?" }
-  [name, group.label(), count, if state.shown().has(cord) { "revealed" } else { "" }, notes]
+  indented_table(rows) + lines([
+    "",
+    "You count at the {counters[seat].station}.",
+    "Choose what each cord totals, as in \"cord 1 brown salt\", and then type ready.",
+  ])
 }
 
-fn station_notes(state: Game, seat: Int, counter: Counter) -> Text {
+// Once the caravan has passed.
+fn knotted_table(counters: [Counter], seat: Int, readings: [Reading]) -> Text {
+  rows: List<List<Text>> = counters.flat_map(counter => {
+    notes = station_notes(counter, counters[seat].station, false)
+    readings.filter(it => it.cord.tally.trail == counter.station).map(it => [
+      it.cord.name(),
+      it.cord.tally.group.label(),
+      if it.count is some(knots) { "{knots}" } else { "?" },
+      if it.is_shown { "revealed" } else { "" },
+      if it.cord.number == 1 { notes } else { "" },
+    ])
+  })
+
+  indented_table(rows)
+}
+
+fn station_notes(counter: Counter, own_station: Trail, is_waiting: Bool) -> Text {
   var notes = List<Text>()
-  if counter.station == state.counters[seat].station { notes.push("you") }
+  if counter.station == own_station { notes.push("you") }
   if counter.player is none { notes.push("empty") }
-  if counter.is_ready and state.inspection is none { notes.push("ready") }
+  if is_waiting { notes.push("ready") }
   if notes.is_empty() { "" } else { "({notes.join(", ")})" }
 }
 
 // All that the player in this seat may see.
 pub fn look(state: Game, seat: Int) -> Text {
-  rows = state.counters.flat_map(counter => {
-    List.filled_by(counter.choices.size, i => cord_row(state, seat, counter, i + 1))
-  })
-
-  ending = if state.inspection is some(current) {
-    question(current) + prompt(state, seat)
-  } else {
-    lines([
-      "",
-      "You count at the {state.counters[seat].station}.",
-      "Choose what each cord totals, as in \"cord 1 brown salt\", and then type ready.",
-    ])
-  }
-
-  road_map(state.journey) + indented_table(rows) + ending
+  drawing = road_map(state.journey.road, state.journey.stations)
+  current = state.inspection else return drawing + planning_table(state.counters, seat)
+  cords = knotted_table(state.counters, seat, state.readings(seat, current.cords))
+  drawing + cords + question(current) + prompt(state, seat)
 }
 
 // Says whose turn it is, if it's anyone's.
@@ -98,11 +117,15 @@ pub fn prompt(state: Game, seat: Int) -> Text {
 
 fn question(current: Inspection) -> Text {
   asked = current.open_question() else return report(current)
-  Tally { trail, group } = asked.wanted
+  ask(asked.wanted, current.marks.size + 1, current.questions.size)
+}
+
+fn ask(wanted: Tally, number: Int, question_count: Int) -> Text {
+  Tally { trail, group } = wanted
   place = if trail == :gate { "were in the caravan" } else { "went by the {trail}" }
   lines([
     "",
-    "Question {current.marks.size + 1} of {current.questions.size}. The inspector asks:",
+    "Question {number} of {question_count}. The inspector asks:",
     "  How many {group.phrase()} {place}?",
   ])
 }
@@ -130,41 +153,54 @@ pub fn readiness(state: Game, seat: Int) -> Text {
 }
 
 pub fn revealed(state: Game, seat: Int, cords: [Cord]) -> Text {
-  lines(cords.map(cord => {
-    count = state.visible_count(seat, cord) else panic("anyone can read a revealed cord")
-    "The {state.counters[seat].station} reveals {cord.name()}, {cord.tally.group.label()}: {count}"
+  read_aloud(state.counters[seat].station, state.readings(seat, cords))
+}
+
+fn read_aloud(station: Trail, readings: [Reading]) -> Text {
+  lines(readings.map(it => {
+    count = it.count else panic("anyone can read a revealed cord")
+    "The {station} reveals {it.cord.name()}, {it.cord.tally.group.label()}: {count}"
   }))
 }
 
 pub fn passed(state: Game, seat: Int) -> Text { "The {state.counters[seat].station} passes.\n" }
 
 // Shows the sum in cords and then in numbers, as in "gate1 - ridge2 = 19 - 7 = 12".
-fn working(current: Inspection, way: Way, wanted: Tally) -> Text {
-  names = way.formula(cord => cord.name())
-  counts = way.formula(cord => "{current.count(cord.tally)}")
-  if way.terms.size == 1 { return "{names} = {counts}" }
-  "{names} = {counts} = {current.count(wanted)}"
+fn written(working: Working) -> Text {
+  Working { way, counts, total } = working
+  sum = "{way.formula(way.names())} = {way.formula(counts.map(count => "{count}"))}"
+  if way.terms.size == 1 { sum } else { "{sum} = {total}" }
 }
 
 // Gives the mark, the ways that would have worked, and the next question.
 pub fn verdict(state: Game, seat: Int, judged: Verdict) -> Text {
   current = state.inspection else panic("a verdict comes from an inspection")
-  Question { wanted, ways } = judged.question
+  workings = listed_workings(current, judged.question)
+  marking(state.counters[seat].station, judged, current.count(judged.question.wanted), workings)
+    + question(current)
+}
+
+fn listed_workings(current: Inspection, asked: Question) -> List<Working> {
+  asked.ways.first_items(max_ways_listed).map(way => current.work_out(way, asked.wanted))
+}
+
+fn marking(station: Trail, judged: Verdict, true_count: Int, workings: [Working]) -> Text {
   remark = match judged.mark {
-    :wrong => "No, it was {current.count(wanted)}."
+    :wrong => "No, it was {true_count}."
     :unsupported => "Right, but the revealed cords don't settle it."
     :roundabout => "Right, but {judged.question.fewest_cords()} cords were enough."
     :perfect => "Right, and with no cord to spare!"
   }
 
   var text = lines([
-    "The {state.counters[seat].station} answers {judged.given}.",
+    "The {station} answers {judged.given}.",
     "{remark} {judged.mark.points.with_noun("point", "points")}.",
     "What would have worked:",
   ])
-  for way in ways.first_items(max_ways_listed) { text.add("  {working(current, way, wanted)}\n") }
-  if ways.size > max_ways_listed { text.add("  and {ways.size - max_ways_listed} more\n") }
-  text + question(current)
+  for working in workings { text.add("  {written(working)}\n") }
+  unlisted = judged.question.ways.size - workings.size
+  if unlisted > 0 { text.add("  and {unlisted} more\n") }
+  text
 }
 
 // The end of the game: what the cords say of the whole caravan, and the score.
@@ -179,7 +215,7 @@ fn report(current: Inspection) -> Text {
   census: List<List<Text>> = llama.kinds.map(kind => {
     wanted = whole_caravan(kind)
     finding = if current.way_to_count(kind) is some(way) {
-      working(current, way, wanted)
+      written(current.work_out(way, wanted))
     } else {
       "not determined (it was {current.count(wanted)})"
     }

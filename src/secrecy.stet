@@ -1,0 +1,85 @@
+// Proves that no text in view.stet gives away a hidden count or the seed. Nothing calls this code.
+part of view
+
+// The two games differ only in their seeds and their caravans.
+pub spec fn are_alike(a: Game, b: Game) -> Bool {
+  a.counters == b.counters
+    and a.turn == b.turn
+    and a.journey.road == b.journey.road
+    and a.journey.stations == b.journey.stations
+    and match (a.inspection, b.inspection) {
+      (some(one), some(other)) => one.cords == other.cords
+        and one.questions == other.questions
+        and one.marks == other.marks
+        and one.shown == other.shown
+      (none, none) => true
+      else => false
+    }
+}
+
+spec fn agree(a: Game, b: Game, tally: Tally) -> Bool {
+  tally.agrees(a.journey.caravan, b.journey.caravan)
+}
+
+spec fn is_over(state: Game) -> Bool {
+  state.inspection is some(current) and current.marks.size >= current.questions.size
+}
+
+pub proof fn look_keeps_secrets(a: Game, b: Game, seat: Int) {
+  require are_alike(a, b) and 0 <= seat < a.counters.size and not is_over(a)
+  require if a.inspection is some(current) {
+    every cord in current.cords {
+      if cord.tally.trail == a.counters[seat].station or current.shown.has(cord) {
+        agree(a, b, cord.tally)
+      }
+    }
+  }
+
+  claim look(a, seat) == look(b, seat)
+
+  if a.inspection is some(one) and b.inspection is some(other) {
+    prove if a.readings(seat, one.cords) returns mine
+        and b.readings(seat, other.cords) returns theirs {
+      mine == theirs
+    }
+
+    prove if question(one) returns mine and question(other) returns theirs { mine == theirs }
+    prove if prompt(a, seat) returns mine and prompt(b, seat) returns theirs { mine == theirs }
+  }
+}
+
+pub proof fn reveal_keeps_secrets(a: Game, b: Game, seat: Int, cords: [Cord]) {
+  require are_alike(a, b) and 0 <= seat < a.counters.size
+  require every cord in cords { agree(a, b, cord.tally) }
+  claim revealed(a, seat, cords) == revealed(b, seat, cords)
+}
+
+pub proof fn verdict_keeps_secrets(a: Game, b: Game, seat: Int, judged: Verdict) {
+  require are_alike(a, b) and 0 <= seat < a.counters.size and not is_over(a)
+  require agree(a, b, judged.question.wanted)
+  require every way in judged.question.ways.first_items(max_ways_listed) {
+    every term in way.terms { agree(a, b, term.cord.tally) }
+  }
+
+  claim verdict(a, seat, judged) == verdict(b, seat, judged)
+
+  if a.inspection is some(one) and b.inspection is some(other) {
+    prove if listed_workings(one, judged.question) returns mine
+        and listed_workings(other, judged.question) returns theirs {
+      mine == theirs
+    }
+
+    prove if question(one) returns mine and question(other) returns theirs { mine == theirs }
+  }
+}
+
+pub proof fn news_keeps_secrets(a: Game, b: Game, seat: Int, number: Int, name: Str) {
+  require are_alike(a, b) and 0 <= seat < a.counters.size
+  claim prompt(a, seat) == prompt(b, seat)
+  claim choice(a, seat, number) == choice(b, seat, number)
+  claim readiness(a, seat) == readiness(b, seat)
+  claim passed(a, seat) == passed(b, seat)
+  claim arrival(a, seat) == arrival(b, seat)
+  claim departure(a, seat) == departure(b, seat)
+  claim vacancy(name, a) == vacancy(name, b)
+}

@@ -1,6 +1,7 @@
 import random
-import ./game { CordName }
+import ./game { CordName, Foul }
 import ./llama
+import ./road { Llama }
 
 type Guest = Int where 0 <= it < 4
 type Position = Int where 0 <= it < 4
@@ -80,4 +81,98 @@ test "new and again deal the journey of the seed that's given" (first: Seed, sec
 
   state.run(edit tx, 1, :play(:again(second)))
   expect state.games.at("cusco").journey.value == Journey(counters, second)
+}
+
+// Runs a command, and returns what each player is sent, with any refusal.
+fn hear(edit state: Hall, id: PlayerId, order: Command) -> List<Text> {
+  var tx = Tx.for_test()
+  state.run(edit tx, id, order) catch e {
+    match e {
+      Refusal(refusal) => state.tell(edit tx, id, refusal.reason)
+      Foul(foul) => state.tell(edit tx, id, foul.reason)
+    }
+  }
+
+  List.filled_by(state.players.size(), player => state.take_outbox(player).text)
+}
+
+// One player for each station and one more, who all stand beside an empty table.
+fn hall_for(take trip: Journey) -> Hall {
+  var state = Hall {}, tx = Tx.for_test()
+  for _ in 0..=trip.stations.size { _ = state.arrive(edit tx) }
+  state.games.put("cusco", Game(trip))
+  state
+}
+
+// A whole game, with drop-outs and mistakes, by whoever the generator picks.
+fn draw_session(trip: Journey, edit rng: random.Rng) -> List<(PlayerId, Command)> {
+  counters = trip.stations.size
+  var session = List.filled_by(counters, id => (id, Command.join("cusco")))
+  for id in 0..counters {
+    for number in 1..=trip.cords_each {
+      kind = llama.kinds[rng.below(9)]
+      group = if rng.below(3) == 0 { kind.coat.group() } else { kind.group() }
+      session.push((id, :play(:cord(CordName { station: none, number }, group))))
+    }
+
+    session.append([(id, :look), (id, :play(:ready))])
+  }
+
+  for _ in 0..80 {
+    station = if rng.below(4) == 0 { rng.choice(trip.stations) } else { none }
+    name = CordName { station, number: 1 + rng.below(4) }
+    order: Command = match rng.below(12) {
+      0 => :leave
+      1 => :join("cusco")
+      2 => :tables
+      3 | 4 => :look
+      5 => :play(:pass)
+      6 | 7 => :play(:answer(rng.below(20)))
+      8 => :play(if rng.below(2) == 0 { :ready } else { :cord(name, llama.whole_herd) })
+      else => :play(:reveal_cords([name]))
+    }
+
+    session.push((rng.below(counters + 1), order))
+  }
+
+  session
+}
+
+// Whether the rules have just let the player in this seat see a count that includes this llama.
+fn may_learn_of(animal: Llama, was: Game, now: Game, seat: Int) -> Bool {
+  current = now.inspection else return false
+  if current.marks.size == current.questions.size { return true }
+
+  var seen =
+    current.cords.filter(it => it.tally.trail == now.counters[seat].station) + current.shown
+  if was.inspection is some(earlier) and earlier.marks.size < current.marks.size {
+    for way in current.questions[earlier.marks.size].ways.first_items(6) {
+      seen.append(way.terms.map(term => term.cord))
+    }
+  }
+
+  seen.any(cord => cord.tally.includes(animal))
+}
+
+test "nobody can tell that there's one more llama, until they may see a count with it" (seed: u32) {
+  var rng = random.new(seed)
+  trip = Journey(each(3..6), seed)
+  extra = trip.possible[rng.below(trip.possible.size)]
+  var one = hall_for(trip), other = hall_for(trip.with_caravan(trip.caravan + [extra]))
+  var may_know = Set<PlayerId>()
+
+  for (id, order) in draw_session(trip, edit rng) {
+    was = copy one.games.at("cusco")
+    (heard, otherwise) = (hear(edit one, id, order), hear(edit other, id, order))
+    now = one.games.get("cusco") else return
+    for seat, counter in now.counters {
+      if counter.player is some(player) and may_learn_of(extra, was, now, seat) {
+        may_know.add(player)
+      }
+    }
+
+    for player, text in heard {
+      if not may_know.has(player) { expect text == otherwise[player] }
+    }
+  }
 }

@@ -73,3 +73,10 @@ pub fn Journey.new(counters: PartySize, seed: Seed) -> Journey uses nothing {
     return Journey { seed, road: drawn, stations, cords_each, winning_plan, possible, caravan }
   }
 }
+
+// The same journey with another caravan, so that tests can compare what players are told of each.
+pub fn Journey.with_caravan(self, take caravan: List<Llama>) -> Journey {
+  require caravan.all(animal => @possible.has(animal))
+
+  Journey { ..self, caravan }
+}

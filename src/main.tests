@@ -110,6 +110,58 @@ test "a counter sees their own counts, and another's only while it's revealed" w
   })
 }
 
+// Plays a game at a new table, and returns what each player and one onlooker are sent, up to the
+// last answer and then after it.
+fn play_through(opening: Str, counters: Int) -> (List<Text>, List<Text>) {
+  players = List.filled_by(counters, i => "guest-{i}")
+  var script: List<(Text, Text)> = [(players[0], opening), ("di", "tables")]
+  for player in players[1..] { script.push((player, "join cusco")) }
+  for player in players {
+    for i, coat in ["brown", "white", "black", "salt"] {
+      script.push((player, "cord {i + 1} {coat}"))
+    }
+
+    script.append([(player, "look"), (player, "ready")])
+  }
+
+  for _ in 0..5 {
+    for player in players { script.append([(player, "look"), (player, "reveal 1")]) }
+    script.append([
+      (players[0], "answer 1"),
+      (players[1], "leave"),
+      ("di", "tables"),
+      (players[1], "join cusco"),
+    ])
+    for player in players[1..] { script.push((player, "pass")) }
+  }
+
+  everyone = players + ["di"]
+  var heard = List.filled(everyone.size, Text())
+  for (sender, line) in script {
+    reply = write_bytes(sender, "{line}\n", 1s).bytes().utf8_lossy()
+    latest = everyone.map(player => if player == sender { reply } else { receive(player) })
+    if latest[0].contains("Score: ") { return (heard, latest) }
+    for i, text in latest { heard[i].add(text) }
+  }
+
+  panic("the game didn't end")
+}
+
+test "a seed that the server chose is told only at the end, and deals that game again"
+    with scenarios {
+  counters = each(3..6)
+  with_server(() => {
+    (before, ending) = play_through("new cusco {counters}", counters)
+    seed = ending[0].cut_text("That was seed ").1?.cut('.').0 else panic("no seed was told")
+    expect seed.size >= 4  // A shorter one could pass for a count.
+    expect before.all(text => not text.contains(seed))
+
+    for i in 0..counters { close("guest-{i}") }
+    close("di")
+    expect play_through("new cusco {counters} {seed}", counters) == (before, ending)
+  })
+}
+
 test "the game goes on when a counter drops out, and a newcomer takes over" with scenarios {
   with_server(() => {
     plan_well()

@@ -14,6 +14,12 @@ expect solve("gate black", "gate all, lake all, gate brown, gate white") == "gat
 expect solve("gate white", "gate brown/white, gate white/black, gate brown/black")
   == "(gate1 + gate2 - gate3) / 2"
 
+expect solve("gate white/black", "gate all, gate brown/white, gate brown/black")
+  == "2 * gate1 - gate2 - gate3"
+
+expect solve("gate white/black", "gate brown, gate brown/white, gate brown/black")
+  == "gate2 + gate3 - 2 * gate1"
+
 // Two totals don't say how they overlap, and one fork says nothing of the next.
 expect solve("gate brown salt", "gate brown, gate salt, gate all") is none
 expect solve("gate brown", "ridge brown, ford brown") is none

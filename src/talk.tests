@@ -1,0 +1,250 @@
+// Plays lines against a plain model of one table, which is written from README.md and NOTES.md.
+import random
+import ./journey { Journey }
+import ./llama { Group }
+import ./road { Tally, Trail }
+
+with Shared = hall.new()
+
+// A cord is its seat and its number there.
+type Place = (Int, Int)
+
+type Line =
+  | join
+  | leave
+  | cord(Place, Group)
+  | ready
+  | show(List<Place>)
+  | pass
+  | answer
+  | again(Size)
+  | slip(Text)
+
+type Stage = planning | asking | over
+
+type Model {
+  trip: Journey,
+  seats: List<PlayerId?>,
+  stage: Stage = :planning,
+  groups: Map<Place, Group> = Map(),
+  ready: Set<Int> = Set(),
+  shown: Set<Place> = Set(),
+  turn: Int = 0,
+}
+
+fn Model.places_at(self, seat: Int) -> List<Place> {
+  List.filled_by(@trip.cords_each, i => (seat, i + 1))
+}
+
+fn Model.end_turn(edit self) {
+  taken = List.filled_by(@seats.size, seat => seat).filter(seat => @seats[seat] is not none)
+  @turn = taken.first_where(seat => seat > @turn) else taken[0]
+}
+
+// Returns false, and changes nothing, if the line is a mistake.
+fn Model.apply(edit self, id: PlayerId, line: Line) -> Bool {
+  seat = @seats.find(id) else {
+    if line is not :join { return false }
+    @seats[@seats.find(none) else return false] = id
+    return true
+  }
+
+  has_turn = @stage == :asking and @turn == seat
+  match line {
+    :join | :slip(_) => return false
+    :leave => {
+      @seats[seat] = none
+      @ready.swap_remove(seat)
+      if has_turn { @end_turn() }
+    }
+    :cord(place, group) => {
+      if @stage != :planning or not @places_at(seat).has(place) { return false }
+      @groups[place] = group
+      @ready.swap_remove(seat)
+    }
+    :ready => {
+      if @stage != :planning or not @places_at(seat).all(it => @groups.has(it)) { return false }
+      @ready.add(seat)
+      if @ready.size == @seats.size { @stage = :asking }
+    }
+    :show(places) => {
+      are_mine = places.all(it => it.0 == seat or @seats[it.0] is none)
+      are_hidden = places.all(it => @groups.has(it) and not @shown.has(it))
+      if not (has_turn and are_mine and are_hidden) { return false }
+      @shown.extend(places)
+      @end_turn()
+    }
+    :pass | :answer => {
+      if not has_turn { return false }
+      if line is :answer { @shown = Set() }
+      @end_turn()
+    }
+    :again(seed) => {
+      if @stage != :over { return false }
+      self = Model { trip: Journey(@seats.size, seed), seats: @seats }
+    }
+  }
+
+  true
+}
+
+fn Model.count(self, place: Place) -> Int {
+  @trip.caravan.count(it => it.passes(@trip.stations[place.0]) and @groups[place].has(it.kind))
+}
+
+// A cord's row in what `look` shows to the player in this seat, with single spaces.
+fn Model.row(self, viewer: Int, place: Place) -> Text {
+  (seat, number) = place
+  var words: List<Text> = ["{@trip.stations[seat]}{number}", @groups.get(place)?.label() else "-"]
+  if @stage != :planning {
+    words.push(if seat == viewer or @shown.has(place) { "{@count(place)}" } else { "?" })
+    if @shown.has(place) { words.push("revealed") }
+  }
+
+  var notes = List<Text>()
+  if seat == viewer { notes.push("you") }
+  if @seats[seat] is none { notes.push("empty") }
+  if @stage == :planning and @ready.has(seat) { notes.push("ready") }
+  if number == 1 and not notes.is_empty() { words.push("({notes.join(", ")})") }
+  words.join(" ")
+}
+
+fn Model.check_look(self, viewer: Int, text: Str) {
+  for trail in Trail.all {
+    expect text.contains("[{trail}]") == @trip.stations.has(trail)
+  }
+
+  places = List.filled_by(@seats.size, seat => @places_at(seat)).join([])
+  rows = text.lines()[10..].first_items(places.size).map(line => line.words().list().join(" "))
+  expect rows == places.map(place => @row(viewer, place))
+
+  expect text.contains("Your turn") == (@stage == :asking and @turn == viewer)
+  expect text.contains("It's the {@trip.stations[@turn]}'s turn.")
+    == (@stage == :asking and @turn != viewer)
+}
+
+// A player's own cord may be named with its station or without.
+fn Model.spell(self, id: PlayerId, line: Line, is_brief: Bool) -> Text {
+  match line {
+    :join => "join cusco"
+    :leave => "leave"
+    :cord(place, group) => "cord {@name(id, place, is_brief)} {group.label()}"
+    :ready => "ready"
+    :show(places) => "reveal {places.map(place => @name(id, place, is_brief)).join(" ")}"
+    :pass => "pass"
+    :answer => "answer 7"
+    :again(seed) => "again {seed}"
+    :slip(text) => text
+  }
+}
+
+fn Model.name(self, id: PlayerId, place: Place, is_brief: Bool) -> Text {
+  (seat, number) = place
+  if is_brief and @seats[seat] == id { "{number}" } else { "{@trip.stations[seat]}{number}" }
+}
+
+// Half of the lines move the game on, so that it reaches its end. The rest may be anything.
+fn Model.draw(self, edit rng: random.Rng) -> (PlayerId, Line) {
+  group = llama.groups[rng.below(llama.groups.size)]
+  if rng.below(2) == 0 {
+    seat = if @stage == :asking { @turn } else { rng.below(@seats.size) }
+    id = @seats[seat] else return (rng.below(@seats.size + 1), :join)
+    unchosen = @places_at(seat).first_where(place => not @groups.has(place))
+    return (
+      id,
+      match @stage {
+        :planning => if unchosen is some(place) { :cord(place, group) } else { :ready }
+        :asking => if rng.below(4) == 0 { :answer } else { :show(@draw_places(seat, edit rng)) }
+        :over => :again(rng.below(1000))
+      },
+    )
+  }
+
+  id = rng.below(@seats.size + 1)
+  places = @draw_places(@seats.find(id) else 0, edit rng)
+  line: Line = match rng.below(16) {
+    0 => if @seats.count(it => it is not none) > 1 { :leave } else { :join }
+    1 | 2 => :join
+    3 => :cord(places[0], group)
+    4 | 5 => :ready
+    6 | 7 | 8 => :pass
+    9 => :answer
+    10 => :again(rng.below(1000))
+    11 => :slip(rng.choice(["new cusco 3", "join puno", "answer", "cord 1 pink"]) else "")
+    12 => if @seats.has(id) { :slip("new puno 4") } else { :slip("say hola") }
+    else => :show(places)
+  }
+
+  (id, line)
+}
+
+// One or two cords, mostly at this seat. A number may be one that no cord has.
+fn Model.draw_places(self, seat: Int, edit rng: random.Rng) -> List<Place> {
+  List.filled_by(1 + rng.below(2), _ => {
+    (if rng.below(3) == 0 { rng.below(@seats.size) } else { seat }, rng.below(@trip.cords_each + 2))
+  })
+}
+
+// Runs a line, and returns what each of the players is sent.
+fn type_line(id: PlayerId, line: Str, players: Size) -> List<Text> {
+  run_line(id, line)
+  List.filled_by(players, player => {
+    shared_state.change(Shared, (state, _) => state.take_outbox(player)).text
+  })
+}
+
+// Returns how many games were finished.
+fn play_against_model(counters: journey.PartySize, seed: u32, line_count: Size) -> Int {
+  players = counters + 1
+  for _ in 0..players {
+    _ = shared_state.change(Shared, (state, tx) => state.arrive(edit tx))
+  }
+
+  _ = type_line(0, "new cusco {counters} {seed}", players)
+
+  var model = Model { trip: Journey(counters, seed), seats: List.filled(counters, none) }
+  var rng = random.new(seed), finished = 0
+  model.seats[0] = 0
+  for _ in 0..line_count {
+    (id, line) = model.draw(edit rng)
+    heard = type_line(id, model.spell(id, line, rng.below(2) == 0), players)
+    if model.apply(id, line) {
+      expect heard.all(text => not text.starts_with("! "))
+      for player, text in heard {
+        expect (text != "") == (player == id or model.seats.has(player))
+      }
+    } else {
+      expect heard[id].starts_with("! ") and heard[id].lines().size == 1
+      expect heard.join("") == heard[id]
+    }
+
+    if line is :show(places) and not heard[id].starts_with("! ") {
+      for place in places {
+        cord = "{model.name(id, place, false)}, {model.groups[place].label()}"
+        expect heard[id].contains(" reveals {cord}: {model.count(place)}\n")
+      }
+    }
+
+    // The model doesn't know how many questions the cords settle.
+    if line is :ready | :answer and heard[id].contains("Score: ") {
+      model.stage = :over
+      finished += 1
+    }
+
+    viewer = rng.below(counters)
+    if model.seats[viewer] is some(player) {
+      model.check_look(viewer, type_line(player, "look", players)[player])
+    }
+  }
+
+  expect not type_line(0, "tables", players)[0].contains("puno")
+  finished
+}
+
+test "a table of any size agrees with the model" (counters: journey.PartySize, seed: u32) {
+  _ = play_against_model(counters, seed, 200)
+}
+
+test "a table agrees with the model over several games" {
+  expect play_against_model(each(3..6), 1, 1000) >= 3
+}

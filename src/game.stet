@@ -220,6 +220,8 @@ fn Counter.cords(self) -> List<Cord> {
 }
 
 pub fn Game.is_asking(self) -> Bool {
+  claim result == (@inspection is some(current) and current.marks.size < current.questions.size)
+
   @inspection is some(current) and current.open_question() is not none
 }
 

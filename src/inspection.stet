@@ -78,6 +78,18 @@ pub fn Inspection.new(take trip: Frozen<Journey>, take cords: List<Cord>) -> Ins
   Inspection { journey: trip, cords, questions }
 }
 
+// What's asked gives nothing away, since it doesn't depend on the caravan.
+pub proof fn questions_ignore_the_caravan(
+  a: Frozen<Journey>,
+  b: Frozen<Journey>,
+  cords: List<Cord>,
+) {
+  require a.seed == b.seed and a.possible == b.possible
+  claim if Inspection(a, cords) returns one and Inspection(b, cords) returns other {
+    one.questions == other.questions
+  }
+}
+
 // What a cord with this tally holds, or the true answer to a question.
 pub fn Inspection.count(self, tally: Tally) -> Int {
   claim result == @journey.caravan.count(it => it.passes(tally.trail) and tally.group.has(it.kind))

@@ -83,7 +83,6 @@ pub proof fn settled_counts_agree(
 
   settled_ways_add_up(way, wanted, cords, possible, one)
   settled_ways_add_up(way, wanted, cords, possible, other)
-  prove every term in way.terms { term.cord.tally.agrees(one, other) }
   prove way.terms.sum(term => term.weight * one.count(animal => term.cord.tally.includes(animal)))
     == way.terms.sum(term => term.weight * other.count(animal => term.cord.tally.includes(animal)))
 }

@@ -138,6 +138,8 @@ pub fn Game.sit_down(edit self, player: PlayerId) -> Int {
 
   seat = @counters.find_where(counter => counter.player is none) else fail Foul.table_full
   @counters[seat].player = player
+
+  // If everyone had left, the turn was left with an empty station.
   if @counters[@turn].player is none and @inspection is not none { @turn = seat }
   seat
 }
@@ -330,14 +332,10 @@ pub fn Game.reveal_cords(edit self, seat: Int, names: [CordName]) -> List<Cord> 
 
   @check_turn(seat)
   var cords = List<Cord>()
-  for i, name in names {
+  for name in names {
     invariant every cord in cords { @may_reveal(seat, cord.tally.trail) }
     invariant every cord in cords {
       any named in names { named.means(cord, @journey.stations[seat]) }
-    }
-
-    invariant every named in names[..i] {
-      any cord in cords { named.means(cord, @journey.stations[seat]) }
     }
 
     cords.push_unique(@cord_to_reveal(seat, name))

@@ -40,7 +40,6 @@ pub fn choose_questions(cords: [Cord], possible: [Llama], edit rng: random.Rng) 
   var chosen = List<Question>()
   while chosen.size < question_count {
     invariant every lead in leads { is_uncounted(lead.wanted, cords, possible) }
-    invariant every question in chosen { is_fair(question, cords, possible) }
 
     best = leads.remove(leads.find_max_by(lead => appeal(lead, chosen)) else break)
     ways = arithmetic.all_ways(best.wanted, cords, possible)

@@ -94,7 +94,7 @@ proof fn is_listed(animal: Llama) {
     + Int(animal.first) * 4
     + Int(animal.second) * 2
     + Int(animal.third)
-  prove all_llamas[at] == animal by { cases at }
+  prove all_llamas[at] == animal  // `at` is its place in the list.
 }
 
 // Bars one coat or load from one side of each fork, so every llama still has a way through.

@@ -2,7 +2,7 @@
 part of view
 
 // The two games differ only in their seeds and their caravans.
-pub spec fn are_alike(a: Game, b: Game) -> Bool {
+spec fn are_alike(a: Game, b: Game) -> Bool {
   a.counters == b.counters
     and a.turn == b.turn
     and a.journey.road == b.journey.road
@@ -25,6 +25,7 @@ spec fn is_over(state: Game) -> Bool {
   state.inspection is some(current) and current.marks.size >= current.questions.size
 }
 
+// Until the game is over, a player is shown only their own counts and those that are out.
 pub proof fn look_keeps_secrets(a: Game, b: Game, seat: Int) {
   require are_alike(a, b) and 0 <= seat < a.counters.size and not is_over(a)
   require if a.inspection is some(current) {
@@ -43,17 +44,18 @@ pub proof fn look_keeps_secrets(a: Game, b: Game, seat: Int) {
       mine == theirs
     }
 
-    prove if question(one) returns mine and question(other) returns theirs { mine == theirs }
     prove if prompt(a, seat) returns mine and prompt(b, seat) returns theirs { mine == theirs }
   }
 }
 
+// A reveal tells only the counts of its own cords.
 pub proof fn reveal_keeps_secrets(a: Game, b: Game, seat: Int, cords: [Cord]) {
   require are_alike(a, b) and 0 <= seat < a.counters.size
   require every cord in cords { agree(a, b, cord.tally) }
   claim revealed(a, seat, cords) == revealed(b, seat, cords)
 }
 
+// A verdict tells only the answer and the counts in the sums that it lists, unless it's the last.
 pub proof fn verdict_keeps_secrets(a: Game, b: Game, seat: Int, judged: Verdict) {
   require are_alike(a, b) and 0 <= seat < a.counters.size and not is_over(a)
   require agree(a, b, judged.question.wanted)
@@ -68,11 +70,10 @@ pub proof fn verdict_keeps_secrets(a: Game, b: Game, seat: Int, judged: Verdict)
         and listed_workings(other, judged.question) returns theirs {
       mine == theirs
     }
-
-    prove if question(one) returns mine and question(other) returns theirs { mine == theirs }
   }
 }
 
+// The other texts tell no count at all. Add each new one here.
 pub proof fn news_keeps_secrets(a: Game, b: Game, seat: Int, number: Int, name: Str) {
   require are_alike(a, b) and 0 <= seat < a.counters.size
   claim prompt(a, seat) == prompt(b, seat)

@@ -5,6 +5,7 @@
 - **What is "the whole caravan"?** Here it's the number of llamas of each of those nine kinds, and not the route that each took.
 - **What does "settle" mean?** Here cords settle a question if one formula over them gives its answer for every caravan that the road allows. Luck in the numbers, such as a cord that happens to hold 0, doesn't count.
 - **May a player come back?** The spec has no accounts. Here anyone who knows a table's name may take an empty station at it, with the cords that were left there.
+- **Does a seed have to be unguessable?** One that the server chooses is below a million, so that it's easy to pass on. A player who deals all of those, and compares the road and their own counts, could find it and so learn every count. Here that's allowed, since the players are on one side and no score is kept.
 
 ## Rules that must always hold
 1. My cord holds the exact count of the matching llamas that passed my station.
@@ -14,20 +15,22 @@
 5. Nobody reveals or answers out of turn, and while I'm at the table, only I can reveal my cords.
 6. Every road can be won: some choice of cords determines the whole caravan.
 7. The same seed and number of counters give the same road and the same caravan.
+8. Until the game ends, I'm sent no count but my own, those that are revealed, and those in the verdict on an answer. Nor am I sent a seed that the server chose.
+9. A mistake changes nothing.
 
 ## Other rules
 - Three counters have four cords each. Four or five have three each.
 - At each fork, one coat or load never takes one side. Everyone is told, and a sum may rely on it.
 - A newcomer takes the first empty station along the road. A table is cleared when its last player leaves.
 - The caravan passes when every station has a player who is ready, with every cord chosen. Changing a cord or leaving takes back that player's `ready`, and nobody else's.
-- Everyone sees what every cord totals. A count is seen only by its counter, until it's revealed or appears in a sum that the server shows.
+- Everyone sees what every cord totals.
 - Turns go along the road, from the first station. Revealing, passing and answering each end a turn, and one turn may reveal several cords.
 - An empty station's turn is skipped, and whoever has the turn may reveal its cords, as in `reveal ford2`.
 - The inspector never asks for a count that the road's customs make 0. If the cords settle fewer than five questions, the points for the rest are lost.
 - A few questions need more than adding and subtracting, as in `(gate1 + gate2 - gate3) / 2`.
 - After an answer, the six shortest ways that have no cord to spare are shown, with a count of any others.
-- A seed is a whole number from 0 to 2^63 - 1. One that the server chose is shown only when the game ends.
+- A seed is a whole number from 0 to 2^63 - 1. It's shown when the game ends.
 - Once a game is over, any of its players may start the next with `again`.
 - Commands and table names ignore case. A table's name is 1 to 32 letters, digits or hyphens, and `tables` lists the first 50 that have room.
-- A mistake gets one line that begins with `! `, and changes nothing. That includes a line over 1,024 bytes, or with a control character other than a tab.
+- A mistake gets one line that begins with `! `. That includes a line over 1,024 bytes, or with a control character other than a tab.
 - A player is disconnected after 30 minutes without sending a line, or if they stop reading what they're sent.

@@ -35,17 +35,24 @@ Each of five questions is worth up to 3 points, and each of the nine kinds of ll
 
 ## What's proved, checked and tested
 
+The proofs are about one table's game, for calls that return. Reading a typed line, finding the sender's table and sending each player the right text are only tested.
+
 Proved:
-- The count that's read from a cord is the exact number of matching llamas that passed its station. What a group's words mean, which trails a route takes, and that a cord gets the group its counter typed are only tested.
-- Of any group, the llamas on the two sides of a fork add up to those in the whole caravan.
-- The inspector never asks for just the llamas that one cord counted.
-- An answer is marked wrong exactly when it isn't the true count.
-- No cord is chosen once the caravan has passed, nobody reveals, passes or answers out of turn, and nobody reveals a cord whose counter is another player at the table. Matching a connection to its seat, and whose turn comes next, are only tested.
+- **Cords.** The cords before the inspector are just those that the counters chose, each at its counter's station, and a choice changes only when that counter makes another before the caravan passes. The count that's read from one is the exact number of matching llamas that passed there, in that game's caravan. What a group's words mean, and which trails a route takes, are only tested.
+- **Forks.** Of any group, the llamas on the two sides of a fork add up to those in the whole caravan.
+- **Customs.** The caravan keeps its road's customs, and questions are settled against just the routes that those customs allow. The wording of the customs is only tested.
+- **Questions.** The inspector never asks for just the llamas that one cord counted, and what's asked doesn't depend on the caravan. An answer is marked wrong exactly when it isn't the open question's true count.
+- **Turns.** Nobody reveals, passes or answers out of turn, and nobody reveals a cord whose counter is another player at the table. In your turn you can pass, answer, or reveal any of your cords that isn't out. The turn then goes to the next station that has a player, as it does if you leave.
+- **Mistakes.** A move that the game refuses changes nothing. That a mistyped line, or a refused `new` or `join`, changes nothing is only tested.
+- **Winning.** Every road that's dealt has a plan that fits its stations and their cords, and adds up to the number of each of the nine kinds, in any caravan that keeps the customs. That a road is found for each seed, and that the plan earns all 24 points, are only tested.
+- **Hidden counts.** Until the game is over, nothing that src/view.stet writes about it depends on a count, except the reader's own, those that are revealed, and a verdict's answer and listed sums. Nor does it depend on the seed, except through the road, the caravan and the questions that the seed dealt. That the reason for a refusal, and the few lines in src/hall.stet, give nothing away is only tested. Timing isn't covered, and a seed that the server chose can be found by trying them all (see NOTES.md).
 
 Checked on every call:
-- Each question has at least one sum or difference that settles it. Each that's found is checked against every kind of llama on every route that the road allows. It's proved that none skips the check, and that one which passes uses only the table's cords and comes to the true count. Listing those routes, and writing the sum out, are only tested.
+- Each question has at least one sum or difference that settles it. Each that's found is checked against every kind of llama on every route that the road allows. It's proved that none skips the check, and that one which passes uses only the table's cords and comes to the true count. So any caravan that keeps the customs and leaves the same counts on the cords has the same answers.
 
 Only tested:
-- That a way is found whenever one exists, that all of them are found, and so the points for a right answer and for the kinds.
-- That every road can be won, and that a seed repeats.
-- The commands and all the text, players who act at once, drop out or stop reading, and forty full tables on the built server.
+- That a way is found whenever one exists, that all of them are found, and so the points for a right answer and for the kinds. That no question's answer has to be 0.
+- The sums as they're written. Tests read the customs, questions and sums from the text of drawn games, and work each sum out.
+- That a seed deals what it always has, for 41 seeds at each size of table. The compiler checks that dealing uses nothing but the seed and the number of counters.
+- The commands and the rest of the text, with tables of three to five played against a plain model.
+- Players who act at once, drop out or stop reading, and forty full tables on the built server.

@@ -316,3 +316,21 @@ test "a player who stops reading is dropped, and holds nobody up" with scenarios
     expect receive("ann") == "The counter at the ford leaves.\n"
   })
 }
+
+test "a player who is slow to read keeps their station and their cords, whatever others send"
+    with scenarios {
+  with_server(() => {
+    plan_well()
+
+    // This is more than bo's connection and outbox hold, and bo is only a few seconds behind.
+    for _ in 0..25 {
+      _ = write_bytes("ann", "say {"a".repeat(1000)}\n".repeat(10), 1s)
+      _ = write_bytes("cy", "", 100ms)
+    }
+
+    _ = send("ann", "say Are you there?")
+    expect receive("bo").ends_with("<gate> Are you there?\n")
+    expect send("ann", "reveal ford1") == "! That cord is another counter's.\n"
+    expect send("bo", "say Yes") == "<ford> Yes\n"
+  })
+}

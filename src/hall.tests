@@ -83,16 +83,20 @@ test "new and again deal the journey of the seed that's given" (first: Seed, sec
   expect state.games.at("cusco").journey.value == Journey(counters, second)
 }
 
-// Runs a command, and returns what each player is sent, with any refusal.
-fn hear(edit state: Hall, id: PlayerId, order: Command) -> List<Text> {
+// Runs a command, and leaves any refusal in its sender's outbox.
+fn submit(edit state: Hall, id: PlayerId, order: Command) {
   var tx = Tx.for_test()
   state.run(edit tx, id, order) catch e {
     match e {
-      Refusal(refusal) => state.tell(edit tx, id, refusal.reason)
-      Foul(foul) => state.tell(edit tx, id, foul.reason)
+      Refusal(refusal) => state.tell(edit tx, id, "! {refusal.reason}\n")
+      Foul(foul) => state.tell(edit tx, id, "! {foul.reason}\n")
     }
   }
+}
 
+// Runs a command, and returns what each player is sent, with any refusal.
+fn hear(edit state: Hall, id: PlayerId, order: Command) -> List<Text> {
+  submit(edit state, id, order)
   List.filled_by(state.players.size(), player => state.take_outbox(player).text)
 }
 
@@ -173,6 +177,45 @@ test "nobody can tell that there's one more llama, until they may see a count wi
 
     for player, text in heard {
       if not may_know.has(player) { expect text == otherwise[player] }
+    }
+  }
+}
+
+// A whole game with long messages all through it, which often come to more than an outbox holds.
+fn draw_noisy_session(trip: Journey, edit rng: random.Rng) -> List<(PlayerId, Command)> {
+  var session = List<(PlayerId, Command)>()
+  noise = 1 + rng.below(8)
+  for step in draw_session(trip, edit rng) {
+    session.push(step)
+    for _ in 0..rng.below(noise) {
+      session.push((rng.below(trip.stations.size), :say("ña".repeat(1 + rng.below(340)))))
+    }
+  }
+
+  session
+}
+
+test "whatever is sent, a player who reads late stays, and misses only old lines" (seed: u32) {
+  var rng = random.new(seed)
+  trip = Journey(3 + rng.below(3), seed)
+  var on_time = hall_for(trip), late = hall_for(trip)
+  var heard = List.filled(on_time.players.size(), Text())
+  for (id, order) in draw_noisy_session(trip, edit rng) {
+    for player, text in hear(edit on_time, id, order) { heard[player].add(text) }
+    submit(edit late, id, order)
+  }
+
+  for player, everything in heard {
+    outbox = late.take_outbox(player)
+    expect not outbox.is_last
+    expect late.players.at(player).table == on_time.players.at(player).table
+    if everything.size <= 64 << 10 {
+      expect outbox.text == everything
+    } else {
+      (warning, rest) = outbox.text.cut('\n')
+      newest = rest else panic("an outbox holds whole lines")
+      expect warning.starts_with("! ") and everything.ends_with("\n{newest}")
+      expect 30 << 10 <= newest.size <= 64 << 10
     }
   }
 }

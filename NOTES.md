@@ -17,6 +17,7 @@
 7. The same seed and number of counters give the same road and the same caravan.
 8. Until the game ends, I'm sent no count but my own, those that are revealed, and those in the verdict on an answer. Nor am I sent a seed that the server chose.
 9. A mistake changes nothing.
+10. While I keep reading, nothing that another player sends can cost me my station.
 
 ## Other rules
 - Three counters have four cords each. Four or five have three each.
@@ -33,4 +34,5 @@
 - Once a game is over, any of its players may start the next with `again`.
 - Commands and table names ignore case. A table's name is 1 to 32 letters, digits or hyphens, and `tables` lists the first 50 that have room.
 - A mistake gets one line that begins with `! `. That includes a line over 1,024 bytes, or with a control character other than a tab.
-- A player is disconnected after 30 minutes without sending a line, or if they stop reading what they're sent.
+- A player is disconnected after 30 minutes without sending anything, or if their connection has backed up and they read nothing for a minute.
+- A player who falls more than 64 KB behind misses the older half of it, and gets a line that begins with `! ` in its place.

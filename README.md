@@ -55,4 +55,4 @@ Only tested:
 - The sums as they're written. Tests read the customs, questions and sums from the text of drawn games, and work each sum out.
 - That a seed deals what it always has, for 41 seeds at each size of table. The compiler checks that dealing uses nothing but the seed and the number of counters.
 - The commands and the rest of the text, with tables of three to five played against a plain model.
-- Players who act at once, drop out or stop reading, and forty full tables on the built server.
+- Players who act at once, drop out, fall behind or stop reading, and forty full tables on the built server.

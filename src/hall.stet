@@ -7,12 +7,20 @@ import ./game { Game, PlayerId }
 import ./journey { Journey, PartySize, Seed }
 import ./view
 
-const max_backlog = 64 << 10  // A player who falls further behind than this is disconnected.
+const max_backlog = 64 << 10  // A player who falls further behind than this misses some lines.
 const max_tables_listed = 50
 const output_added = tasks.Notify.new()
 
 // What a player has yet to be sent. If `is_last` is set, the connection ends after that.
 pub data Outbox { text: Text = "", is_last: Bool = false }
+
+// A full outbox loses its older half. It mustn't end the connection, since other players fill it.
+fn Outbox.add(edit self, lines: Str) {
+  @text.add(lines)
+  if @text.size <= max_backlog { return }
+  newest = @text.last_bytes(max_backlog / 2).cut('\n').1 else panic("every text ends a line")
+  @text = "! You fell behind, and missed some lines. Type look to catch up.\n{newest}"
+}
 
 data Player { outbox: Outbox = Outbox {}, table: TableName? = none }
 
@@ -65,8 +73,7 @@ pub fn Hall.take_outbox(edit self, id: PlayerId) -> Outbox {
 pub fn Hall.tell(edit self, edit tx: Tx, id: PlayerId, text: Str) {
   edit outbox = @players.at_to_edit(id).outbox
   if outbox.is_last { return }
-  outbox.is_last = outbox.text.size > max_backlog
-  outbox.text.add(if outbox.is_last { "! You fell too far behind.\n" } else { text })
+  outbox.add(text)
   tx.wake_all(doorbell(id))
 }
 

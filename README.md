@@ -41,7 +41,7 @@ Proved:
 - **Cords.** The cords before the inspector are just those that the counters chose, each at its counter's station, and a choice changes only when that counter makes another before the caravan passes. The count that's read from one is the exact number of matching llamas that passed there, in that game's caravan. What a group's words mean, and which trails a route takes, are only tested.
 - **Forks.** Of any group, the llamas on the two sides of a fork add up to those in the whole caravan.
 - **Customs.** The caravan keeps its road's customs, and questions are settled against just the routes that those customs allow. The wording of the customs is only tested.
-- **Questions.** The inspector never asks for just the llamas that one cord counted, and what's asked doesn't depend on the caravan. An answer is marked wrong exactly when it isn't the open question's true count.
+- **Questions.** The inspector never asks for just the llamas that one cord counted, and what's asked doesn't depend on the caravan. An answer is marked wrong exactly when it isn't the open question's true count. Only an answer closes a question or earns a mark.
 - **Turns.** Nobody reveals, passes or answers out of turn, and nobody reveals a cord whose counter is another player at the table. In your turn you can pass, answer, or reveal any of your cords that isn't out. The turn then goes to the next station that has a player, as it does if you leave.
 - **Mistakes.** A move that the game refuses changes nothing. That a mistyped line, or a refused `new` or `join`, changes nothing is only tested.
 - **Winning.** Every road that's dealt has a plan that fits its stations and their cords, and adds up to the number of each of the nine kinds, in any caravan that keeps the customs. That a road is found for each seed, and that the plan earns all 24 points, are only tested.

@@ -1,6 +1,6 @@
 // One table's game: who stands where, and what they may do. Nothing here makes text or waits.
 import ./arithmetic { Cord }
-import ./inspection { Inspection, Verdict }
+import ./inspection { Inspection, Mark, Verdict }
 import ./journey { Journey, PartySize, Seed }
 import ./llama { Group }
 import ./road { Tally, Trail }
@@ -57,6 +57,18 @@ pub type Game {
     identical(@journey, old @journey)
       and every seat, counter in old @counters { @counters[seat].choices == counter.choices }
   }
+
+  // Only an answer closes a question or earns a mark, and the questions stay as they were asked.
+  claim every method except [answer, start_again] { @marks() == (old self).marks() }
+  claim every method except [start_again] {
+    if (old @inspection) is some(was) {
+      @inspection is some(current) and current.questions == was.questions
+    }
+  }
+
+spec fn Game.marks(self) -> List<Mark> {
+  if @inspection is some(current) { current.marks } else { [] }
+}
 
 // Each cord is one of a counter's choices, at that counter's station, and each choice has its cord.
 pub spec fn are_chosen_by(cords: [Cord], counters: [Counter]) -> Bool {

@@ -51,7 +51,7 @@ Checked on every call:
 - Each question has at least one sum or difference that settles it. Each that's found is checked against every kind of llama on every route that the road allows. It's proved that none skips the check, and that one which passes uses only the table's cords and comes to the true count. So any caravan that keeps the customs and leaves the same counts on the cords has the same answers.
 
 Only tested:
-- That a way is found whenever one exists, that all of them are found, and so the points for a right answer and for the kinds. That no question's answer has to be 0.
+- That a way is found whenever one exists, that all of them are found, and so the points for a right answer and for the kinds. That the inspector asks five questions if the cords settle that many, and that no question's answer has to be 0.
 - The sums as they're written. Tests read the customs, questions and sums from the text of drawn games, and work each sum out.
 - That a seed deals what it always has, for 41 seeds at each size of table. The compiler checks that dealing uses nothing but the seed and the number of counters.
 - The commands and the rest of the text, with tables of three to five played against a plain model.

@@ -35,3 +35,25 @@ test "questions differ, and each takes at least two cords" (seed: u32) {
   expect questions.all(question => question.fewest_cords() >= 2)
   expect Set.of(questions.map(question => question.wanted)).size == questions.size
 }
+
+// Each of these three cords overlaps the others, so every answer needs a division.
+expect asked("gate brown/white, gate white/black, gate brown/black").size == 4
+
+test "the inspector asks five questions, or all that the cords settle" (seed: u32) {
+  var rng = random.new(seed)
+  possible = road.draw_road(edit rng).possible_llamas()
+  knotted = helpers.cords_for(helpers.crowded_tallies(2 + rng.below(6), edit rng))
+  counted = knotted.map(cord => possible.filter(animal => cord.tally.includes(animal)))
+
+  var askable = Set<List<Llama>>()
+  for trail in Trail.all {
+    for group in llama.groups {
+      wanted = Tally { trail, group }
+      animals = possible.filter(animal => wanted.includes(animal))
+      if animals.is_empty() or counted.has(animals) { continue }
+      if arithmetic.find_way(wanted, knotted, possible) is not none { askable.add(animals) }
+    }
+  }
+
+  expect choose_questions(knotted, possible, edit rng).size == min(askable.size, 5)
+}

@@ -4,8 +4,10 @@
 - **What may a cord total?** The spec gives only examples. Here a llama has one of three coats and one of three loads, and a cord totals any choice of coats with any choice of loads.
 - **What is "the whole caravan"?** Here it's the number of llamas of each of those nine kinds, and not the route that each took.
 - **What does "settle" mean?** Here cords settle a question if one formula over them gives its answer for every caravan that the road allows. Luck in the numbers, such as a cord that happens to hold 0, doesn't count.
-- **May a player come back?** The spec has no accounts. Here anyone who knows a table's name may take an empty station at it, with the cords that were left there.
-- **Does a seed have to be unguessable?** One that the server chooses is below a million, so that it's easy to pass on. A player who deals all of those, and compares the road and their own counts, could find it and so learn every count. Here that's allowed, since the players are on one side and no score is kept.
+- **May a player come back?** The spec has no accounts. Here anyone may take an empty station, with the cords that were left there, and `tables` gives a stranger the name. So a stranger can take a dropped player's place, read their counts and answer for the table. The alternative is a password for each table.
+- **May a table remove a player?** Here it can't, and neither turns nor `say` have a limit. A player who stays connected can hold the turn for good, or bury the game in messages, and the others can only leave. The alternative is a vote, or a clock on each turn.
+- **Will the server be open to people who mean harm?** Here nobody has a quota. The most tangled cords that were found take 55 ms to inspect, and every table waits meanwhile, so one person with 200 connections can pause the server for 2 s at a time. The alternative is a limit for each address, which could also shut out a classroom.
+- **Does a seed have to be unguessable?** One that the server chooses is below a million, so that it's easy to pass on. A player who deals all of those, and compares the road and their own counts, can find it in about a minute, and so learn every count. Here that's allowed, since the players are on one side, can `say` their counts anyway, and no score is kept. The alternative is a seed of up to 19 digits.
 
 ## Rules that must always hold
 1. My cord holds the exact count of the matching llamas that passed my station.
@@ -33,6 +35,6 @@
 - A seed is a whole number from 0 to 2^63 - 1. It's shown when the game ends.
 - Once a game is over, any of its players may start the next with `again`.
 - Commands and table names ignore case. A table's name is 1 to 32 letters, digits or hyphens, and `tables` lists the first 50 that have room.
-- A mistake gets one line that begins with `! `. That includes a line over 1,024 bytes, or with a control character other than a tab.
+- A blank line is ignored. A mistake gets one line that begins with `! `. That includes a line over 1,024 bytes, or with a control character other than a tab.
 - A player is disconnected after 30 minutes without sending anything, or if their connection has backed up and they read nothing for a minute.
 - A player who falls more than 64 KB behind misses the older half of it, and gets a line that begins with `! ` in its place.

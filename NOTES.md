@@ -7,7 +7,7 @@
 - **May a player come back?** The spec has no accounts. Here anyone may take an empty station, with the cords that were left there, and `tables` gives a stranger the name. So a stranger can take a dropped player's place, read their counts and answer for the table. The alternative is a password for each table.
 - **May a table remove a player?** Here it can't, and neither turns nor `say` have a limit. A player who stays connected can hold the turn for good, or bury the game in messages, and the others can only leave. The alternative is a vote, or a clock on each turn.
 - **Will the server be open to people who mean harm?** Here nobody has a quota. The most tangled cords that were found take 55 ms to inspect, and every table waits meanwhile, so one person with 200 connections can pause the server for 2 s at a time. The alternative is a limit for each address, which could also shut out a classroom.
-- **Does a seed have to be unguessable?** One that the server chooses is below a million, so that it's easy to pass on. A player who deals all of those, and compares the road and their own counts, can find it in about a minute, and so learn every count. Here that's allowed, since the players are on one side, can `say` their counts anyway, and no score is kept. The alternative is a seed of up to 19 digits.
+- **Does a seed have to be unguessable?** One that the server chooses is below a million, so that it's easy to pass on. A player who deals all of those, and compares the road and their own counts, can find it in one to eight minutes, and so learn every count. Here that's allowed, since the players are on one side, can `say` their counts anyway, and no score is kept. The alternative is a seed of up to 19 digits.
 
 ## Rules that must always hold
 1. My cord holds the exact count of the matching llamas that passed my station.

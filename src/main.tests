@@ -24,17 +24,34 @@ fn seat_three() {
 
 // Plays on until the first question, with cords that determine the whole caravan.
 fn plan_well() {
-  seat_three()
-  plan: List<(Text, List<Text>)> = [
+  follow_plan([
     ("ann", ["brown", "black", "brown wool", "black wool"]),
     ("bo", ["brown salt", "white salt", "black salt", "brown"]),
     ("cy", ["white", "white wool", "black", "brown wool"]),
-  ]
+  ])
+}
 
+// The same, with cords that leave some of it unknown.
+fn plan_simply() {
+  follow_plan([
+    ("ann", ["brown", "white", "black", "salt"]),
+    ("bo", ["salt", "white", "black", "brown"]),
+    ("cy", ["white salt", "white wool", "white maize", "all"]),
+  ])
+}
+
+fn follow_plan(plan: [(Text, List<Text>)]) {
+  seat_three()
   for (player, groups) in plan {
     for i, group in groups { _ = send(player, "cord {i + 1} {group}") }
     _ = send(player, "ready")
   }
+}
+
+// Reads a station's counts from a table of cords, as in "31 ? ? ?".
+fn counts_at(station: Str, text: Str) -> Text {
+  rows = text.lines().filter(line => line.starts_with("  {station}"))
+  rows.join(" ").words().filter(word => word == "?" or word.to_int() is not none).join(" ")
 }
 
 test "a question is asked, worked out in turns, and explained" with scenarios {
@@ -174,6 +191,21 @@ test "the game goes on when a counter drops out, and a newcomer takes over" with
       """)
     expect send("bo", "reveal gate2").starts_with("The ford reveals gate2, black: 33\n")
     expect send("di", "join cusco").contains("gate1  brown       31")
+  })
+}
+
+test "a player who dropped out can ask for their own station" with scenarios {
+  with_server(() => {
+    plan_simply()
+    close("bo")
+    close("cy")
+    expect send("di", "join cusco gate") == "! That station is taken.\n"
+    expect send("di", "join cusco ridge") == "! That road has no such station.\n"
+    expect send("di", "look").starts_with("! You aren't at a table.")
+
+    seen = send("di", "join cusco lake")
+    expect counts_at("lake", seen) == "8 13 9 63" and counts_at("ford", seen) == "? ? ? ?"
+    expect counts_at("ford", send("ed", "join cusco")) == "36 19 20 20"
   })
 }
 

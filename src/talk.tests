@@ -11,6 +11,7 @@ type Place = (Int, Int)
 
 type Line =
   | join
+  | join_at(Trail)
   | leave
   | cord(Place, Group)
   | ready
@@ -44,14 +45,20 @@ fn Model.end_turn(edit self) {
 // Returns false, and changes nothing, if the line is a mistake.
 fn Model.apply(edit self, id: PlayerId, line: Line) -> Bool {
   seat = @seats.find(id) else {
-    if line is not :join { return false }
-    @seats[@seats.find(none) else return false] = id
+    wanted = match line {
+      :join => @seats.find(none) else return false
+      :join_at(station) => @trip.stations.find(station) else return false
+      else => return false
+    }
+
+    if @seats[wanted] is not none { return false }
+    @seats[wanted] = id
     return true
   }
 
   has_turn = @stage == :asking and @turn == seat
   match line {
-    :join | :slip(_) => return false
+    :join | :join_at(_) | :slip(_) => return false
     :leave => {
       @seats[seat] = none
       @ready.swap_remove(seat)
@@ -127,6 +134,7 @@ fn Model.check_look(self, viewer: Int, text: Str) {
 fn Model.spell(self, id: PlayerId, line: Line, is_brief: Bool) -> Text {
   match line {
     :join => "join cusco"
+    :join_at(station) => "join cusco {station}"
     :leave => "leave"
     :cord(place, group) => "cord {@name(id, place, is_brief)} {group.label()}"
     :ready => "ready"
@@ -162,9 +170,11 @@ fn Model.draw(self, edit rng: random.Rng) -> (PlayerId, Line) {
 
   id = rng.below(@seats.size + 1)
   places = @draw_places(@seats.find(id) else 0, edit rng)
-  line: Line = match rng.below(16) {
+  station = Trail.all[rng.below(Trail.all.size)]
+  line: Line = match rng.below(17) {
     0 => if @seats.count(it => it is not none) > 1 { :leave } else { :join }
-    1 | 2 => :join
+    1 => :join
+    2 | 13 => :join_at(station)
     3 => :cord(places[0], group)
     4 | 5 => :ready
     6 | 7 | 8 => :pass

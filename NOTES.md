@@ -4,7 +4,6 @@
 - **What may a cord total?** The spec gives only examples. Here a llama has one of three coats and one of three loads, and a cord totals any choice of coats with any choice of loads.
 - **What is "the whole caravan"?** Here it's the number of llamas of each of those nine kinds, and not the route that each took.
 - **What does "settle" mean?** Here cords settle a question if one formula over them gives its answer for every caravan that the road allows. Luck in the numbers, such as a cord that happens to hold 0, doesn't count.
-- **May a player come back?** The spec has no accounts. Here anyone may take an empty station, with the cords that were left there, and `tables` gives a stranger the name. So a stranger can take a dropped player's place, read their counts and answer for the table. The alternative is a password for each table.
 - **May a table remove a player?** Here it can't, and neither turns nor `say` have a limit. A player who stays connected can hold the turn for good, or bury the game in messages, and the others can only leave. The alternative is a vote, or a clock on each turn.
 - **Will the server be open to people who mean harm?** Here nobody has a quota. The most tangled cords that were found take 55 ms to inspect, and every table waits meanwhile, so one person with 200 connections can pause the server for 2 s at a time. The alternative is a limit for each address, which could also shut out a classroom.
 - **Does a seed have to be unguessable?** One that the server chooses is below a million, so that it's easy to pass on. A player who deals all of those, and compares the road and their own counts, can find it in one to eight minutes, and so learn every count. Here that's allowed, since the players are on one side, can `say` their counts anyway, and no score is kept. The alternative is a seed of up to 19 digits.
@@ -24,7 +23,8 @@
 ## Other rules
 - Three counters have four cords each. Four or five have three each.
 - At each fork, one coat or load never takes one side. Everyone is told, and a sum may rely on it.
-- A newcomer takes the first empty station along the road. A table is cleared when its last player leaves.
+- Anyone may take an empty station, and there are no passwords. A newcomer who names none takes the first along the road. It's a mistake to name one that's taken, or that the road doesn't have.
+- A table is cleared when its last player leaves.
 - The caravan passes when every station has a player who is ready, with every cord chosen. Changing a cord or leaving takes back that player's `ready`, and nobody else's.
 - Everyone sees what every cord totals.
 - Turns go along the road, from the first station. Revealing, passing and answering each end a turn, and one turn may reveal several cords.
@@ -34,7 +34,7 @@
 - After an answer, the six shortest ways that have no cord to spare are shown, with a count of any others.
 - A seed is a whole number from 0 to 2^63 - 1. It's shown when the game ends.
 - Once a game is over, any of its players may start the next with `again`.
-- Commands and table names ignore case. A table's name is 1 to 32 letters, digits or hyphens, and `tables` lists the first 50 that have room.
+- Commands, table names and station names ignore case. A table's name is 1 to 32 letters, digits or hyphens, and `tables` lists the first 50 that have room.
 - A blank line is ignored. A mistake gets one line that begins with `! `. That includes a line over 1,024 bytes, or with a control character other than a tab.
 - A player is disconnected after 30 minutes without sending anything, or if their connection has backed up and they read nothing for a minute.
 - A player who falls more than 64 KB behind misses the older half of it, and gets a line that begins with `! ` in its place.

@@ -33,6 +33,10 @@ Talk with `say`, choose each cord as in `cord 1 brown` or `cord 2 white/black wo
 
 Each of five questions is worth up to 3 points, and each of the nine kinds of llama that your cords determine is worth 1. Every road has a plan that makes all 24 possible.
 
+## When a player drops out
+
+The game goes on without them. `join TABLE STATION`, as in `join cusco lake`, takes just that station if it's empty, with the cords that were left there.
+
 ## What's proved, checked and tested
 
 The proofs are about one table's game, for calls that return. Reading a typed line, finding the sender's table and sending each player the right text are only tested.
@@ -43,6 +47,7 @@ Proved:
 - **Customs.** The caravan keeps its road's customs, and questions are settled against just the routes that those customs allow. The wording of the customs is only tested.
 - **Questions.** The inspector never asks for just the llamas that one cord counted, and what's asked doesn't depend on the caravan. An answer is marked wrong exactly when it isn't the open question's true count. Only an answer closes a question or earns a mark.
 - **Turns.** Nobody reveals, passes or answers out of turn, and nobody reveals a cord whose counter is another player at the table. In your turn you can pass, answer, or reveal any of your cords that isn't out. The turn then goes to the next station that has a player, as it does if you leave.
+- **Stations.** A player who asks for an empty station gets just that one, and nobody is given one that's taken. Leaving or taking a station changes no cord, count, question or mark.
 - **Mistakes.** A move that the game refuses changes nothing. That a mistyped line, or a refused `new` or `join`, changes nothing is only tested.
 - **Winning.** Every road that's dealt has a plan that fits its stations and their cords, and adds up to the number of each of the nine kinds, in any caravan that keeps the customs. That a road is found for each seed, and that the plan earns all 24 points, are only tested.
 - **Hidden counts.** Until the game is over, nothing that src/view.stet writes about it depends on a count, except the reader's own, those that are revealed, and a verdict's answer and listed sums. Nor does it depend on the seed, except through the road, the caravan and the questions that the seed dealt. That the reason for a refusal, and the few lines in src/hall.stet, give nothing away is only tested. Timing isn't covered, and a seed that the server chose can be found by trying them all (see NOTES.md).

@@ -23,7 +23,7 @@ pub type Move =
 pub type Command =
   | new(name: TableName, counters: PartySize, seed: Seed?)
   | tables
-  | join(name: TableName)
+  | join(name: TableName, station: Trail?)
   | look
   | play(Move)
   | say(message: Text)
@@ -35,7 +35,7 @@ pub type Command =
 pub table Verb | usage: Str                  | purpose: Str {
   new          | "new TABLE COUNTERS [SEED]" | "start a table for 3 to 5 counters"
   tables       | "tables"                    | "list the tables that have an empty station"
-  join         | "join TABLE"                | "take an empty station at a table"
+  join         | "join TABLE [STATION]"      | "take an empty station at a table"
   look         | "look"                      | "see the road and the cords"
   cord         | "cord NUMBER GROUP"         | "choose what one of your cords will total"
   ready        | "ready"                     | "let the caravan come, once everyone is ready"
@@ -85,7 +85,8 @@ fn parse_arguments(verb: Verb, text: Str) -> Command? fails BadLine {
       :new(parse_name(name), try parse_party_size(counters), try parse_seed(seed))
     }
     (:tables, []) => :tables
-    (:join, [name]) => :join(parse_name(name))
+    (:join, [name]) => :join(parse_name(name), none)
+    (:join, [name, station]) => :join(parse_name(name), try Trail.from_name(station))
     (:look, []) => :look
     (:cord, [name, _, ..]) => {
       cord = try parse_cord_name(name)

@@ -13,6 +13,8 @@ expect parse("cord 1 pink") fails :bad_group
 expect parse("say  Hola, ñusta!") == :say("Hola, ñusta!")
 expect parse("new cusco {each("2", "6", "x", "")}") fails :misused(:new)
 expect parse("join {each("a/b", "a".repeat(33))}") fails :bad_table_name
+expect parse("join Cusco LAKE") == :join("cusco", :lake)
+expect parse("join cusco {each("market", "lake1", "ford lake")}") fails :misused(:join)
 expect parse("reveal{each("", " 1 x")}") fails :misused(:reveal)
 expect parse("answer {each("-1", "1.5", "1 2", "99999999999999999999")}") fails :misused(:answer)
 expect parse("say") fails :misused(:say)

@@ -99,16 +99,18 @@ pub spec fn is_next(next: Int, seat: Int, counters: [Counter]) -> Bool {
     }
 }
 
-pub table Foul   | reason: Str {
-  table_full     | "Every station at that table is taken."
-  no_such_cord   | "There's no such cord. Type look to see them."
-  not_your_cord  | "That cord is another counter's."
-  cords_unchosen | "Choose a group for each of your cords first."
-  already_passed | "The caravan has already passed."
-  no_question    | "The inspector isn't asking anything now."
-  out_of_turn    | "It isn't your turn."
-  already_shown  | "That cord has already been revealed."
-  not_over       | "This game isn't over yet."
+pub table Foul    | reason: Str {
+  table_full      | "Every station at that table is taken."
+  station_taken   | "That station is taken."
+  no_such_station | "That road has no such station."
+  no_such_cord    | "There's no such cord. Type look to see them."
+  not_your_cord   | "That cord is another counter's."
+  cords_unchosen  | "Choose a group for each of your cords first."
+  already_passed  | "The caravan has already passed."
+  no_question     | "The inspector isn't asking anything now."
+  out_of_turn     | "It isn't your turn."
+  already_shown   | "That cord has already been revealed."
+  not_over        | "This game isn't over yet."
 }
 
 // A cord as a player names it. With no station, it's one of their own.
@@ -135,11 +137,25 @@ pub fn Game.seat_of(self, player: PlayerId) -> Int {
     else panic("the player is at this table")
 }
 
-// Gives the player the first empty station, with whatever cords were left there.
-pub fn Game.sit_down(edit self, player: PlayerId) -> Int {
-  claim succeeds == any counter in old @counters { counter.player is none }
+pub fn Game.seat_at(self, station: Trail) -> Int {
+  @journey.stations.find(station) else fail Foul.no_such_station
+}
+
+// Gives the player that station, or else the first empty one, with whatever cords were left there.
+pub fn Game.sit_down(edit self, player: PlayerId, station: Trail? = none) -> Int {
+  claim if station is some(wanted) {
+    succeeds == (@journey.stations.find(wanted) is some(at) and (old @counters)[at].player is none)
+      and if succeeds { @counters[result].station == wanted }
+  } else {
+    succeeds == (any counter in old @counters { counter.player is none })
+      and if succeeds {
+        (old @counters).find_where(counter => counter.player is none) == result
+      }
+  }
+
+  // Nobody is displaced, and no cord, question or mark changes.
   claim if succeeds {
-    (old @counters).find_where(counter => counter.player is none) == result
+    (old @counters)[result].player is none
       and @counters
         == (old @counters).with_item_at(result, Counter { ..(old @counters)[result], player })
       and identical(@inspection, old @inspection)
@@ -148,7 +164,13 @@ pub fn Game.sit_down(edit self, player: PlayerId) -> Int {
   // A newcomer takes nobody's turn.
   claim if (old @counters)[old @turn].player is not none { @turn == old @turn }
 
-  seat = @counters.find_where(counter => counter.player is none) else fail Foul.table_full
+  seat = if station is some(wanted) {
+    @seat_at(wanted)
+  } else {
+    @counters.find_where(counter => counter.player is none) else fail Foul.table_full
+  }
+
+  if @counters[seat].player is not none { fail Foul.station_taken }
   @counters[seat].player = player
 
   // If everyone had left, the turn was left with an empty station.

@@ -5,6 +5,7 @@ import tasks
 import ./command { Command, Move, TableName }
 import ./game { Game, PlayerId }
 import ./journey { Journey, PartySize, Seed }
+import ./road { Trail }
 import ./view
 
 const max_backlog = 64 << 10  // A player who falls further behind than this misses some lines.
@@ -94,7 +95,7 @@ pub fn Hall.run(edit self, edit tx: Tx, id: PlayerId, order: Command) {
   match order {
     :new(name, counters, seed) => @open_table(edit tx, id, name, counters, seed)
     :tables => @tell(edit tx, id, @vacancies())
-    :join(name) => @sit_down(edit tx, id, name)
+    :join(name, station) => @sit_down(edit tx, id, name, station)
     :look => {
       (name, seat) = @place_of(id)
       @tell(edit tx, id, view.look(@games.at(name), seat))
@@ -188,14 +189,14 @@ fn Hall.open_table(
 ) {
   if @games.has(name) { fail Refusal.name_taken }
   @games.put(name, Game(Journey(counters, seed else fresh_seed())))
-  @sit_down(edit tx, id, name)
+  @sit_down(edit tx, id, name, none)
 }
 
-fn Hall.sit_down(edit self, edit tx: Tx, id: PlayerId, name: TableName) {
+fn Hall.sit_down(edit self, edit tx: Tx, id: PlayerId, name: TableName, station: Trail?) {
   if @players.at(id).table is not none { fail Refusal.seated }
   edit state = @games.get_to_edit(name) else fail Refusal.no_such_table
   others = state.players()
-  seat = state.sit_down(id)
+  seat = state.sit_down(id, station)
   @players.at_to_edit(id).table = name
 
   for other in others { @tell(edit tx, other, view.arrival(@games.at(name), seat)) }

@@ -9,7 +9,7 @@ type Action = join | leave | look | plan | show(Position) | pass | answer | agai
 
 fn commands(action: Action, edit rng: random.Rng) -> List<Command> {
   match action {
-    :join => [:new("cusco", 3, rng.below(100)), :join("cusco")]
+    :join => [:new("cusco", 3, rng.below(100)), :join("cusco", none)]
     :leave => [:leave]
     :look => [:look]
     :plan => {
@@ -63,7 +63,11 @@ test "new and again deal the journey of the seed that's given" (first: Seed, sec
   var state = Hall {}, tx = Tx.for_test()
   for id in 0..counters {
     _ = state.arrive(edit tx)
-    state.run(edit tx, id, if id == 0 { :new("cusco", counters, first) } else { :join("cusco") })
+    state.run(
+      edit tx,
+      id,
+      if id == 0 { :new("cusco", counters, first) } else { :join("cusco", none) },
+    )
   }
 
   expect state.games.at("cusco").journey.value == Journey(counters, first)
@@ -111,7 +115,7 @@ fn hall_for(take trip: Journey) -> Hall {
 // A whole game, with drop-outs and mistakes, by whoever the generator picks.
 fn draw_session(trip: Journey, edit rng: random.Rng) -> List<(PlayerId, Command)> {
   counters = trip.stations.size
-  var session = List.filled_by(counters, id => (id, Command.join("cusco")))
+  var session = List.filled_by(counters, id => (id, Command.join("cusco", none)))
   for id in 0..counters {
     for number in 1..=trip.cords_each {
       kind = llama.kinds[rng.below(9)]
@@ -127,7 +131,7 @@ fn draw_session(trip: Journey, edit rng: random.Rng) -> List<(PlayerId, Command)
     name = CordName { station, number: 1 + rng.below(4) }
     order: Command = match rng.below(12) {
       0 => :leave
-      1 => :join("cusco")
+      1 => :join("cusco", none)
       2 => :tables
       3 | 4 => :look
       5 => :play(:pass)

@@ -366,3 +366,51 @@ test "a player who is slow to read keeps their station and their cords, whatever
     expect send("bo", "say Yes") == "<ford> Yes\n"
   })
 }
+
+// Has ann, at the gate, call a station. Returns when that was.
+fn gate_calls(station: Str) -> MonotonicTime {
+  _ = receive("ann")
+  called = Clock.monotonic()
+  expect write_bytes("ann", "call {station}\n", 1s).bytes().utf8_lossy()
+    == "The gate calls the {station.lower_ascii()}, who has 60 seconds to press Enter.\n"
+  called
+}
+
+fn wait_until(time: MonotonicTime) {
+  expect Clock.monotonic() <= time
+  wait(time - Clock.monotonic())
+}
+
+// Like `receive`, but it lets almost no time pass.
+fn glance(player: Str) -> Text { write_bytes(player, "", 10ms).bytes().utf8_lossy() }
+
+test "a table goes on without a player who doesn't answer a call" with scenarios {
+  with_server(() => {
+    plan_simply()
+    _ = send("ann", "reveal 1")
+    called = gate_calls("ford")
+    for player in ["bo", "cy"] {
+      expect receive(player)
+        .ends_with("The gate calls the ford, who has 60 seconds to press Enter.\n")
+    }
+
+    wait_until(called + 58s)
+    expect send("cy", "pass") == "! It isn't your turn.\n"
+    wait_until(called + 59.9s)
+    expect glance("ann") == ""
+
+    wait_until(called + 60s)
+    news = "The ford didn't answer.\nThe counter at the ford leaves.\n"
+    expect glance("ann") == "{news}It's the lake's turn.\n"
+    expect glance("cy").starts_with("{news}Your turn: ")
+    expect glance("bo") == """
+      The ford didn't answer.
+      You leave the table.
+      Type "join cusco ford" to come back.
+
+      """
+    expect send("cy", "look").contains(" 31  revealed\n")
+    expect send("cy", "reveal ford4").starts_with("The lake reveals ford4, brown: 20\n")
+    expect counts_at("ford", send("bo", "join cusco ford")) == "36 19 20 20"
+  })
+}

@@ -19,6 +19,7 @@ type Line =
   | pass
   | answer
   | again(Size)
+  | call(Trail)
   | slip(Text)
 
 type Stage = planning | asking | over
@@ -31,6 +32,7 @@ type Model {
   ready: Set<Int> = Set(),
   shown: Set<Place> = Set(),
   turn: Int = 0,
+  calls: Map<PlayerId, Duration> = Map(),  // how long each called player has left, oldest first
 }
 
 fn Model.places_at(self, seat: Int) -> List<Place> {
@@ -40,6 +42,10 @@ fn Model.places_at(self, seat: Int) -> List<Place> {
 fn Model.end_turn(edit self) {
   taken = List.filled_by(@seats.size, seat => seat).filter(seat => @seats[seat] is not none)
   @turn = taken.first_where(seat => seat > @turn) else taken[0]
+}
+
+fn Model.station_of(self, id: PlayerId) -> Trail {
+  @trip.stations[@seats.find(id) else panic("the player is seated")]
 }
 
 // Returns false, and changes nothing, if the line is a mistake.
@@ -88,7 +94,12 @@ fn Model.apply(edit self, id: PlayerId, line: Line) -> Bool {
     }
     :again(seed) => {
       if @stage != :over { return false }
-      self = Model { trip: Journey(@seats.size, seed), seats: @seats }
+      self = Model { trip: Journey(@seats.size, seed), seats: @seats, calls: @calls }
+    }
+    :call(station) => {
+      called = @seats[@trip.stations.find(station) else return false] else return false
+      if called == id or @calls.has(called) { return false }
+      @calls[called] = 60s
     }
   }
 
@@ -142,6 +153,7 @@ fn Model.spell(self, id: PlayerId, line: Line, is_brief: Bool) -> Text {
     :pass => "pass"
     :answer => "answer 7"
     :again(seed) => "again {seed}"
+    :call(station) => "call {station}"
     :slip(text) => text
   }
 }
@@ -171,8 +183,11 @@ fn Model.draw(self, edit rng: random.Rng) -> (PlayerId, Line) {
   id = rng.below(@seats.size + 1)
   places = @draw_places(@seats.find(id) else 0, edit rng)
   station = Trail.all[rng.below(Trail.all.size)]
-  line: Line = match rng.below(17) {
-    0 => if @seats.count(it => it is not none) > 1 { :leave } else { :join }
+
+  // The model has just the one table, so it mustn't be cleared.
+  will_another_stay = @seats.any(it => it is some(other) and other != id and not @calls.has(other))
+  line: Line = match rng.below(21) {
+    0 => if will_another_stay { :leave } else { :join }
     1 => :join
     2 | 13 => :join_at(station)
     3 => :cord(places[0], group)
@@ -182,6 +197,7 @@ fn Model.draw(self, edit rng: random.Rng) -> (PlayerId, Line) {
     10 => :again(rng.below(1000))
     11 => :slip(rng.choice(["new cusco 3", "join puno", "answer", "cord 1 pink"]) else "")
     12 => if @seats.has(id) { :slip("new puno 4") } else { :slip("say hola") }
+    14..=17 => :call(station)
     else => :show(places)
   }
 
@@ -198,9 +214,57 @@ fn Model.draw_places(self, seat: Int, edit rng: random.Rng) -> List<Place> {
 // Runs a line, and returns what each of the players is sent.
 fn type_line(id: PlayerId, line: Str, players: Size) -> List<Text> {
   run_line(id, line)
+  take_outboxes(players)
+}
+
+fn take_outboxes(players: Size) -> List<Text> {
   List.filled_by(players, player => {
     shared_state.change(Shared, (state, _) => state.take_outbox(player)).text
   })
+}
+
+// Like `type_line`, but first checks, and leaves out, the news that the line has answered a call.
+fn Model.enter(edit self, id: PlayerId, line: Str, players: Size) -> List<Text> {
+  var heard = type_line(id, line, players)
+  if not @calls.has(id) { return heard }
+  @calls.retain((called, _) => called != id)
+  news = "The {@station_of(id)} is here.\n"
+  for player in @seats.filter_map(it => it) {
+    expect heard[player].starts_with(news)
+    heard[player] = heard[player].trim_prefix(news)
+  }
+
+  heard
+}
+
+// Lets time pass while nobody types, and checks that just the calls that have had 60 seconds end.
+fn Model.pause(edit self, time: Duration, players: Size) {
+  expect tasks.sleep(time) is :woke
+  var expected = List.filled(players, List<Text>())
+  for id in @calls.keys() {
+    @calls[id] -= time
+    if @calls[id] > 0s { continue }
+    station = @station_of(id)
+    expect @apply(id, :leave)
+    expected[id].append([
+      "The {station} didn't answer.",
+      "You leave the table.",
+      "Type \"join cusco {station}\" to come back.",
+    ])
+    for other in @seats.filter_map(it => it) {
+      expected[other].append([
+        "The {station} didn't answer.",
+        "The counter at the {station} leaves.",
+      ])
+    }
+  }
+
+  @calls.retain((_, left) => left > 0s)
+  for player, text in take_outboxes(players) {
+    news =
+      text.lines().filter(it => not it.contains(" turn") and not it.starts_with("You may also"))
+    expect news.join("\n") == expected[player].join("\n")
+  }
 }
 
 // Returns how many games were finished.
@@ -216,8 +280,13 @@ fn play_against_model(counters: journey.PartySize, seed: u32, line_count: Size) 
   var rng = random.new(seed), finished = 0
   model.seats[0] = 0
   for _ in 0..line_count {
+    // Some of these add up to just under 60 seconds, and some to just over.
+    if rng.below(8) == 0 {
+      model.pause([19.99s, 20.01s, 40.02s, 59.99s, 60.01s][rng.below(5)], players)
+    }
+
     (id, line) = model.draw(edit rng)
-    heard = type_line(id, model.spell(id, line, rng.below(2) == 0), players)
+    heard = model.enter(id, model.spell(id, line, rng.below(2) == 0), players)
     if model.apply(id, line) {
       expect heard.all(text => not text.starts_with("! "))
       for player, text in heard {
@@ -243,7 +312,7 @@ fn play_against_model(counters: journey.PartySize, seed: u32, line_count: Size) 
 
     viewer = rng.below(counters)
     if model.seats[viewer] is some(player) {
-      model.check_look(viewer, type_line(player, "look", players)[player])
+      model.check_look(viewer, model.enter(player, "look", players)[player])
     }
   }
 

@@ -4,7 +4,6 @@
 - **What may a cord total?** The spec gives only examples. Here a llama has one of three coats and one of three loads, and a cord totals any choice of coats with any choice of loads.
 - **What is "the whole caravan"?** Here it's the number of llamas of each of those nine kinds, and not the route that each took.
 - **What does "settle" mean?** Here cords settle a question if one formula over them gives its answer for every caravan that the road allows. Luck in the numbers, such as a cord that happens to hold 0, doesn't count.
-- **May a table remove a player?** Here it can't, and neither turns nor `say` have a limit. A player who stays connected can hold the turn for good, or bury the game in messages, and the others can only leave. The alternative is a vote, or a clock on each turn.
 - **Will the server be open to people who mean harm?** Here nobody has a quota. The most tangled cords that were found take 55 ms to inspect, and every table waits meanwhile, so one person with 200 connections can pause the server for 2 s at a time. The alternative is a limit for each address, which could also shut out a classroom.
 - **Does a seed have to be unguessable?** One that the server chooses is below a million, so that it's easy to pass on. A player who deals all of those, and compares the road and their own counts, can find it in one to eight minutes, and so learn every count. Here that's allowed, since the players are on one side, can `say` their counts anyway, and no score is kept. The alternative is a seed of up to 19 digits.
 
@@ -17,8 +16,10 @@
 6. Every road can be won: some choice of cords determines the whole caravan.
 7. The same seed and number of counters give the same road and the same caravan.
 8. Until the game ends, I'm sent no count but my own, those that are revealed, and those in the verdict on an answer. Nor am I sent a seed that the server chose.
-9. A mistake changes nothing.
-10. While I keep reading, nothing that another player sends can cost me my station.
+9. A mistake changes nothing, except that it answers a call to me.
+10. While I keep reading, and send a line within 60 seconds of each call to me, nothing that another player sends can cost me my station.
+11. A silent player never holds us up for more than 60 seconds after we call them.
+12. Calling, being timed out and coming back never change a cord, a count, a question or a mark.
 
 ## Other rules
 - Three counters have four cords each. Four or five have three each.
@@ -29,12 +30,17 @@
 - Everyone sees what every cord totals.
 - Turns go along the road, from the first station. Revealing, passing and answering each end a turn, and one turn may reveal several cords.
 - An empty station's turn is skipped, and whoever has the turn may reveal its cords, as in `reveal ford2`.
+- Any seated player may call another at any stage, in or out of turn. It uses no turn, and takes back no `ready`. It's a mistake to call yourself, an empty station, a place with no station, or a player who is already being called.
+- A call is to a player. It ends if their connection does, and never touches whoever takes the station next. It outlasts the caller's leaving, and `again`, after which its lines name the player's new station. Several players may be called at once, each with their own 60 seconds.
+- Only a whole line answers a call, and one that's too long does so when it ends.
+- A player who is timed out is told how to come back even if they were the last, and so the table has been cleared.
+- A player who answers calls can't be removed, and neither turns nor `say` have a limit.
 - The inspector never asks for a count that the road's customs make 0. If the cords settle fewer than five questions, the points for the rest are lost.
 - A few questions need more than adding and subtracting, as in `(gate1 + gate2 - gate3) / 2`.
 - After an answer, the six shortest ways that have no cord to spare are shown, with a count of any others.
 - A seed is a whole number from 0 to 2^63 - 1. It's shown when the game ends.
 - Once a game is over, any of its players may start the next with `again`.
 - Commands, table names and station names ignore case. A table's name is 1 to 32 letters, digits or hyphens, and `tables` lists the first 50 that have room.
-- A blank line is ignored. A mistake gets one line that begins with `! `. That includes a line over 1,024 bytes, or with a control character other than a tab.
+- A blank line does nothing but answer a call. A mistake gets one line that begins with `! `. That includes a line over 1,024 bytes, or with a control character other than a tab.
 - A player is disconnected after 30 minutes without sending anything, or if their connection has backed up and they read nothing for a minute.
 - A player who falls more than 64 KB behind misses the older half of it, and gets a line that begins with `! ` in its place.

@@ -33,9 +33,11 @@ Talk with `say`, choose each cord as in `cord 1 brown` or `cord 2 white/black wo
 
 Each of five questions is worth up to 3 points, and each of the nine kinds of llama that your cords determine is worth 1. Every road has a plan that makes all 24 possible.
 
-## When a player drops out
+## When a player goes silent or drops out
 
-The game goes on without them. `join TABLE STATION`, as in `join cusco lake`, takes just that station if it's empty, with the cords that were left there.
+`call STATION`, as in `call ford`, gives that player 60 seconds to press Enter. Any line will do. If none comes, the game goes on as if they'd typed `leave`, and they stay connected. The seconds run from the call, whether or not it has been read, so a player whose client is far behind can lose their station to a call that they haven't seen.
+
+`join TABLE STATION`, as in `join cusco lake`, takes just that station if it's empty, with the cords that were left there.
 
 ## What's proved, checked and tested
 

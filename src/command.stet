@@ -27,6 +27,7 @@ pub type Command =
   | look
   | play(Move)
   | say(message: Text)
+  | call(station: Trail)
   | leave
   | rules
   | help
@@ -44,6 +45,7 @@ pub table Verb | usage: Str                  | purpose: Str {
   answer       | "answer COUNT"              | "answer for the whole table, on your turn"
   again        | "again [SEED]"              | "start a new road, once the game is over"
   say          | "say MESSAGE"               | "talk to your table"
+  call         | "call STATION"              | "give a silent player 60 seconds to answer"
   leave        | "leave"                     | "give up your station"
   rules        | "rules"                     | "learn how to play"
   help         | "help"                      | "list these commands"
@@ -103,6 +105,7 @@ fn parse_arguments(verb: Verb, text: Str) -> Command? fails BadLine {
     (:again, []) => :play(:again(none))
     (:again, [seed]) => :play(:again(try parse_seed(seed)))
     (:say, [_, ..]) => :say(text)
+    (:call, [station]) => :call(try Trail.from_name(station))
     (:leave, []) => :leave
     (:rules, []) => :rules
     (:help, []) => :help

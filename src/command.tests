@@ -18,6 +18,8 @@ expect parse("join cusco {each("market", "lake1", "ford lake")}") fails :misused
 expect parse("reveal{each("", " 1 x")}") fails :misused(:reveal)
 expect parse("answer {each("-1", "1.5", "1 2", "99999999999999999999")}") fails :misused(:answer)
 expect parse("say") fails :misused(:say)
+expect parse("call FORD") == :call(:ford)
+expect parse("call {each("", "market", "ford lake")}") fails :misused(:call)
 expect parse("dance") fails :unknown_verb
 expect parse("say a{each("\r", "\u{1b}[2J", "\u{9b}", "\u{202e}")}b") fails :not_text
 expect parse([0xff]) fails :not_text

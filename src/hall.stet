@@ -1,6 +1,6 @@
 // The state that all connections share: who is here, their tables, and what each has yet to be
 // sent. A change runs on a draft, so one that fails or panics leaves everything as it was.
-import shared_state { SharedState, Table, Tx, Visitor }
+import shared_state { KeyQueue, SharedState, Table, Tx, Visitor }
 import tasks
 import ./command { Command, Move, TableName }
 import ./game { Game, PlayerId }
@@ -10,7 +10,9 @@ import ./view
 
 const max_backlog = 64 << 10  // A player who falls further behind than this misses some lines.
 const max_tables_listed = 50
+const time_to_answer = 60s
 const output_added = tasks.Notify.new()
+pub const call_made = tasks.Notify.new()
 
 // What a player has yet to be sent. If `is_last` is set, the connection ends after that.
 pub data Outbox { text: Text = "", is_last: Bool = false }
@@ -23,7 +25,13 @@ fn Outbox.add(edit self, lines: Str) {
   @text = "! You fell behind, and missed some lines. Type look to catch up.\n{newest}"
 }
 
-data Player { outbox: Outbox = Outbox {}, table: TableName? = none }
+data Player {
+  outbox: Outbox = Outbox {},
+  table: TableName? = none,
+  deadline: MonotonicTime? = none,  // when they have to answer by, if they're being called
+}
+
+pub data Call { player: PlayerId, deadline: MonotonicTime }
 
 pub shared port Shared = SharedState<Hall>
 
@@ -31,6 +39,7 @@ pub shared port Shared = SharedState<Hall>
 pub type Hall {
   players: Table<PlayerId, Player> = Table(),
   games: Table<TableName, Game> = Table(),
+  called: KeyQueue<PlayerId> = KeyQueue(),  // the players who have a deadline, soonest first
   next_id: PlayerId = 0,
 }
 
@@ -39,11 +48,15 @@ pub table Refusal | reason: Str {
   not_seated      | "You aren't at a table. Start one with new, or join one."
   name_taken      | "There's already a table of that name."
   no_such_table   | "There's no table of that name."
+  calling_self    | "That's your own station."
+  nobody_there    | "Nobody is at that station."
+  already_called  | "That counter is already being called."
 }
 
 fn Hall.visit_tables(edit self, edit visitor: Visitor) {
   @players.visit(edit visitor)
   @games.visit(edit visitor)
+  @called.visit(edit visitor)
 }
 
 pub fn new() -> SharedState<Hall> { shared_state.new(Hall {}, Hall.visit_tables) }
@@ -105,11 +118,8 @@ pub fn Hall.run(edit self, edit tx: Tx, id: PlayerId, order: Command) {
       (name, seat) = @place_of(id)
       @tell_table(edit tx, name, "<{@games.at(name).counters[seat].station}> {message}\n")
     }
-    :leave => {
-      (name, _) = @place_of(id)
-      @stand_up(edit tx, id, name)
-      @tell(edit tx, id, "You leave the table.\n")
-    }
+    :call(station) => @call(edit tx, id, station, Clock.monotonic())
+    :leave => @leave(edit tx, id, @place_of(id).0)
     :rules => @tell(edit tx, id, view.rules)
     :help => @tell(edit tx, id, command.help())
     :quit => {
@@ -158,6 +168,52 @@ fn Hall.play(edit self, edit tx: Tx, id: PlayerId, move: Move) {
   }
 }
 
+fn Hall.call(edit self, edit tx: Tx, caller: PlayerId, station: Trail, now: MonotonicTime) {
+  (name, seat) = @place_of(caller)
+  state = @games.at(name)
+  id = state.counters[state.seat_at(station)].player else fail Refusal.nobody_there
+  if id == caller { fail Refusal.calling_self }
+  if @is_called(id) { fail Refusal.already_called }
+
+  @players.at_to_edit(id).deadline = now + time_to_answer
+  @called.push_back(id)
+  tx.wake_all(call_made)
+  @tell_table(edit tx, name, view.call(state, seat, station, time_to_answer.seconds()))
+}
+
+pub fn Hall.is_called(self, id: PlayerId) -> Bool { @players.at(id).deadline is not none }
+
+pub fn Hall.oldest_call(self) -> Call? {
+  player = try @called.first()
+  Call { player, deadline: @players.at(player).deadline else panic("a call has a deadline") }
+}
+
+// Notes that the player has sent a line, which answers any call to them.
+pub fn Hall.hear_from(edit self, edit tx: Tx, id: PlayerId) {
+  if not @is_called(id) { return }
+  name = @players.at(id).table else panic("a call ends when its player stands up")
+  @end_call(id)
+  state = @games.at(name)
+  @tell_table(edit tx, name, view.presence(state, state.seat_of(id)))
+}
+
+// Makes the player leave their table, if they should have answered a call by now.
+pub fn Hall.time_out(edit self, edit tx: Tx, id: PlayerId, now: MonotonicTime) {
+  if not (@players.get(id)?.deadline is some(deadline) and deadline <= now) { return }
+  name = @players.at(id).table else panic("a call ends when its player stands up")
+  state = @games.at(name)
+  seat = state.seat_of(id)
+  way_back = view.way_back(name, state, seat)
+  @tell_table(edit tx, name, view.silence(state, seat))
+  @leave(edit tx, id, name)
+  @tell(edit tx, id, way_back)
+}
+
+pub fn Hall.end_call(edit self, id: PlayerId) {
+  @called.remove(id)
+  if edit @players.get_to_edit(id) is some(player) { player.deadline = none }
+}
+
 fn Hall.vacancies(self) -> Text {
   names = @games.keys_where((_, state) => state.counters.any(it => it.player is none)).sorted()
   if names.is_empty() {
@@ -203,7 +259,13 @@ fn Hall.sit_down(edit self, edit tx: Tx, id: PlayerId, name: TableName, station:
   @tell(edit tx, id, view.look(@games.at(name), seat))
 }
 
+fn Hall.leave(edit self, edit tx: Tx, id: PlayerId, name: TableName) {
+  @stand_up(edit tx, id, name)
+  @tell(edit tx, id, "You leave the table.\n")
+}
+
 fn Hall.stand_up(edit self, edit tx: Tx, id: PlayerId, name: TableName) {
+  @end_call(id)
   @players.at_to_edit(id).table = none
   edit state = @games.at_to_edit(name)
   seat = state.seat_of(id)

@@ -74,7 +74,14 @@ pub proof fn verdict_keeps_secrets(a: Game, b: Game, seat: Int, judged: Verdict)
 }
 
 // The other texts tell no count at all. Add each new one here.
-pub proof fn news_keeps_secrets(a: Game, b: Game, seat: Int, number: Int, name: Str) {
+pub proof fn news_keeps_secrets(
+  a: Game,
+  b: Game,
+  seat: Int,
+  number: Int,
+  name: Str,
+  station: Trail,
+) {
   require are_alike(a, b) and 0 <= seat < a.counters.size
   claim prompt(a, seat) == prompt(b, seat)
   claim choice(a, seat, number) == choice(b, seat, number)
@@ -82,5 +89,9 @@ pub proof fn news_keeps_secrets(a: Game, b: Game, seat: Int, number: Int, name: 
   claim passed(a, seat) == passed(b, seat)
   claim arrival(a, seat) == arrival(b, seat)
   claim departure(a, seat) == departure(b, seat)
+  claim call(a, seat, station, number) == call(b, seat, station, number)
+  claim presence(a, seat) == presence(b, seat)
+  claim silence(a, seat) == silence(b, seat)
+  claim way_back(name, a, seat) == way_back(name, b, seat)
   claim vacancy(name, a) == vacancy(name, b)
 }

@@ -38,16 +38,19 @@ pub fn handle_connection(edit connection: listener.Connection) {
       () => shared_state.read(Shared, state => state.has_output(visit.id)),
     ) catch :too_long {
       connection.skip_line()
+      hear_from(visit.id)
       refuse(visit.id, "A line can be at most {max_line_size} bytes.")
       continue
     }
 
-    if line is some(bytes) and not bytes.trim().is_empty() { run_line(visit.id, bytes) }
+    if line is some(bytes) { run_line(visit.id, bytes) }
   }
 }
 
 // A mistake doesn't close the connection, since it's people who type these lines.
 fn run_line(id: PlayerId, line: [u8]) {
+  hear_from(id)
+  if line.trim().is_empty() { return }
   order = command.parse(line) catch bad { return refuse(id, bad.advice()) }
   shared_state.change(Shared, (state, tx) => state.run(edit tx, id, order)) catch e {
     match e {
@@ -55,6 +58,11 @@ fn run_line(id: PlayerId, line: [u8]) {
       Foul(foul) => refuse(id, foul.reason)
     }
   }
+}
+
+// This is a change of its own, so that it stands even if the line is then refused.
+fn hear_from(id: PlayerId) {
+  shared_state.change(Shared, (state, tx) => state.hear_from(edit tx, id))
 }
 
 fn refuse(id: PlayerId, reason: Str) {

@@ -3,6 +3,7 @@ import random
 import ./journey { Journey }
 import ./llama { Group }
 import ./road { Tally, Trail }
+import ./timekeeper
 
 with Shared = hall.new()
 
@@ -321,9 +322,10 @@ fn play_against_model(counters: journey.PartySize, seed: u32, line_count: Size) 
 }
 
 test "a table of any size agrees with the model" (counters: journey.PartySize, seed: u32) {
-  _ = play_against_model(counters, seed, 200)
+  _ = tasks.cancel_when(() => play_against_model(counters, seed, 200), timekeeper.run)
 }
 
 test "a table agrees with the model over several games" {
-  expect play_against_model(each(3..6), 1, 1000) >= 3
+  counters = each(3..6)
+  expect tasks.cancel_when(() => play_against_model(counters, 1, 1000), timekeeper.run) >= 3
 }

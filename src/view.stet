@@ -275,3 +275,17 @@ pub fn arrival(state: Game, seat: Int) -> Text {
 pub fn departure(state: Game, seat: Int) -> Text {
   "The counter at the {state.counters[seat].station} leaves.\n"
 }
+
+pub fn call(state: Game, seat: Int, called: Trail, seconds: Int) -> Text {
+  "The {state.counters[seat].station} calls the {called}, who has {seconds} seconds to press Enter.\n"
+}
+
+pub fn presence(state: Game, seat: Int) -> Text { "The {state.counters[seat].station} is here.\n" }
+
+pub fn silence(state: Game, seat: Int) -> Text {
+  "The {state.counters[seat].station} didn't answer.\n"
+}
+
+pub fn way_back(name: Str, state: Game, seat: Int) -> Text {
+  "Type \"join {name} {state.counters[seat].station}\" to come back.\n"
+}

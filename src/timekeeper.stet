@@ -1,0 +1,30 @@
+// Ends the calls that nobody answers. It's a task of its own, since a silent player's connection
+// may be stuck, and everyone else may have gone.
+import shared_state
+import tasks
+import ./hall { Call, Shared }
+
+pub fn run() {
+  while hall.call_made.wait_for_item(oldest_call) is :ok(call) {
+    if tasks.sleep(call.deadline - Clock.monotonic()) is not :woke { return }
+    now = Clock.monotonic()
+
+    // If the server has been busy, an answer that came in time may still be waiting to be read.
+    if tasks.sleep(1ms) is not :woke { return }
+    end_overdue_calls(now)
+  }
+}
+
+fn oldest_call() -> Call? { shared_state.read(Shared, state => state.oldest_call()) }
+
+fn end_overdue_calls(now: MonotonicTime) {
+  while oldest_call() is some(call) and call.deadline <= now {
+    // A panic in this task itself would end the server.
+    tasks.isolated(() => {
+      shared_state.change(Shared, (state, tx) => state.time_out(edit tx, call.player, now))
+    }) catch why {
+      Log.line("couldn't end a call: {why}")
+      shared_state.change(Shared, (state, _) => state.end_call(call.player))
+    }
+  }
+}

@@ -285,7 +285,8 @@ test "a mistake is explained, and changes nothing" with scenarios {
     expect send("di", "join cusco") == "! Every station at that table is taken.\n"
     expect send("ann", "new puno 3") == "! You're already at a table. Type leave first.\n"
     expect send("di", "join puno") == "! There's no table of that name.\n"
-    expect send("di", "help").contains("join TABLE")
+    help = send("di", "help")
+    expect help.contains("join TABLE [STATION]") and help.contains("call STATION")
   })
 }
 
@@ -412,5 +413,145 @@ test "a table goes on without a player who doesn't answer a call" with scenarios
     expect send("cy", "look").contains(" 31  revealed\n")
     expect send("cy", "reveal ford4").starts_with("The lake reveals ford4, brown: 20\n")
     expect counts_at("ford", send("bo", "join cusco ford")) == "36 19 20 20"
+  })
+}
+
+test "any line answers a call, and then does what it always did" with scenarios {
+  cases: List<(Text, Text)> = [
+    ("", ""),
+    ("xyzzy", "! That isn't a command. Type help to list them.\n"),
+    ("ready", "! The caravan has already passed.\n"),
+    ("a".repeat(5000), "! A line can be at most 1024 bytes.\n"),
+  ]
+
+  (line, reply) = cases[each(0..4)]
+  with_server(() => {
+    plan_simply()
+    _ = send("ann", "reveal 1")
+    called = gate_calls("FORD")
+    _ = receive("cy")
+    _ = receive("bo")
+    wait_until(called + 59s)
+    expect write_bytes("bo", "{line}\n", 1s).bytes().utf8_lossy() == "The ford is here.\n{reply}"
+    wait(5m)
+    for player in ["ann", "cy"] { expect receive(player) == "The ford is here.\n" }
+    expect send("ann", "look").ends_with("It's the ford's turn.\n")
+  })
+}
+
+test "part of a line doesn't answer a call" with scenarios {
+  size = each(3, 5000)
+  with_server(() => {
+    seat_three()
+    called = gate_calls("ford")
+    _ = write_bytes("bo", "a".repeat(size), 1s)
+    wait_until(called + 60s)
+    expect glance("ann") == "The ford didn't answer.\nThe counter at the ford leaves.\n"
+  })
+}
+
+test "a call takes back no cord and nobody else's ready, and can't be restarted" with scenarios {
+  with_server(() => {
+    follow_plan([
+      ("ann", ["brown", "white", "black", "salt"]),
+      ("bo", ["salt", "white", "black", "brown"]),
+    ])
+    _ = send("cy", "cord 1 white salt")
+    called = gate_calls("lake")
+    wait_until(called + 30s)
+    expect send("bo", "call lake") == "! That counter is already being called.\n"
+    wait_until(called + 60s)
+    expect glance("ann") == "The lake didn't answer.\nThe counter at the lake leaves.\n"
+    seen = send("ann", "look")
+    expect seen.contains("  lake1  white salt  (empty)\n")
+    expect seen.contains("(you, ready)") and seen.contains("(ready)")
+  })
+}
+
+test "a call ends with its player's connection, and spares whoever comes next" with scenarios {
+  with_server(() => {
+    seat_three()
+    called = gate_calls("ford")
+    wait_until(called + 10s)
+    close("bo")
+    wait_until(called + 20s)
+    _ = send("di", "join cusco ford")
+    wait_until(called + 120s)
+    expect receive("ann") == "The counter at the ford leaves.\nA counter arrives at the ford.\n"
+    expect not receive("cy").contains("didn't answer") and receive("di") == ""
+    expect send("di", "look").contains("You count at the ford.")
+  })
+}
+
+test "each call has its own 60 seconds, and outlasts its caller" with scenarios {
+  with_server(() => {
+    seat_three()
+    first = gate_calls("ford")
+    wait_until(first + 19s)
+    second = gate_calls("lake")
+    _ = send("ann", "leave")
+    wait_until(first + 60s)
+    expect send("ann", "tables") == "  cusco: 1 of 3 counters, planning\n"
+    wait_until(second + 60s)
+    expect send("ann", "new cusco 3").contains("You count at the ")
+  })
+}
+
+test "a call outlasts again, and then names the player's new station" with scenarios {
+  does_answer = each(true, false)
+  with_server(() => {
+    plan_well()
+    for player in ["ann", "bo", "cy", "ann", "bo"] { _ = send(player, "answer 22") }
+    called = gate_calls("ford")
+    _ = send("ann", "again 2")
+    expect receive("bo").contains("You count at the river.")
+    if does_answer {
+      expect send("bo", "") == "The river is here.\n"
+    } else {
+      wait_until(called + 60s)
+      expect receive("bo")
+        == "The river didn't answer.\nYou leave the table.\nType \"join cusco river\" to come back.\n"
+    }
+  })
+}
+
+test "a mistaken call gets one line, and nobody else hears of it" with scenarios {
+  with_server(() => {
+    seat_three()
+    _ = send("cy", "leave")
+    _ = receive("bo")
+    expect send("cy", "call gate") == "! You aren't at a table. Start one with new, or join one.\n"
+    expect send("ann", "call gate") == "! That's your own station.\n"
+    expect send("ann", "call lake") == "! Nobody is at that station.\n"
+    expect send("ann", "call ridge") == "! That road has no such station.\n"
+    for line in ["call market", "call", "call ford lake"] {
+      expect send("ann", line)
+        == "! Type \"call STATION\" to give a silent player 60 seconds to answer.\n"
+    }
+
+    wait(61s)
+    for player in ["ann", "bo", "cy"] { expect receive(player) == "" }
+  })
+}
+
+test "of two calls to one player at once, only one is made" with scenarios {
+  with_server(() => {
+    seat_three()
+    replies =
+      simulate(only: [], () => tasks.map(["ann", "cy"], player => send(player, "call ford")))
+    expect replies.count(reply => reply.contains("! That counter is already being called.")) == 1
+    wait(60s)
+    heard = receive("bo")
+    expect heard.count(" calls the ford") == 1 and heard.count("didn't answer") == 1
+  })
+}
+
+test "a shutdown doesn't wait for a call" with scenarios {
+  with_server(() => {
+    seat_three()
+    called = gate_calls("ford")
+    since = checkpoint()
+    send_sigterm()
+    expect since.exit_codes() == [0] and Clock.monotonic() < called + 5s
   })
 }

@@ -44,3 +44,4 @@
 - A blank line does nothing but answer a call. A mistake gets one line that begins with `! `. That includes a line over 1,024 bytes, or with a control character other than a tab.
 - A player is disconnected after 30 minutes without sending anything, or if their connection has backed up and they read nothing for a minute.
 - A player who falls more than 64 KB behind misses the older half of it, and gets a line that begins with `! ` in its place.
+- While a player's connection is backed up, their lines still run as they arrive, until 16 replies are waiting. Later lines wait for the player to read. A call lets the next one through, and it counts as the answer.

@@ -80,6 +80,8 @@ pub fn Hall.depart(edit self, edit tx: Tx, id: PlayerId) {
 
 pub fn Hall.has_output(self, id: PlayerId) -> Bool { @players.at(id).outbox.text != "" }
 
+pub fn Hall.has_quit(self, id: PlayerId) -> Bool { @players.at(id).outbox.is_last }
+
 pub fn Hall.take_outbox(edit self, id: PlayerId) -> Outbox {
   replace(edit @players.at_to_edit(id).outbox, Outbox {})
 }

@@ -1,4 +1,5 @@
 // These tests run the real main on a simulated network and clock.
+import net
 import tasks
 import server/scenarios { checkpoint, close, send_sigterm, wait, write_bytes }
 
@@ -350,17 +351,19 @@ test "a player who stops reading is dropped, and holds nobody up" with scenarios
   })
 }
 
+// In a few seconds, ann says more than the ford's connection and outbox hold.
+fn flood_the_ford() {
+  for _ in 0..25 {
+    _ = write_bytes("ann", "say {"a".repeat(1000)}\n".repeat(10), 1s)
+    _ = write_bytes("cy", "", 100ms)
+  }
+}
+
 test "a player who is slow to read keeps their station and their cords, whatever others send"
     with scenarios {
   with_server(() => {
     plan_well()
-
-    // This is more than bo's connection and outbox hold, and bo is only a few seconds behind.
-    for _ in 0..25 {
-      _ = write_bytes("ann", "say {"a".repeat(1000)}\n".repeat(10), 1s)
-      _ = write_bytes("cy", "", 100ms)
-    }
-
+    flood_the_ford()
     _ = send("ann", "say Are you there?")
     expect receive("bo").ends_with("<gate> Are you there?\n")
     expect send("ann", "reveal ford1") == "! That cord is another counter's.\n"
@@ -553,5 +556,60 @@ test "a shutdown doesn't wait for a call" with scenarios {
     since = checkpoint()
     send_sigterm()
     expect since.exit_codes() == [0] and Clock.monotonic() < called + 5s
+  })
+}
+
+// Returns the ford's connection, which can be written to without being read, unlike a named one.
+fn backed_up_ford() -> net.Conn {
+  seat_three()
+  close("bo")
+  _ = receive("ann")
+  ford = net.connect("127.0.0.1", 8090)
+  ford.add("join cusco ford\n")
+  expect receive("ann") == "A counter arrives at the ford.\n"
+  flood_the_ford()
+  ford
+}
+
+fn read_to_end(client: net.Conn) -> Text {
+  var heard = ""
+  while client.next() is some(bytes) { heard.add(bytes.utf8_lossy()) }
+  heard
+}
+
+test "a player whose connection has backed up can still answer every call" with scenarios {
+  line = "a".repeat(each(0, 5, 2000))
+  with_server(() => {
+    ford = backed_up_ford()
+    for _ in 0..20 {
+      _ = gate_calls("ford")
+      ford.add("{line}\n")
+      expect receive("ann") == "The ford is here.\n"
+    }
+  })
+}
+
+test "a player whose connection has backed up isn't saved by lines from before the call"
+    with scenarios {
+  with_server(() => {
+    ford = backed_up_ford()
+    ford.add("{"\n".repeat(50)}look\nlook\nloo")
+    called = gate_calls("ford")
+    wait_until(called + 30s)
+    expect ford.next() is not none
+    wait_until(called + 60s)
+    expect glance("ann") == "The ford didn't answer.\nThe counter at the ford leaves.\n"
+  })
+}
+
+test "a client that sends many lines before it reads gets every reply" with scenarios {
+  (count, does_quit) = (each(1, 50, 60, 100, 1000), each(true, false))
+  with_server(() => {
+    client = net.connect("127.0.0.1", 8090)
+    client.add("rules\n".repeat(count))
+    if does_quit { client.add("quit\nnew cusco 3\nrules\n") } else { Net.shutdown(client) }
+    wait(10s)
+    expect send("ann", "tables").starts_with("No table")
+    expect read_to_end(client).count("1. PLAN.") == count
   })
 }

@@ -8,6 +8,11 @@ import ./game { Foul, PlayerId }
 import ./hall { Refusal, Shared }
 
 const max_line_size = 1024
+const batch_size = 32 << 10
+
+// A client that sends lines faster than it reads the replies has to wait after this many, unless
+// it's being called. That's too few to fill its outbox.
+const max_replies_ahead = 16
 
 pub const options: listener.Options = listener.Options {
   idle_timeout: 30m,  // Players think, and wait for each other.
@@ -26,25 +31,101 @@ fn depart(id: PlayerId) {
 
 pub fn handle_connection(edit connection: listener.Connection) {
   visit = Visit { id: shared_state.change(Shared, (state, tx) => state.arrive(edit tx)) }
+  var unsent = ""
   loop {
     outbox = shared_state.change(Shared, (state, _) => state.take_outbox(visit.id))
-    connection.send(outbox.text)
-    if outbox.is_last { return }
+    unsent.add(outbox.text)
+    if outbox.is_last { return connection.send(unsent) }
 
-    connection.mark_idle()
-    line = connection.read_line_or(
-      max_line_size,
-      hall.doorbell(visit.id),
-      () => shared_state.read(Shared, state => state.has_output(visit.id)),
-    ) catch :too_long {
-      connection.skip_line()
-      hear_from(visit.id)
-      refuse(visit.id, "A line can be at most {max_line_size} bytes.")
-      continue
+    // The replies to a burst of lines go out together.
+    if unsent.size >= batch_size or not connection.buffered().has('\n') {
+      new_replies = deliver(edit connection, visit.id, replace(edit unsent, ""))
+      if new_replies > 0 { continue }  // They go out first, since a read may end the connection.
+      connection.mark_idle()
     }
 
-    if line is some(bytes) { run_line(visit.id, bytes) }
+    _ = run_next_line(
+      edit connection,
+      visit.id,
+      () => shared_state.read(Shared, state => state.has_output(visit.id)),
+    )
   }
+}
+
+shared port Delivery = Progress { finish, is_finished }
+
+type Progress { is_done: Bool = false }
+
+fn Progress.finish(edit self, bell: tasks.Notify) {
+  @is_done = true
+  bell.wake_all()
+}
+
+fn Progress.is_finished(self) -> Bool { @is_done }
+
+// Sends the text. If that has to wait, it runs the player's lines meanwhile, and returns how many
+// got a reply. With `connection.send`, someone could talk until this connection backed up, and so
+// keep an answer to their call from being heard.
+fn deliver(edit connection: listener.Connection, id: PlayerId, text: [u8]) -> Int {
+  if text.is_empty() { return 0 }
+  socket = connection.socket
+  :sent(size) = Net.write_some(socket, text) else fail listener.EndReason.aborted
+  if size == text.size { return 0 }
+
+  with Delivery = Progress {} {
+    (replies, _) = tasks.all(
+      () => run_lines_until_delivered(edit connection, id),
+      () => {
+        outcome =
+          tasks.idle_write_timeout(options.write_timeout, () => Net.write(socket, text[size..]))
+        if outcome is not :sent { fail listener.EndReason.aborted }
+        Delivery.finish(hall.doorbell(id))
+      },
+    )
+
+    replies
+  }
+}
+
+fn run_lines_until_delivered(edit connection: listener.Connection, id: PlayerId) -> Int {
+  var replies = 0
+  while not Delivery.is_finished() and not shared_state.read(Shared, state => state.has_quit(id)) {
+    if replies < max_replies_ahead or is_called(id) {
+      // When input ends, the text is still due. The next read will fail in the same way.
+      has_reply = run_next_line(edit connection, id, () => Delivery.is_finished()) catch :closed
+          | :draining {
+        break
+      }
+
+      if has_reply { replies += 1 }
+    } else if not hall.doorbell(id)
+        .wait_until(forever, () => Delivery.is_finished() or is_called(id)) {
+      break
+    }
+  }
+
+  replies
+}
+
+fn is_called(id: PlayerId) -> Bool { shared_state.read(Shared, state => state.is_called(id)) }
+
+// Waits for a line and runs it, unless `should_stop` comes true first. Returns whether there's a
+// reply, as there is to any line that isn't blank.
+fn run_next_line(
+  edit connection: listener.Connection,
+  id: PlayerId,
+  should_stop: concurrent nonblocking fn() -> Bool,
+) -> Bool {
+  line = connection.read_line_or(max_line_size, hall.doorbell(id), should_stop) catch :too_long {
+    connection.skip_line()
+    hear_from(id)
+    refuse(id, "A line can be at most {max_line_size} bytes.")
+    return true
+  }
+
+  bytes = line else return false
+  run_line(id, bytes)
+  not bytes.trim().is_empty()
 }
 
 // A mistake doesn't close the connection, since it's people who type these lines.

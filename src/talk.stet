@@ -143,7 +143,9 @@ fn run_line(id: PlayerId, line: [u8]) {
 
 // This is a change of its own, so that it stands even if the line is then refused.
 fn hear_from(id: PlayerId) {
-  shared_state.change(Shared, (state, tx) => state.hear_from(edit tx, id))
+  if is_called(id) {
+    shared_state.change(Shared, (state, tx) => state.hear_from(edit tx, id))
+  }
 }
 
 fn refuse(id: PlayerId, reason: Str) {

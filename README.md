@@ -50,7 +50,8 @@ Proved:
 - **Questions.** The inspector never asks for just the llamas that one cord counted, and what's asked doesn't depend on the caravan. An answer is marked wrong exactly when it isn't the open question's true count. Only an answer closes a question or earns a mark.
 - **Turns.** Nobody reveals, passes or answers out of turn, and nobody reveals a cord whose counter is another player at the table. In your turn you can pass, answer, or reveal any of your cords that isn't out. The turn then goes to the next station that has a player, as it does if you leave.
 - **Stations.** A player who asks for an empty station gets just that one, and nobody is given one that's taken. Leaving or taking a station changes no cord, count, question or mark.
-- **Mistakes.** A move that the game refuses changes nothing. That a mistyped line, or a refused `new` or `join`, changes nothing is only tested.
+- **Calls.** Making a call changes no game, and nor does hearing its answer, which ends it. A time-out takes a player from their table if their deadline has passed, and otherwise changes nothing. That it comes 60 seconds after the call, that it does just what `leave` does, and that every line is heard, are only tested.
+- **Mistakes.** A move that the game refuses changes nothing in it. That a mistyped line, or a refused `new`, `join` or `call`, does nothing but answer a call is only tested.
 - **Winning.** Every road that's dealt has a plan that fits its stations and their cords, and adds up to the number of each of the nine kinds, in any caravan that keeps the customs. That a road is found for each seed, and that the plan earns all 24 points, are only tested.
 - **Hidden counts.** Until the game is over, nothing that src/view.stet writes about it depends on a count, except the reader's own, those that are revealed, and a verdict's answer and listed sums. Nor does it depend on the seed, except through the road, the caravan and the questions that the seed dealt. That the reason for a refusal, and the few lines in src/hall.stet, give nothing away is only tested. Timing isn't covered, and a seed that the server chose can be found by trying them all (see NOTES.md).
 
@@ -62,4 +63,4 @@ Only tested:
 - The sums as they're written. Tests read the customs, questions and sums from the text of drawn games, and work each sum out.
 - That a seed deals what it always has, for 41 seeds at each size of table. The compiler checks that dealing uses nothing but the seed and the number of counters.
 - The commands and the rest of the text, with tables of three to five played against a plain model.
-- Players who act at once, drop out, fall behind or stop reading, and forty full tables on the built server.
+- Players who act at once, drop out, fall behind, stop reading or are called while their connection is backed up, and forty full tables on the built server.

@@ -43,6 +43,8 @@ pub type Hall {
   next_id: PlayerId = 0,
 }
 
+spec fn Hall.table_of(self, id: PlayerId) -> TableName? { @players.get(id)?.table }
+
 pub table Refusal | reason: Str {
   seated          | "You're already at a table. Type leave first."
   not_seated      | "You aren't at a table. Start one with new, or join one."
@@ -87,6 +89,8 @@ pub fn Hall.take_outbox(edit self, id: PlayerId) -> Outbox {
 }
 
 pub fn Hall.tell(edit self, edit tx: Tx, id: PlayerId, text: Str) {
+  claim every other: PlayerId { @table_of(other) == (old self).table_of(other) }
+
   edit outbox = @players.at_to_edit(id).outbox
   if outbox.is_last { return }
   outbox.add(text)
@@ -94,11 +98,15 @@ pub fn Hall.tell(edit self, edit tx: Tx, id: PlayerId, text: Str) {
 }
 
 fn Hall.tell_table(edit self, edit tx: Tx, name: TableName, text: Str) {
+  claim every other: PlayerId { @table_of(other) == (old self).table_of(other) }
+
   for id in @games.at(name).players() { @tell(edit tx, id, text) }
 }
 
 // Tells each player at the table what `text_for` gives for their seat.
 fn Hall.tell_each(edit self, edit tx: Tx, name: TableName, text_for: fn(Game, Int) -> Text) {
+  claim every other: PlayerId { @table_of(other) == (old self).table_of(other) }
+
   for id in @games.at(name).players() {
     state = @games.at(name)
     text = text_for(state, state.seat_of(id))
@@ -171,6 +179,8 @@ fn Hall.play(edit self, edit tx: Tx, id: PlayerId, move: Move) {
 }
 
 fn Hall.call(edit self, edit tx: Tx, caller: PlayerId, station: Trail, now: MonotonicTime) {
+  claim identical(@games, old @games)
+
   (name, seat) = @place_of(caller)
   state = @games.at(name)
   id = state.counters[state.seat_at(station)].player else fail Refusal.nobody_there
@@ -192,6 +202,9 @@ pub fn Hall.oldest_call(self) -> Call? {
 
 // Notes that the player has sent a line, which answers any call to them.
 pub fn Hall.hear_from(edit self, edit tx: Tx, id: PlayerId) {
+  claim identical(@games, old @games)
+  claim @players.get(id)?.deadline is none
+
   if not @is_called(id) { return }
   name = @players.at(id).table else panic("a call ends when its player stands up")
   @end_call(id)
@@ -201,6 +214,12 @@ pub fn Hall.hear_from(edit self, edit tx: Tx, id: PlayerId) {
 
 // Makes the player leave their table, if they should have answered a call by now.
 pub fn Hall.time_out(edit self, edit tx: Tx, id: PlayerId, now: MonotonicTime) {
+  // A player who isn't being called, or who still has time, loses nothing.
+  claim match old @players.get(id)?.deadline {
+    some(due) if due <= now => @table_of(id) is none
+    else => identical(self, old self)
+  }
+
   if not (@players.get(id)?.deadline is some(deadline) and deadline <= now) { return }
   name = @players.at(id).table else panic("a call ends when its player stands up")
   state = @games.at(name)
@@ -262,11 +281,15 @@ fn Hall.sit_down(edit self, edit tx: Tx, id: PlayerId, name: TableName, station:
 }
 
 fn Hall.leave(edit self, edit tx: Tx, id: PlayerId, name: TableName) {
+  claim @table_of(id) is none
+
   @stand_up(edit tx, id, name)
   @tell(edit tx, id, "You leave the table.\n")
 }
 
 fn Hall.stand_up(edit self, edit tx: Tx, id: PlayerId, name: TableName) {
+  claim @table_of(id) is none
+
   @end_call(id)
   @players.at_to_edit(id).table = none
   edit state = @games.at_to_edit(name)

@@ -1,11 +1,7 @@
 # Notes
 
 ## Open questions about the spec
-- **What may a cord total?** The spec gives only examples. Here a llama has one of three coats and one of three loads, and a cord totals any choice of coats with any choice of loads.
-- **What is "the whole caravan"?** Here it's the number of llamas of each of those nine kinds, and not the route that each took.
-- **What does "settle" mean?** Here cords settle a question if one formula over them gives its answer for every caravan that the road allows. Luck in the numbers, such as a cord that happens to hold 0, doesn't count.
-- **Will the server be open to people who mean harm?** Here nobody has a quota. The most tangled cords that were found take 55 ms to inspect, and every table waits meanwhile, so one person with 200 connections can pause the server for 2 s at a time. The alternative is a limit for each address, which could also shut out a classroom.
-- **Does a seed have to be unguessable?** One that the server chooses is below a million, so that it's easy to pass on. A player who deals all of those, and compares the road and their own counts, can find it in one to eight minutes, and so learn every count. Here that's allowed, since the players are on one side, can `say` their counts anyway, and no score is kept. The alternative is a seed of up to 19 digits.
+None.
 
 ## Rules that must always hold
 1. My cord holds the exact count of the matching llamas that passed my station.
@@ -22,6 +18,9 @@
 12. Calling, being timed out and coming back never change a cord, a count, a question or a mark.
 
 ## Other rules
+- A llama has one of three coats and one of three loads, and a cord totals any choice of coats with any choice of loads.
+- "The whole caravan" is the number of llamas of each of those nine kinds, and not the route that each took.
+- Cords settle a question if one formula over them gives its answer for every caravan that the road allows. Luck in the numbers, such as a cord that happens to hold 0, doesn't count.
 - Three counters have four cords each. Four or five have three each.
 - At each fork, one coat or load never takes one side. Everyone is told, and a sum may rely on it.
 - Anyone may take an empty station, and there are no passwords. A newcomer who names none takes the first along the road. It's a mistake to name one that's taken, or that the road doesn't have.
@@ -38,10 +37,11 @@
 - The inspector never asks for a count that the road's customs make 0. If the cords settle fewer than five questions, the points for the rest are lost.
 - A few questions need more than adding and subtracting, as in `(gate1 + gate2 - gate3) / 2`.
 - After an answer, the six shortest ways that have no cord to spare are shown, with a count of any others.
-- A seed is a whole number from 0 to 2^63 - 1. It's shown when the game ends.
+- A seed is a whole number from 0 to 2^63 - 1. It's shown when the game ends. One that the server chooses is below a million, so that it's easy to pass on, though a player who deals them all can find it, and so learn every count.
 - Once a game is over, any of its players may start the next with `again`.
 - Commands, table names and station names ignore case. A table's name is 1 to 32 letters, digits or hyphens, and `tables` lists the first 50 that have room.
 - A blank line does nothing but answer a call. A mistake gets one line that begins with `! `. That includes a line over 1,024 bytes, or with a control character other than a tab.
 - A player is disconnected after 30 minutes without sending anything, or if their connection has backed up and they read nothing for a minute.
 - A player who falls more than 64 KB behind misses the older half of it, and gets a line that begins with `! ` in its place.
 - While a player's connection is backed up, their lines still run as they arrive, until 16 replies are waiting. Later lines wait for the player to read. A call lets the next one through, and it counts as the answer.
+- There are no quotas, since the server is for people who trust each other.

@@ -7,7 +7,7 @@ A cooperative game for three to five players, served over TCP. Each of you stand
     stet build
     tmp/main --listen 127.0.0.1:9000
 
-Each player connects with a line-by-line client, such as `nc 127.0.0.1 9000` or telnet. There are no accounts and no encryption, and nothing is saved.
+Each player connects with a line-by-line client, such as `nc 127.0.0.1 9000` or telnet. There are no accounts and no encryption, and nothing is saved. The server is for people who trust each other, so there are no quotas, and anyone may take an empty station.
 
 One player types `new cusco 3` to start a table for three, and the others type `join cusco`. `rules` teaches the game, and `help` lists the commands. A seed, as in `new cusco 3 1`, gives the same road and caravan each time:
 

@@ -52,6 +52,7 @@ pub fn handle_connection(edit connection: listener.Connection) {
   }
 }
 
+// Lets a connection's reading task know when its sending task has finished.
 shared port Delivery = Progress { finish, is_finished }
 
 type Progress { is_done: Bool = false }
@@ -89,17 +90,12 @@ fn deliver(edit connection: listener.Connection, id: PlayerId, text: [u8]) -> In
 
 fn run_lines_until_delivered(edit connection: listener.Connection, id: PlayerId) -> Int {
   var replies = 0
-  while not Delivery.is_finished() and not shared_state.read(Shared, state => state.has_quit(id)) {
+  while not is_sent() and not shared_state.read(Shared, state => state.has_quit(id)) {
     if replies < max_replies_ahead or is_called(id) {
       // When input ends, the text is still due. The next read will fail in the same way.
-      has_reply = run_next_line(edit connection, id, () => Delivery.is_finished()) catch :closed
-          | :draining {
-        break
-      }
-
+      has_reply = run_next_line(edit connection, id, is_sent) catch :closed | :draining { break }
       if has_reply { replies += 1 }
-    } else if not hall.doorbell(id)
-        .wait_until(forever, () => Delivery.is_finished() or is_called(id)) {
+    } else if not hall.doorbell(id).wait_until(forever, () => is_sent() or is_called(id)) {
       break
     }
   }
@@ -107,6 +103,7 @@ fn run_lines_until_delivered(edit connection: listener.Connection, id: PlayerId)
   replies
 }
 
+fn is_sent() -> Bool { Delivery.is_finished() }
 fn is_called(id: PlayerId) -> Bool { shared_state.read(Shared, state => state.is_called(id)) }
 
 // Waits for a line and runs it, unless `should_stop` comes true first. Returns whether there's a

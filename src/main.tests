@@ -613,3 +613,18 @@ test "a client that sends many lines before it reads gets every reply" with scen
     expect read_to_end(client).count("1. PLAN.") == count
   })
 }
+
+test "a shutdown gives a player whose connection has backed up a moment to read" with scenarios {
+  with_server(() => {
+    ford = backed_up_ford()
+    (_, heard) = tasks.all(
+      () => send_sigterm(),
+      () => {
+        _ = tasks.sleep(1s)
+        read_to_end(ford)
+      },
+    )
+
+    expect heard.ends_with("\n! The server is shutting down.\n")
+  })
+}

@@ -9,6 +9,7 @@ import ./hall { Refusal, Shared }
 
 const max_line_size = 1024
 const batch_size = 32 << 10
+const shutdown_grace = 3s  // This has to fit in the listener's shutdown_timeout.
 
 // A client that sends lines faster than it reads the replies has to wait after this many, unless
 // it's being called. That's too few to fill its outbox.
@@ -77,15 +78,28 @@ fn deliver(edit connection: listener.Connection, id: PlayerId, text: [u8]) -> In
     (replies, _) = tasks.all(
       () => run_lines_until_delivered(edit connection, id),
       () => {
-        outcome =
-          tasks.idle_write_timeout(options.write_timeout, () => Net.write(socket, text[size..]))
-        if outcome is not :sent { fail listener.EndReason.aborted }
+        if not write_patiently(socket, text[size..]) { fail listener.EndReason.aborted }
         Delivery.finish(hall.doorbell(id))
       },
     )
 
     replies
   }
+}
+
+// Returns whether all of the text was sent.
+fn write_patiently(socket: net.ConnId, text: [u8]) -> Bool {
+  size = if Net.write_counted(socket, text, options.write_timeout) is :sent(count) {
+    count
+  } else {
+    0
+  }
+
+  if size == text.size { return true }
+
+  // The listener doesn't know of this write, so a shutdown cancels it at once.
+  listener.is_draining()
+    and tasks.uncanceled(shutdown_grace, () => Net.write(socket, text[size..])) is :sent
 }
 
 fn run_lines_until_delivered(edit connection: listener.Connection, id: PlayerId) -> Int {

@@ -44,6 +44,7 @@ pub type Hall {
 }
 
 spec fn Hall.table_of(self, id: PlayerId) -> TableName? { @players.get(id)?.table }
+spec fn Hall.deadline_of(self, id: PlayerId) -> MonotonicTime? { @players.get(id)?.deadline }
 
 pub table Refusal | reason: Str {
   seated          | "You're already at a table. Type leave first."
@@ -90,6 +91,7 @@ pub fn Hall.take_outbox(edit self, id: PlayerId) -> Outbox {
 
 pub fn Hall.tell(edit self, edit tx: Tx, id: PlayerId, text: Str) {
   claim every other: PlayerId { @table_of(other) == (old self).table_of(other) }
+  claim every other: PlayerId { @deadline_of(other) == (old self).deadline_of(other) }
 
   edit outbox = @players.at_to_edit(id).outbox
   if outbox.is_last { return }
@@ -99,6 +101,7 @@ pub fn Hall.tell(edit self, edit tx: Tx, id: PlayerId, text: Str) {
 
 fn Hall.tell_table(edit self, edit tx: Tx, name: TableName, text: Str) {
   claim every other: PlayerId { @table_of(other) == (old self).table_of(other) }
+  claim every other: PlayerId { @deadline_of(other) == (old self).deadline_of(other) }
 
   for id in @games.at(name).players() { @tell(edit tx, id, text) }
 }
@@ -203,7 +206,7 @@ pub fn Hall.oldest_call(self) -> Call? {
 // Notes that the player has sent a line, which answers any call to them.
 pub fn Hall.hear_from(edit self, edit tx: Tx, id: PlayerId) {
   claim identical(@games, old @games)
-  claim @players.get(id)?.deadline is none
+  claim @deadline_of(id) is none
 
   if not @is_called(id) { return }
   name = @players.at(id).table else panic("a call ends when its player stands up")
@@ -215,7 +218,7 @@ pub fn Hall.hear_from(edit self, edit tx: Tx, id: PlayerId) {
 // Makes the player leave their table, if they should have answered a call by now.
 pub fn Hall.time_out(edit self, edit tx: Tx, id: PlayerId, now: MonotonicTime) {
   // A player who isn't being called, or who still has time, loses nothing.
-  claim match old @players.get(id)?.deadline {
+  claim match (old self).deadline_of(id) {
     some(due) if due <= now => @table_of(id) is none
     else => identical(self, old self)
   }

@@ -9,19 +9,26 @@ None.
 3. The inspector asks only what our cords can settle, and never what one cord counted directly.
 4. Every sum or difference that the server shows uses our cords, and gives the true count.
 5. Nobody reveals or answers out of turn, and while I'm at the table, only I can reveal my cords.
-6. Every road can be won: some choice of cords determines the whole caravan.
-7. The same seed and number of counters give the same road and the same caravan.
+6. Every game can be won. In a plain game, some choice of cords determines the whole caravan. In an audit, some choice gets all five questions asked.
+7. The same seed and number of counters give the same road and the same caravan in either game, and the same list in every audit.
 8. Until the game ends, I'm sent no count but my own, those that are revealed, and those in the verdict on an answer. Nor am I sent a seed that the server chose.
 9. A mistake changes nothing, except that it answers a call to me.
 10. While I keep reading, and send a line within 60 seconds of each call to me, nothing that another player sends can cost me my station.
 11. A silent player never holds us up for more than 60 seconds after we call them.
 12. Calling, being timed out and coming back never change a cord, a count, a question or a mark.
+13. An audit's inspector asks just the listed questions that `check` calls `settled` for our final cords.
+14. Neither the list nor a check depends on any count in the caravan.
 
 ## Other rules
 - A llama has one of three coats and one of three loads, and a cord totals any choice of coats with any choice of loads.
 - "The whole caravan" is the number of llamas of each of those nine kinds, and not the route that each took.
 - Cords settle a question if one formula over them gives its answer for every caravan that the road allows. Luck in the numbers, such as a cord that happens to hold 0, doesn't count.
-- Three counters have four cords each. Four or five have three each.
+- In a plain game, three counters have four cords each, and four or five have three each. In an audit, everyone has two.
+- No two questions on an audit's list count the same llamas, and the customs make none of them 0.
+- No plan with one kind on each cord settles a whole list, even if a question that one cord counts is taken as settled.
+- An audit's winning plan counts no question directly, and settles each by adding and subtracting at most four cords. At least two answers need a difference, however they're worked out. Without any one counter's cords, some question can't be worked out at all.
+- A check goes by the cords chosen so far, including an empty station's, and takes any trail. If several cords count just those llamas, it names the first in `look`'s order.
+- Only the asker hears a check, and it takes back no `ready`. It's a mistake away from a table, or once the caravan has passed.
 - At each fork, one coat or load never takes one side. Everyone is told, and a sum may rely on it.
 - Anyone may take an empty station, and there are no passwords. A newcomer who names none takes the first along the road. It's a mistake to name one that's taken, or that the road doesn't have.
 - A table is cleared when its last player leaves.
@@ -34,11 +41,12 @@ None.
 - Only a whole line answers a call, and one that's too long does so when it ends.
 - A player who is timed out is told how to come back even if they were the last, and so the table has been cleared.
 - A player who answers calls can't be removed, and neither turns nor `say` have a limit.
-- The inspector never asks for a count that the road's customs make 0. If the cords settle fewer than five questions, the points for the rest are lost.
+- The inspector never asks for a count that the road's customs make 0. If fewer than five questions are asked, the points for the rest are lost.
+- An audit's ending shows a winning plan just if a question was struck off. Wrong answers alone don't bring it.
 - A few questions need more than adding and subtracting, as in `(gate1 + gate2 - gate3) / 2`.
 - After an answer, the six shortest ways that have no cord to spare are shown, with a count of any others.
 - A seed is a whole number from 0 to 2^63 - 1. It's shown when the game ends. One that the server chooses is below a million, so that it's easy to pass on, though a player who deals them all can find it, and so learn every count.
-- Once a game is over, any of its players may start the next with `again`.
+- Once a game is over, any of its players may start the next with `again`. It's the same sort of game unless they name the other.
 - Commands, table names and station names ignore case. A table's name is 1 to 32 letters, digits or hyphens, and `tables` lists the first 50 that have room.
 - A blank line does nothing but answer a call. A mistake gets one line that begins with `! `. That includes a line over 1,024 bytes, or with a control character other than a tab.
 - A player is disconnected after 30 minutes without sending anything, or if their connection has backed up and they read nothing for a minute.

@@ -3,7 +3,7 @@ import unicode
 import ./game { CordName }
 import ./journey { PartySize, Seed }
 import ./llama { Group }
-import ./road { Trail }
+import ./road { Tally, Trail }
 
 pub type TableName = Text where is_table_name(it)
 
@@ -25,6 +25,7 @@ pub type Command =
   | tables
   | join(name: TableName, station: Trail?)
   | look
+  | check(wanted: Tally?)
   | play(Move)
   | say(message: Text)
   | call(station: Trail)
@@ -39,6 +40,7 @@ pub table Verb | usage: Str                  | purpose: Str {
   join         | "join TABLE [STATION]"      | "take an empty station at a table"
   look         | "look"                      | "see the road and the cords"
   cord         | "cord NUMBER GROUP"         | "choose what one of your cords will total"
+  check        | "check [TRAIL GROUP]"       | "see what the cords chosen so far would settle"
   ready        | "ready"                     | "let the caravan come, once everyone is ready"
   reveal       | "reveal NUMBER..."          | "show cords to the inspector, on your turn"
   pass         | "pass"                      | "end your turn without showing any"
@@ -92,7 +94,11 @@ fn parse_arguments(verb: Verb, text: Str) -> Command? fails BadLine {
     (:look, []) => :look
     (:cord, [name, _, ..]) => {
       cord = try parse_cord_name(name)
-      :play(:cord(cord, llama.parse_group(lowered[name.size..]) else fail BadLine.bad_group))
+      :play(:cord(cord, parse_group(lowered[name.size..])))
+    }
+    (:check, []) => :check(none)
+    (:check, [name, _, ..]) => {
+      :check(Tally { trail: try Trail.from_name(name), group: parse_group(lowered[name.size..]) })
     }
     (:ready, []) => :play(:ready)
     (:reveal, [_, ..]) => {
@@ -122,6 +128,10 @@ fn parse_cord_name(word: Str) -> CordName? {
   station = Trail.all.first_where(trail => word.starts_with(trail.name))
   digits = word.trim_prefix(station?.name else "")
   CordName { station, number: try digits.to_int() }
+}
+
+fn parse_group(words: Str) -> Group fails BadLine {
+  llama.parse_group(words) else fail BadLine.bad_group
 }
 
 fn parse_name(word: Str) -> TableName fails BadLine {

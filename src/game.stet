@@ -1,6 +1,7 @@
 // One table's game: who stands where, and what they may do. Nothing here makes text or waits.
 import ./arithmetic { Cord }
 import ./inspection { Inspection, Mark, Verdict }
+import ./inspector { Finding }
 import ./journey { Journey, PartySize, Seed }
 import ./llama { Group }
 import ./road { Tally, Trail }
@@ -241,18 +242,36 @@ pub fn Game.get_ready(edit self, seat: Int) {
   if @counters[seat].choices.has(none) { fail Foul.cords_unchosen }
   @counters[seat].is_ready = true
   if @counters.all(counter => counter.is_ready) {
-    @inspection = Inspection(@journey, @counters.flat_map(counter => counter.cords()))
+    @inspection = Inspection(@journey, chosen_cords(@counters))
   }
 }
 
-fn Counter.cords(self) -> List<Cord> {
-  claim result.size == @choices.size
-  claim every i, cord in result { cord.number == i + 1 and @chose(cord) }
+// The cords that have been chosen so far, in order along the road.
+fn chosen_cords(counters: [Counter]) -> List<Cord> { counters.flat_map(counter => counter.cords()) }
 
-  List.filled_by(@choices.size, i => {
-    group = @choices[i] else panic("a counter who is ready has chosen every cord")
-    Cord { number: i + 1, tally: Tally { trail: @station, group } }
-  })
+fn Counter.cords(self) -> List<Cord> {
+  claim every cord: Cord { result.has(cord) == @chose(cord) }
+  claim if not @choices.has(none) {
+    result.size == @choices.size
+      and every i, cord in result { cord.number == i + 1 and @chose(cord) }
+  }
+
+  var cords = List<Cord>()
+  for i, choice in @choices {
+    group = choice else continue
+    cords.push(Cord { number: i + 1, tally: Tally { trail: @station, group } })
+  }
+
+  cords
+}
+
+pub data Check { wanted: Tally, finding: Finding }
+
+// Judges each count against the cords that have been chosen so far.
+pub fn Game.check(self, counts: [Tally]) -> List<Check> {
+  if @inspection is not none { fail Foul.already_passed }
+  cords = chosen_cords(@counters)
+  counts.map(wanted => Check { wanted, finding: inspector.judge(wanted, cords, @journey.possible) })
 }
 
 pub fn Game.is_asking(self) -> Bool {

@@ -126,6 +126,7 @@ pub fn Hall.run(edit self, edit tx: Tx, id: PlayerId, order: Command) {
       (name, seat) = @place_of(id)
       @tell(edit tx, id, view.look(@games.at(name), seat))
     }
+    :check(wanted) => @tell(edit tx, id, view.check(@games.at(@place_of(id).0), wanted))
     :play(move) => @play(edit tx, id, move)
     :say(message) => {
       (name, seat) = @place_of(id)

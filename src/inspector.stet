@@ -24,6 +24,19 @@ spec fn is_uncounted(wanted: Tally, cords: [Cord], possible: [Llama]) -> Bool {
   }
 }
 
+// What some cords say of a count. The inspector can only ask for one that's `settled`.
+pub type Finding = always_zero | counted_by(Cord) | settled | not_settled
+
+// Returns the first finding that applies.
+pub fn judge(wanted: Tally, cords: [Cord], possible: [Llama]) -> Finding {
+  if not possible.any(animal => wanted.includes(animal)) { return :always_zero }
+  if cords.first_where(it => count_the_same(it.tally, wanted, possible)) is some(cord) {
+    return :counted_by(cord)
+  }
+
+  if arithmetic.find_way(wanted, cords, possible) is none { :not_settled } else { :settled }
+}
+
 // Returns the questions, easiest first. There are fewer than `question_count` only if the cords
 // settle no others.
 pub fn choose_questions(cords: [Cord], possible: [Llama], edit rng: random.Rng) -> List<Question> {

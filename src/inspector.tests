@@ -57,3 +57,14 @@ test "the inspector asks five questions, or all that the cords settle" (seed: u3
 
   expect choose_questions(knotted, possible, edit rng).size == min(askable.size, 5)
 }
+
+// A count that has to be 0 is called that, even if a cord counts it.
+expect judge(tally("river salt"), cords("river salt"), dry_salt_road.possible_llamas())
+  == :always_zero
+
+// A way that needs a division still settles a count.
+expect judge(
+  tally("gate white"),
+  cords("gate brown/white, gate white/black, gate brown/black"),
+  open_road.possible_llamas(),
+) == :settled

@@ -33,18 +33,22 @@ fn plan_well() {
 }
 
 // The same, with cords that leave some of it unknown.
-fn plan_simply() {
-  follow_plan([
-    ("ann", ["brown", "white", "black", "salt"]),
-    ("bo", ["salt", "white", "black", "brown"]),
-    ("cy", ["white salt", "white wool", "white maize", "all"]),
-  ])
+fn plan_simply() { follow_plan(simple_plan) }
+
+const simple_plan: List<(Text, List<Text>)> = [
+  ("ann", ["brown", "white", "black", "salt"]),
+  ("bo", ["salt", "white", "black", "brown"]),
+  ("cy", ["white salt", "white wool", "white maize", "all"]),
+]
+
+fn choose_cords(player: Str, groups: [Text]) {
+  for i, group in groups { _ = send(player, "cord {i + 1} {group}") }
 }
 
 fn follow_plan(plan: [(Text, List<Text>)]) {
   seat_three()
   for (player, groups) in plan {
-    for i, group in groups { _ = send(player, "cord {i + 1} {group}") }
+    choose_cords(player, groups)
     _ = send(player, "ready")
   }
 }
@@ -626,5 +630,79 @@ test "a shutdown gives a player whose connection has backed up a moment to read"
     )
 
     expect heard.ends_with("\n! The server is shutting down.\n")
+  })
+}
+
+test "a check gives the first finding that applies, to its asker alone" with scenarios {
+  with_server(() => {
+    seat_three()
+    for (player, groups) in simple_plan { choose_cords(player, groups) }
+    _ = send("ann", "ready")
+    for player in ["bo", "cy"] { _ = receive(player) }
+
+    expect send("ann", "check bridge brown") == "  bridge brown: settled\n"
+    expect send("ann", "check ford salt") == "  ford salt: counted by gate4\n"
+    expect send("ann", "check river brown") == "  river brown: counted by gate1\n"
+    expect send("ann", "check ridge brown") == "  ridge brown: always 0\n"
+    expect send("ann", "check ridge all") == "  ridge all: not settled\n"
+    expect send("ann", "check shrine all") == "  shrine all: settled\n"
+    expect send("ann", "CHECK Gate maize wool") == "  gate wool/maize: settled\n"
+    expect send("ann", "check") == """
+        gate brown salt: not settled
+        gate brown wool: not settled
+        gate brown maize: not settled
+        gate white salt: counted by lake1
+        gate white wool: counted by lake2
+        gate white maize: counted by lake3
+        gate black salt: not settled
+        gate black wool: not settled
+        gate black maize: not settled
+
+      """
+    expect send("ann", "look").contains("(you, ready)")
+    for player in ["bo", "cy"] { expect receive(player) == "" }
+  })
+}
+
+test "a check goes by the cords chosen so far, even at an empty station" with scenarios {
+  with_server(() => {
+    seat_three()
+    expect send("ann", "check gate black") == "  gate black: not settled\n"
+    choose_cords("ann", ["brown", "all"])
+    choose_cords("cy", ["white"])
+    expect send("ann", "check gate black") == "  gate black: settled\n"
+    _ = send("cy", "leave")
+    expect send("ann", "check gate black") == "  gate black: settled\n"
+    _ = send("cy", "join cusco lake")
+    choose_cords("cy", ["black"])
+    expect send("ann", "check gate black") == "  gate black: not settled\n"
+
+    // A cord keeps its number when those before it are unchosen.
+    _ = send("bo", "cord 3 wool")
+    expect send("ann", "check ford wool") == "  ford wool: counted by ford3\n"
+  })
+}
+
+// Expects one line that begins with "! ", and that nothing changes for the table.
+fn expect_mistake(sender: Str, line: Str) {
+  before = send("ann", "look")
+  for player in ["bo", "cy"] { _ = receive(player) }
+  reply = send(sender, line)
+  expect reply.starts_with("! ") and reply.lines().size == 1
+  for player in ["ann", "bo", "cy"] { expect receive(player) == "" }
+  expect send("ann", "look") == before
+}
+
+test "a mistaken check gets one line, and changes nothing" with scenarios {
+  with_server(() => {
+    follow_plan(simple_plan[..2])
+    for line in ["check", "check bridge brown"] { expect_mistake("di", line) }
+    for line in ["check bridge", "check market brown", "check bridge purple"] {
+      expect_mistake("ann", line)
+    }
+
+    choose_cords("cy", simple_plan[2].1)
+    expect send("cy", "ready").contains("Question 1 of 5")
+    for line in ["check", "check bridge brown"] { expect_mistake("ann", line) }
   })
 }

@@ -6,9 +6,9 @@ part secrecy
 
 import unicode
 import ./arithmetic { Cord }
-import ./game { Counter, Game, Reading }
+import ./game { Check, Counter, Game, Reading }
 import ./inspection { Inspection, Verdict, Working, best_score, whole_caravan }
-import ./inspector { Question }
+import ./inspector { Finding, Question }
 import ./journey { Journey }
 import ./llama
 import ./road { Fork, Road, Tally, Trail }
@@ -139,6 +139,25 @@ pub fn choice(state: Game, seat: Int, number: Int) -> Text {
 
   warning = if is_open { "" } else { " None of those go that way!" }
   "{counter.station}{number} will total all {group.phrase()}.{warning}\n"
+}
+
+// Judges one count, or else all that the game is scored on. It fails once the caravan has passed.
+pub fn check(state: Game, wanted: Tally?) -> Text {
+  counts: List<Tally> = if wanted is some(tally) { [tally] } else { llama.kinds.map(whole_caravan) }
+  check_lines(state.check(counts))
+}
+
+fn check_lines(checks: [Check]) -> Text {
+  lines(checks.map(it => "  {it.wanted.trail} {it.wanted.group.label()}: {worded(it.finding)}"))
+}
+
+fn worded(finding: Finding) -> Text {
+  match finding {
+    :always_zero => "always 0"
+    :counted_by(cord) => "counted by {cord.name()}"
+    :settled => "settled"
+    :not_settled => "not settled"
+  }
 }
 
 pub fn readiness(state: Game, seat: Int) -> Text {

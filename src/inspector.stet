@@ -73,7 +73,7 @@ fn count_the_same(a: Tally, b: Tally, possible: [Llama]) -> Bool {
 
 // Customs make some tallies empty, and some the same as others. This leaves out the empty ones,
 // and keeps the simplest wording of the rest: at the gate if it can be, and in the fewest words.
-fn distinct_tallies(possible: [Llama]) -> List<Tally> {
+pub fn distinct_tallies(possible: [Llama]) -> List<Tally> {
   var seen = Set<List<Bool>>(), tallies = List<Tally>()
   groups = llama.groups.sorted_by(group => group.phrase().words().count())
   for trail in Trail.all {

@@ -17,7 +17,9 @@ pub data Audit { list: List<Tally>, plan: List<Tally> }
 
 // Draws a plan and five of the counts that it settles, until they make a hard enough audit. About
 // one draw in a hundred does on the leanest road.
-pub fn draw(stations: [Trail], possible: [Llama], edit rng: random.Rng) -> Audit {
+pub fn draw(stations: [Trail], possible: [Llama], seed: Int) -> Audit {
+  // The generator that dealt the road won't do, since its state depends on the caravan's size.
+  var rng = random.stream(seed, 2)
   askable = Map.of(inspector.distinct_tallies(possible), tally => (digits(tally, possible), tally))
   loop {
     plan = draw_plan(stations, edit rng)

@@ -86,11 +86,9 @@ test "the slow checks can tell an easy list, and a sum that's too long" {
 }
 
 fn sound_list(counters: PartySize, seed: Seed) -> List<Tally> {
-  trip = Journey(counters, seed)
-  var rng = random.new(seed)
-  drawn = draw(trip.stations, trip.possible, edit rng)
-  expect_sound(drawn, trip.stations, trip.possible)
-  drawn.list
+  trip = Journey(counters, seed, :audit)
+  expect_sound(Audit { list: trip.list, plan: trip.winning_plan }, trip.stations, trip.possible)
+  trip.list
 }
 
 test "the first 200 seeds and the last give sound lists, and most of them differ" {
@@ -106,16 +104,14 @@ test "any seed gives a sound list" (counters: PartySize, seed: Seed) {
 }
 
 // Renaming the coats, loads, forks and sides turns any road into one of these two.
-test "every shape of road that can be dealt has an audit" {
-  set_time_limit(120s)
+test "every shape of road that can be dealt has an audit" (seed: Seed) {
   barred = [tally("ridge brown"), tally("bridge white"), tally("shrine {each("black", "salt")}")]
   along = Road { customs: barred.map(it => Custom { trail: it.trail, barred: it.group }) }
   possible = along.possible_llamas()
-  var rng = random.new(1)
   for bits in 0..128 {
     stations = Trail.all.filter(trail => ((bits >> Int(trail)) & 1) == 1)
     if 3 <= stations.size <= 5 and planner.find_plan(along, stations, 4) is not none {
-      expect_sound(draw(stations, possible, edit rng), stations, possible)
+      expect_sound(draw(stations, possible, seed), stations, possible)
     }
   }
 }

@@ -22,6 +22,7 @@ pub type Move =
 
 pub type Command =
   | new(name: TableName, counters: PartySize, seed: Seed?)
+  | audit(name: TableName, counters: PartySize, seed: Seed?)
   | tables
   | join(name: TableName, station: Trail?)
   | look
@@ -34,24 +35,25 @@ pub type Command =
   | help
   | quit
 
-pub table Verb | usage: Str                  | purpose: Str {
-  new          | "new TABLE COUNTERS [SEED]" | "start a table for 3 to 5 counters"
-  tables       | "tables"                    | "list the tables that have an empty station"
-  join         | "join TABLE [STATION]"      | "take an empty station at a table"
-  look         | "look"                      | "see the road and the cords"
-  cord         | "cord NUMBER GROUP"         | "choose what one of your cords will total"
-  check        | "check [TRAIL GROUP]"       | "see what the cords chosen so far would settle"
-  ready        | "ready"                     | "let the caravan come, once everyone is ready"
-  reveal       | "reveal NUMBER..."          | "show cords to the inspector, on your turn"
-  pass         | "pass"                      | "end your turn without showing any"
-  answer       | "answer COUNT"              | "answer for the whole table, on your turn"
-  again        | "again [SEED]"              | "start a new road, once the game is over"
-  say          | "say MESSAGE"               | "talk to your table"
-  call         | "call STATION"              | "give a silent player 60 seconds to answer"
-  leave        | "leave"                     | "give up your station"
-  rules        | "rules"                     | "learn how to play"
-  help         | "help"                      | "list these commands"
-  quit         | "quit"                      | "disconnect"
+pub table Verb | usage: Str                    | purpose: Str {
+  new          | "new TABLE COUNTERS [SEED]"   | "start a table for 3 to 5 counters"
+  audit        | "audit TABLE COUNTERS [SEED]" | "start a harder game, with its questions posted"
+  tables       | "tables"                      | "list the tables that have an empty station"
+  join         | "join TABLE [STATION]"        | "take an empty station at a table"
+  look         | "look"                        | "see the road and the cords"
+  cord         | "cord NUMBER GROUP"           | "choose what one of your cords will total"
+  check        | "check [TRAIL GROUP]"         | "see what the cords chosen so far would settle"
+  ready        | "ready"                       | "let the caravan come, once everyone is ready"
+  reveal       | "reveal NUMBER..."            | "show cords to the inspector, on your turn"
+  pass         | "pass"                        | "end your turn without showing any"
+  answer       | "answer COUNT"                | "answer for the whole table, on your turn"
+  again        | "again [SEED]"                | "start a new road, once the game is over"
+  say          | "say MESSAGE"                 | "talk to your table"
+  call         | "call STATION"                | "give a silent player 60 seconds to answer"
+  leave        | "leave"                       | "give up your station"
+  rules        | "rules"                       | "learn how to play"
+  help         | "help"                        | "list these commands"
+  quit         | "quit"                        | "disconnect"
 }
 
 pub type BadLine = not_text | unknown_verb | bad_table_name | bad_group | misused(Verb)
@@ -87,6 +89,10 @@ fn parse_arguments(verb: Verb, text: Str) -> Command? fails BadLine {
     (:new, [name, counters]) => :new(parse_name(name), try parse_party_size(counters), none)
     (:new, [name, counters, seed]) => {
       :new(parse_name(name), try parse_party_size(counters), try parse_seed(seed))
+    }
+    (:audit, [name, counters]) => :audit(parse_name(name), try parse_party_size(counters), none)
+    (:audit, [name, counters, seed]) => {
+      :audit(parse_name(name), try parse_party_size(counters), try parse_seed(seed))
     }
     (:tables, []) => :tables
     (:join, [name]) => :join(parse_name(name), none)

@@ -448,7 +448,7 @@ pub fn Game.start_again(edit self, seed: Seed) {
 
   if @inspection is none or @is_asking() { fail Foul.not_over }
   size = PartySize.of(@counters.size) else panic("a journey has a station for each counter")
-  var next = Game(Journey(size, seed))
+  var next = Game(Journey(size, seed, @journey.sort))
   for seat, counter in @counters { next.counters[seat].player = counter.player }
   self = next
 }

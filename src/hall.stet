@@ -4,7 +4,7 @@ import shared_state { KeyQueue, SharedState, Table, Tx, Visitor }
 import tasks
 import ./command { Command, Move, TableName }
 import ./game { Game, PlayerId }
-import ./journey { Journey, PartySize, Seed }
+import ./journey { Journey, PartySize, Seed, Sort }
 import ./road { Trail }
 import ./view
 
@@ -119,7 +119,8 @@ fn Hall.tell_each(edit self, edit tx: Tx, name: TableName, text_for: fn(Game, In
 
 pub fn Hall.run(edit self, edit tx: Tx, id: PlayerId, order: Command) {
   match order {
-    :new(name, counters, seed) => @open_table(edit tx, id, name, counters, seed)
+    :new(name, counters, seed) => @open_table(edit tx, id, name, counters, seed, :plain)
+    :audit(name, counters, seed) => @open_table(edit tx, id, name, counters, seed, :audit)
     :tables => @tell(edit tx, id, @vacancies())
     :join(name, station) => @sit_down(edit tx, id, name, station)
     :look => {
@@ -267,9 +268,10 @@ fn Hall.open_table(
   name: TableName,
   counters: PartySize,
   seed: Seed?,
+  sort: Sort,
 ) {
   if @games.has(name) { fail Refusal.name_taken }
-  @games.put(name, Game(Journey(counters, seed else fresh_seed())))
+  @games.put(name, Game(Journey(counters, seed else fresh_seed(), sort)))
   @sit_down(edit tx, id, name, none)
 }
 

@@ -9,7 +9,9 @@ import ./road { Llama, Tally }
 
 const max_points = 3  // for one question
 
-// Each kind of llama that the cords determine is worth a point too.
+pub const best_audit_score = inspector.question_count * max_points
+
+// In a plain game, each kind of llama that the cords determine is worth a point too.
 pub const best_score = inspector.question_count * max_points + llama.kinds.size
 
 pub table Mark | points: Int {
@@ -73,8 +75,14 @@ pub proof fn cords_leave_one_answer(inspection: Inspection, i: Int, other: [Llam
 }
 
 pub fn Inspection.new(take trip: Frozen<Journey>, take cords: List<Cord>) -> Inspection {
-  var rng = random.stream(trip.seed, 1)
-  questions = inspector.choose_questions(cords, trip.possible, edit rng)
+  questions = match trip.sort {
+    :plain => {
+      var rng = random.stream(trip.seed, 1)
+      inspector.choose_questions(cords, trip.possible, edit rng)
+    }
+    :audit => inspector.listed_questions(trip.list, cords, trip.possible)
+  }
+
   Inspection { journey: trip, cords, questions }
 }
 
@@ -84,7 +92,7 @@ pub proof fn questions_ignore_the_caravan(
   b: Frozen<Journey>,
   cords: List<Cord>,
 ) {
-  require a.seed == b.seed and a.possible == b.possible
+  require a.seed == b.seed and a.possible == b.possible and a.sort == b.sort and a.list == b.list
   claim if Inspection(a, cords) returns one and Inspection(b, cords) returns other {
     one.questions == other.questions
   }
@@ -107,6 +115,8 @@ pub fn Inspection.work_out(self, way: Way, wanted: Tally) -> Working {
 
   Working { way, counts: way.terms.map(term => @count(term.cord.tally)), total: @count(wanted) }
 }
+
+pub fn Inspection.asks(self, wanted: Tally) -> Bool { @questions.any(it => it.wanted == wanted) }
 
 // Returns none once the inspection is over.
 pub fn Inspection.open_question(self) -> read Question? { @questions.get(@marks.size) }
@@ -150,11 +160,14 @@ pub fn Inspection.way_to_count(self, kind: Kind) -> Way? {
 
 pub fn whole_caravan(kind: Kind) -> Tally { Tally { trail: :gate, group: kind.group() } }
 
+pub fn Inspection.points_for_answers(self) -> Int { @marks.sum(mark => mark.points) }
+
+// A plain game's score.
 pub data Score { answers: Int, kinds: Int }
 
 pub fn Inspection.score(self) -> Score {
   Score {
-    answers: @marks.sum(mark => mark.points),
+    answers: @points_for_answers(),
     kinds: llama.kinds.count(kind => @way_to_count(kind) is not none),
   }
 }

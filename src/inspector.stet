@@ -37,8 +37,24 @@ pub fn judge(wanted: Tally, cords: [Cord], possible: [Llama]) -> Finding {
   if arithmetic.find_way(wanted, cords, possible) is none { :not_settled } else { :settled }
 }
 
-// Returns the questions, easiest first. There are fewer than `question_count` only if the cords
-// settle no others.
+// An audit's questions are the listed counts that are `settled`, in order.
+pub fn listed_questions(list: [Tally], cords: [Cord], possible: [Llama]) -> List<Question> {
+  var questions = List<Question>()
+  for wanted in list {
+    if judge(wanted, cords, possible) is :settled { questions.push(pose(wanted, cords, possible)) }
+  }
+
+  questions
+}
+
+fn pose(wanted: Tally, cords: [Cord], possible: [Llama]) -> Question {
+  ways = arithmetic.all_ways(wanted, cords, possible)
+  if ways.is_empty() { panic("a count that's settled has a way") }
+  Question { wanted, ways }
+}
+
+// Returns a plain game's questions, easiest first. There are fewer than `question_count` only if
+// the cords settle no others.
 pub fn choose_questions(cords: [Cord], possible: [Llama], edit rng: random.Rng) -> List<Question> {
   claim every question in result { is_fair(question, cords, possible) }
 
@@ -55,9 +71,7 @@ pub fn choose_questions(cords: [Cord], possible: [Llama], edit rng: random.Rng) 
     invariant every lead in leads { is_uncounted(lead.wanted, cords, possible) }
 
     best = leads.remove(leads.find_max_by(lead => appeal(lead, chosen)) else break)
-    ways = arithmetic.all_ways(best.wanted, cords, possible)
-    if ways.is_empty() { panic("a lead has a way") }
-    chosen.push(Question { wanted: best.wanted, ways })
+    chosen.push(pose(best.wanted, cords, possible))
   }
 
   chosen.sorted_by(question => question.fewest_cords())

@@ -1,5 +1,6 @@
-// All that a seed decides: the road, where the counters stand, and the caravan.
+// All that a seed decides: the road, where the counters stand, the caravan, and an audit's list.
 import random
+import ./audit { Audit }
 import ./llama { Kind }
 import ./planner { find_plan, fits, is_census }
 import ./road { Llama, Road, Tally, Trail }
@@ -7,12 +8,17 @@ import ./road { Llama, Road, Tally, Trail }
 pub type PartySize = Int where 3 <= it <= 5
 pub type Seed = Int where it >= 0
 
+// An audit's questions are posted before the cords are chosen.
+pub type Sort = plain | audit
+
 pub type Journey {
+  pub readonly sort: Sort,
   pub readonly seed: Seed,
   pub readonly road: Road,
   pub readonly stations: List<Trail>,
   pub readonly cords_each: Size,
-  pub readonly winning_plan: List<Tally>,  // Cords that would determine the whole caravan.
+  pub readonly list: List<Tally>,          // An audit's questions. A plain game has none.
+  pub readonly winning_plan: List<Tally>,  // Cords that would settle those, or the whole caravan.
   pub readonly possible: List<Llama>,
   pub readonly caravan: List<Llama>,
 }
@@ -24,15 +30,16 @@ pub type Journey {
   claim every j in 0..@stations.size {
     every i in 0..j { Int(@stations[i]) < Int(@stations[j]) }
   }
-  claim @cords_each == if @stations.size == 3 { 4 } else { 3 }
+  claim @cords_each == if @sort is :audit { 2 } else if @stations.size == 3 { 4 } else { 3 }
 
   // Every road can be won.
   claim fits(@winning_plan, @stations, @cords_each)
-  claim is_census(@winning_plan, @road)
+  claim if @sort is :plain { is_census(@winning_plan, @road) }
 
-// On every road, the plan's cords for a kind add up to that kind's number in any caravan that keeps
-// the customs.
+// In a plain game, the plan's cords for a kind add up to that kind's number in any caravan that
+// keeps the customs.
 pub proof fn plan_determines_the_caravan(trip: Journey, caravan: [Llama], kind: Kind) {
+  require trip.sort is :plain
   require every animal in caravan { trip.road.allows(animal) }
   claim trip.winning_plan.sum(tally => {
     if tally.group == kind.group() { caravan.count(animal => tally.includes(animal)) } else { 0 }
@@ -52,9 +59,10 @@ pub proof fn plan_determines_the_caravan(trip: Journey, caravan: [Llama], kind: 
 }
 
 // Draws roads until there's one that the party can win, and that it needs every counter for. It
-// uses no clock or other port, so the same arguments give the same journey.
-pub fn Journey.new(counters: PartySize, seed: Seed) -> Journey uses nothing {
-  claim result.seed == seed and result.stations.size == counters
+// uses no clock or other port, so the same arguments give the same journey. An audit takes the
+// plain game's road, stations and caravan.
+pub fn Journey.new(counters: PartySize, seed: Seed, sort: Sort = :plain) -> Journey uses nothing {
+  claim result.seed == seed and result.stations.size == counters and result.sort == sort
 
   cords_each = if counters == 3 { 4 } else { 3 }
   var rng = random.new(seed)
@@ -70,8 +78,25 @@ pub fn Journey.new(counters: PartySize, seed: Seed) -> Journey uses nothing {
 
     possible = drawn.possible_llamas()
     caravan = road.draw_caravan(possible, edit rng)
-    return Journey { seed, road: drawn, stations, cords_each, winning_plan, possible, caravan }
+    trip = Journey {
+      sort: :plain,
+      seed,
+      road: drawn,
+      stations,
+      cords_each,
+      list: [],
+      winning_plan,
+      possible,
+      caravan,
+    }
+
+    return if sort is :audit { trip.audited() } else { trip }
   }
+}
+
+fn Journey.audited(take self) -> Journey {
+  Audit { list, plan } = audit.draw(@stations, @possible, @seed)
+  Journey { ..self, sort: :audit, cords_each: audit.cords_each, list, winning_plan: plan }
 }
 
 // The same journey with another caravan, so that tests can compare what players are told of each.

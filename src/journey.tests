@@ -64,3 +64,9 @@ test fingerprint {
   4 => "ec484cd39eda5374"
   5 => "62dd7e6a1defef54"
 }
+
+test "an audit has the plain game's road, stations and caravan" (counters: PartySize, seed: Seed) {
+  (plain, audited) = (Journey(counters, seed), Journey(counters, seed, :audit))
+  expect audited.road == plain.road and audited.stations == plain.stations
+  expect audited.caravan == plain.caravan
+}

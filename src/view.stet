@@ -7,7 +7,7 @@ part secrecy
 import unicode
 import ./arithmetic { Cord }
 import ./game { Check, Counter, Game, Reading }
-import ./inspection { Inspection, Verdict, Working, best_score, whole_caravan }
+import ./inspection { Inspection, Verdict, Working, best_audit_score, best_score, whole_caravan }
 import ./inspector { Finding, Question }
 import ./journey { Journey }
 import ./llama
@@ -44,6 +44,18 @@ fn road_map(along: Road, stations: [Trail]) -> Text {
 
   customs = along.customs.map(it => "  No {it.barred.phrase()} go by the {it.trail}.")
   "\n{drawing}\n  A counter stands at each [station].\n{lines(customs)}\n"
+}
+
+// An audit's list, which goes wherever the road is shown.
+fn posted_list(state: Game) -> Text {
+  if state.journey.sort is :plain { return "" }
+  list = state.journey.list
+  rows = List.filled_by(list.size, i => {
+    is_struck_off = state.inspection is some(current) and not current.asks(list[i])
+    "  {i + 1}. {how_many(list[i])}{if is_struck_off { " (struck off)" } else { "" }}"
+  })
+
+  "The inspector's list:\n{lines(rows)}\n"
 }
 
 // While the cords are being chosen.
@@ -92,7 +104,7 @@ fn station_notes(counter: Counter, own_station: Trail, is_waiting: Bool) -> Text
 
 // All that the player in this seat may see.
 pub fn look(state: Game, seat: Int) -> Text {
-  drawing = road_map(state.journey.road, state.journey.stations)
+  drawing = road_map(state.journey.road, state.journey.stations) + posted_list(state)
   current = state.inspection else return drawing + planning_table(state.counters, seat)
   cords = knotted_table(state.counters, seat, state.readings(seat, current.cords))
   drawing + cords + question(current) + prompt(state, seat)
@@ -116,18 +128,27 @@ pub fn prompt(state: Game, seat: Int) -> Text {
 }
 
 fn question(current: Inspection) -> Text {
-  asked = current.open_question() else return report(current)
-  ask(asked.wanted, current.marks.size + 1, current.questions.size)
+  match current.journey.sort {
+    :plain => {
+      asked = current.open_question() else return report(current)
+      ask(asked.wanted, current.marks.size + 1, current.questions.size)
+    }
+    :audit => {
+      asked = current.open_question() else return audit_report(current)
+      position = current.journey.list.find(asked.wanted) else panic("an audit keeps to its list")
+      ask(asked.wanted, position + 1, current.journey.list.size)
+    }
+  }
 }
 
 fn ask(wanted: Tally, number: Int, question_count: Int) -> Text {
+  lines(["", "Question {number} of {question_count}. The inspector asks:", "  {how_many(wanted)}"])
+}
+
+fn how_many(wanted: Tally) -> Text {
   Tally { trail, group } = wanted
   place = if trail == :gate { "were in the caravan" } else { "went by the {trail}" }
-  lines([
-    "",
-    "Question {number} of {question_count}. The inspector asks:",
-    "  How many {group.phrase()} {place}?",
-  ])
+  "How many {group.phrase()} {place}?"
 }
 
 pub fn choice(state: Game, seat: Int, number: Int) -> Text {
@@ -143,12 +164,19 @@ pub fn choice(state: Game, seat: Int, number: Int) -> Text {
 
 // Judges one count, or else all that the game is scored on. It fails once the caravan has passed.
 pub fn check(state: Game, wanted: Tally?) -> Text {
-  counts: List<Tally> = if wanted is some(tally) { [tally] } else { llama.kinds.map(whole_caravan) }
-  check_lines(state.check(counts))
+  if wanted is some(tally) { return check_lines(state.check([tally])) }
+  match state.journey.sort {
+    :plain => check_lines(state.check(llama.kinds.map(whole_caravan)))
+    :audit => check_lines(state.check(state.journey.list), is_numbered: true)
+  }
 }
 
-fn check_lines(checks: [Check]) -> Text {
-  lines(checks.map(it => "  {it.wanted.trail} {it.wanted.group.label()}: {worded(it.finding)}"))
+fn check_lines(checks: [Check], is_numbered: Bool = false) -> Text {
+  lines(List.filled_by(checks.size, i => {
+    Check { wanted, finding } = checks[i]
+    number = if is_numbered { "{i + 1}. " } else { "" }
+    "  {number}{wanted.trail} {wanted.group.label()}: {worded(finding)}"
+  }))
 }
 
 fn worded(finding: Finding) -> Text {
@@ -168,7 +196,20 @@ pub fn readiness(state: Game, seat: Int) -> Text {
     " Waiting for {awaited.join(", ")}."
   }
 
-  "The {state.counters[seat].station} is ready.{next}\n"
+  "The {state.counters[seat].station} is ready.{next}\n{strikes(state)}"
+}
+
+// Says why each listed question that won't be asked is struck off, once the caravan has passed.
+fn strikes(state: Game) -> Text {
+  current = state.inspection else return ""
+  var text = ""
+  for i, wanted in state.journey.list {
+    if current.asks(wanted) { continue }
+    finding = inspector.judge(wanted, current.cords, state.journey.possible)
+    text.add("Question {i + 1} is struck off: {worded(finding)}.\n")
+  }
+
+  text
 }
 
 pub fn revealed(state: Game, seat: Int, cords: [Cord]) -> Text {
@@ -222,7 +263,7 @@ fn marking(station: Trail, judged: Verdict, true_count: Int, workings: [Working]
   text
 }
 
-// The end of the game: what the cords say of the whole caravan, and the score.
+// The end of a plain game: what the cords say of the whole caravan, and the score.
 fn report(current: Inspection) -> Text {
   asked = current.questions.size
   farewell = if asked == inspector.question_count {
@@ -251,8 +292,19 @@ fn report(current: Inspection) -> Text {
       "",
       "Score: {score.answers} for answers + {score.kinds} for kinds = {total} of {best_score}.",
       praise(total),
-      "That was seed {current.journey.seed}. Type again for a new road, or again SEED.",
+      seed_line(current.journey),
     ])
+}
+
+fn audit_report(current: Inspection) -> Text {
+  trip = current.journey
+  lines(["", "The audit is over."])
+    + (if current.questions.size < trip.list.size { winning_plan(trip) } else { "" })
+    + lines(["", "Score: {current.points_for_answers()} of {best_audit_score}.", seed_line(trip)])
+}
+
+fn seed_line(trip: Journey) -> Text {
+  "That was seed {trip.seed}. Type again for a new road, or again SEED."
 }
 
 fn winning_plan(trip: Journey) -> Text {
@@ -261,7 +313,8 @@ fn winning_plan(trip: Journey) -> Text {
     ["{station}", tallies.map(tally => tally.group.label()).join(", ")]
   })
 
-  "\nThese cords would have determined it all:\n{indented_table(rows)}"
+  feat = if trip.sort is :audit { "settled all five" } else { "determined it all" }
+  "\nThese cords would have {feat}:\n{indented_table(rows)}"
 }
 
 fn praise(total: Int) -> Str {
@@ -284,7 +337,8 @@ pub fn vacancy(name: Str, state: Game) -> Text {
     "between games"
   }
 
-  "  {name}: {state.players().size} of {state.counters.size} counters, {stage}\n"
+  sort = if state.journey.sort is :audit { ", audit" } else { "" }
+  "  {name}: {state.players().size} of {state.counters.size} counters, {stage}{sort}\n"
 }
 
 pub fn arrival(state: Game, seat: Int) -> Text {

@@ -1,7 +1,7 @@
 // What a player can type, and how a line is read.
 import unicode
 import ./game { CordName }
-import ./journey { PartySize, Seed }
+import ./journey { PartySize, Seed, Sort }
 import ./llama { Group }
 import ./road { Tally, Trail }
 
@@ -18,7 +18,7 @@ pub type Move =
   | reveal_cords(names: List<CordName>)
   | pass
   | answer(count: Size)
-  | again(seed: Seed?)
+  | again(sort: Sort?, seed: Seed?)
 
 pub type Command =
   | new(name: TableName, counters: PartySize, seed: Seed?)
@@ -47,7 +47,7 @@ pub table Verb | usage: Str                    | purpose: Str {
   reveal       | "reveal NUMBER..."            | "show cords to the inspector, on your turn"
   pass         | "pass"                        | "end your turn without showing any"
   answer       | "answer COUNT"                | "answer for the whole table, on your turn"
-  again        | "again [SEED]"                | "start a new road, once the game is over"
+  again        | "again [audit|plain] [SEED]"  | "start a new road, once the game is over"
   say          | "say MESSAGE"                 | "talk to your table"
   call         | "call STATION"                | "give a silent player 60 seconds to answer"
   leave        | "leave"                       | "give up your station"
@@ -114,8 +114,10 @@ fn parse_arguments(verb: Verb, text: Str) -> Command? fails BadLine {
     }
     (:pass, []) => :play(:pass)
     (:answer, [count]) => :play(:answer(try Size.of(try count.to_int())))
-    (:again, []) => :play(:again(none))
-    (:again, [seed]) => :play(:again(try parse_seed(seed)))
+    (:again, []) => :play(:again(none, none))
+    (:again, [word]) if Sort.from_name(word) is some(sort) => :play(:again(sort, none))
+    (:again, [seed]) => :play(:again(none, try parse_seed(seed)))
+    (:again, [sort, seed]) => :play(:again(try Sort.from_name(sort), try parse_seed(seed)))
     (:say, [_, ..]) => :say(text)
     (:call, [station]) => :call(try Trail.from_name(station))
     (:leave, []) => :leave

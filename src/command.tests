@@ -17,6 +17,13 @@ expect parse("join Cusco LAKE") == :join("cusco", :lake)
 expect parse("join cusco {each("market", "lake1", "ford lake")}") fails :misused(:join)
 expect parse("reveal{each("", " 1 x")}") fails :misused(:reveal)
 expect parse("answer {each("-1", "1.5", "1 2", "99999999999999999999")}") fails :misused(:answer)
+expect parse("again AUDIT") == :play(:again(:audit, none))
+expect parse("again plain 7") == :play(:again(:plain, 7))
+
+expect parse("again {each("hard", "hard 1", "1 audit", "audit -1", "audit plain")}") fails :misused(
+  :again
+)
+
 expect parse("say") fails :misused(:say)
 expect parse("call FORD") == :call(:ford)
 expect parse("call {each("", "market", "ford lake")}") fails :misused(:call)

@@ -2,7 +2,7 @@
 import ./arithmetic { Cord }
 import ./inspection { Inspection, Mark, Verdict }
 import ./inspector { Finding }
-import ./journey { Journey, PartySize, Seed }
+import ./journey { Journey, PartySize, Seed, Sort }
 import ./llama { Group }
 import ./road { Tally, Trail }
 
@@ -440,15 +440,18 @@ pub fn Game.answer(edit self, seat: Int, given: Int) -> Verdict {
 }
 
 // Starts a new game, in which everyone keeps their place in the order.
-pub fn Game.start_again(edit self, seed: Seed) {
+pub fn Game.start_again(edit self, seed: Seed, sort: Sort) {
   claim succeeds == ((old @inspection) is not none and not (old self).is_asking())
-  claim if succeeds { @journey.seed == seed and @inspection is none }
+  claim if succeeds {
+    @journey.seed == seed and @journey.sort == sort and @inspection is none
+  }
+
   claim @counters.size == (old @counters).size
   claim every seat, counter in old @counters { @counters[seat].player == counter.player }
 
   if @inspection is none or @is_asking() { fail Foul.not_over }
   size = PartySize.of(@counters.size) else panic("a journey has a station for each counter")
-  var next = Game(Journey(size, seed, @journey.sort))
+  var next = Game(Journey(size, seed, sort))
   for seat, counter in @counters { next.counters[seat].player = counter.player }
   self = next
 }

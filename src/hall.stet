@@ -168,13 +168,13 @@ fn Hall.play(edit self, edit tx: Tx, id: PlayerId, move: Move) {
       verdict = state.answer(seat, count)
       view.verdict(state, seat, verdict)
     }
-    :again(seed) => {
-      state.start_again(seed else fresh_seed())
+    :again(sort, seed) => {
+      state.start_again(seed else fresh_seed(), sort else state.journey.sort)
       "You set out for another road.\n"
     }
   }
 
-  is_new_scene = move is :again(_) or (move is :ready and state.inspection is not none)
+  is_new_scene = move is :again(_, _) or (move is :ready and state.inspection is not none)
   @tell_table(edit tx, name, news)
   if is_new_scene {
     @tell_each(edit tx, name, view.look)

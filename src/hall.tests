@@ -22,7 +22,7 @@ fn commands(action: Action, edit rng: random.Rng) -> List<Command> {
     :show(i) => [:play(:reveal_cords([CordName { station: none, number: i + 1 }]))]
     :pass => [:play(:pass)]
     :answer => [:play(:answer(rng.below(20)))]
-    :again => [:play(:again(rng.below(100)))]
+    :again => [:play(:again(rng.choice(Sort.all), rng.below(100)))]
   }
 }
 
@@ -83,7 +83,7 @@ test "new and again deal the journey of the seed that's given" (first: Seed, sec
     state.run(edit tx, state.games.at("cusco").turn, :play(:answer(0)))
   }
 
-  state.run(edit tx, 1, :play(:again(second)))
+  state.run(edit tx, 1, :play(:again(none, second)))
   expect state.games.at("cusco").journey.value == Journey(counters, second)
 }
 

@@ -848,3 +848,28 @@ test "a mistaken audit gets one line, and changes nothing" with scenarios {
     expect send("di", "tables").starts_with("No table")
   })
 }
+
+test "again keeps the sort of game, unless it names the other" with scenarios {
+  with_server(() => {
+    plan_well()
+    expect_mistake("ann", "again audit")
+    for player in ["ann", "bo", "cy", "ann", "bo"] { _ = send(player, "answer 22") }
+    expect_mistake("ann", "again hard")
+
+    first = send("ann", "again audit 1")
+    expect first.contains(first_list) and first.contains("gate2") and not first.contains("gate3")
+    knot_alike("white salt")
+
+    expect send("ann", "again").contains("The inspector's list:")
+    knot_alike("white salt")
+    for player in ["ann", "bo", "cy", "ann", "bo"] { _ = send(player, "answer 0") }
+    second = send("ann", "look")
+    seed = second.cut_text("That was seed ").1?.cut('.').0 else panic("no seed was told")
+    expect second.contains("The audit is over.") and seed != "1"
+
+    third = send("ann", "again plain 1")
+    expect third.contains("gate4") and not third.contains("list")
+    first_road = send("di", "new puno 3 1")
+    expect third.starts_with("You set out for another road.\n{first_road.cut_text("gate1").0}")
+  })
+}

@@ -1,5 +1,6 @@
 import random
 import ./game { CordName, Foul }
+import ./helpers
 import ./llama
 import ./road { Llama }
 
@@ -123,7 +124,16 @@ fn draw_session(trip: Journey, edit rng: random.Rng) -> List<(PlayerId, Command)
       session.push((id, :play(:cord(CordName { station: none, number }, group))))
     }
 
-    session.append([(id, :look), (id, :play(:ready))])
+    // Drawn cords seldom settle a listed question, so most of an audit's follow its plan.
+    if trip.sort is :audit {
+      for i, tally in trip.winning_plan.filter(it => it.trail == trip.stations[id]) {
+        name = CordName { station: none, number: i + 1 }
+        if rng.below(8) > 0 { session.push((id, :play(:cord(name, tally.group)))) }
+      }
+    }
+
+    wanted = helpers.crowded_tallies(1, edit rng)[0]
+    session.append([(id, :look), (id, :check(none)), (id, :check(wanted)), (id, :play(:ready))])
   }
 
   for _ in 0..80 {
@@ -164,7 +174,7 @@ fn may_learn_of(animal: Llama, was: Game, now: Game, seat: Int) -> Bool {
 
 test "nobody can tell that there's one more llama, until they may see a count with it" (seed: u32) {
   var rng = random.new(seed)
-  trip = Journey(each(3..6), seed)
+  trip = Journey(each(3..6), seed, each(Sort.all))
   extra = trip.possible[rng.below(trip.possible.size)]
   var one = hall_for(trip), other = hall_for(trip.with_caravan(trip.caravan + [extra]))
   var may_know = Set<PlayerId>()

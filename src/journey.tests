@@ -70,3 +70,21 @@ test "an audit has the plain game's road, stations and caravan" (counters: Party
   expect audited.road == plain.road and audited.stations == plain.stations
   expect audited.caravan == plain.caravan
 }
+
+// The same for the lists of their audits.
+fn list_fingerprint(counters: PartySize) -> Text {
+  var dealt = ""
+  for seed in 0..40 {
+    for wanted in Journey(counters, seed, :audit).list {
+      dealt.add("{wanted.trail} {wanted.group.label()}\n")
+    }
+  }
+
+  codec.hex(sha256.sha256(dealt)[..8])
+}
+
+test list_fingerprint {
+  3 => "70a4f7dc383185a8"
+  4 => "ff316209295f0454"
+  5 => "0f82a756553d5aff"
+}

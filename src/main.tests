@@ -149,7 +149,7 @@ fn play_through(opening: Str, counters: Int) -> (List<Text>, List<Text>) {
       script.push((player, "cord {i + 1} {coat}"))
     }
 
-    script.append([(player, "look"), (player, "ready")])
+    script.append([(player, "look"), (player, "check"), (player, "ready")])
   }
 
   for _ in 0..5 {
@@ -177,16 +177,16 @@ fn play_through(opening: Str, counters: Int) -> (List<Text>, List<Text>) {
 
 test "a seed that the server chose is told only at the end, and deals that game again"
     with scenarios {
-  counters = each(3..6)
+  (verb, counters) = (each("new", "audit"), each(3..6))
   with_server(() => {
-    (before, ending) = play_through("new cusco {counters}", counters)
+    (before, ending) = play_through("{verb} cusco {counters}", counters)
     seed = ending[0].cut_text("That was seed ").1?.cut('.').0 else panic("no seed was told")
     expect seed.size >= 4  // A shorter one could pass for a count.
     expect before.all(text => not text.contains(seed))
 
     for i in 0..counters { close("guest-{i}") }
     close("di")
-    expect play_through("new cusco {counters} {seed}", counters) == (before, ending)
+    expect play_through("{verb} cusco {counters} {seed}", counters) == (before, ending)
   })
 }
 

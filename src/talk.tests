@@ -1,6 +1,6 @@
 // Plays lines against a plain model of one table, which is written from README.md and NOTES.md.
 import random
-import ./journey { Journey }
+import ./journey { Journey, Sort }
 import ./llama { Group }
 import ./road { Tally, Trail }
 import ./timekeeper
@@ -19,7 +19,8 @@ type Line =
   | show(List<Place>)
   | pass
   | answer
-  | again(Size)
+  | again(Sort?, Size)
+  | check(Tally?)
   | call(Trail)
   | slip(Text)
 
@@ -93,9 +94,11 @@ fn Model.apply(edit self, id: PlayerId, line: Line) -> Bool {
       if line is :answer { @shown = Set() }
       @end_turn()
     }
-    :again(seed) => {
+    :check(_) => return @stage == :planning
+    :again(sort, seed) => {
       if @stage != :over { return false }
-      self = Model { trip: Journey(@seats.size, seed), seats: @seats, calls: @calls }
+      trip = Journey(@seats.size, seed, sort else @trip.sort)
+      self = Model { trip, seats: @seats, calls: @calls }
     }
     :call(station) => {
       called = @seats[@trip.stations.find(station) else return false] else return false
@@ -133,8 +136,11 @@ fn Model.check_look(self, viewer: Int, text: Str) {
     expect text.contains("[{trail}]") == @trip.stations.has(trail)
   }
 
+  // An audit's list takes seven lines, between the road and the cords.
+  expect (text.lines()[10] == "The inspector's list:") == (@trip.sort is :audit)
+  top = if @trip.sort is :audit { 17 } else { 10 }
   places = List.filled_by(@seats.size, seat => @places_at(seat)).join([])
-  rows = text.lines()[10..].first_items(places.size).map(line => line.words().list().join(" "))
+  rows = text.lines()[top..].first_items(places.size).map(line => line.words().list().join(" "))
   expect rows == places.map(place => @row(viewer, place))
 
   expect text.contains("Your turn") == (@stage == :asking and @turn == viewer)
@@ -153,7 +159,9 @@ fn Model.spell(self, id: PlayerId, line: Line, is_brief: Bool) -> Text {
     :show(places) => "reveal {places.map(place => @name(id, place, is_brief)).join(" ")}"
     :pass => "pass"
     :answer => "answer 7"
-    :again(seed) => "again {seed}"
+    :again(sort, seed) => "again {sort?.name else ""} {seed}"
+    :check(some(wanted)) => "check {wanted.trail} {wanted.group.label()}"
+    :check(none) => "check"
     :call(station) => "call {station}"
     :slip(text) => text
   }
@@ -162,6 +170,11 @@ fn Model.spell(self, id: PlayerId, line: Line, is_brief: Bool) -> Text {
 fn Model.name(self, id: PlayerId, place: Place, is_brief: Bool) -> Text {
   (seat, number) = place
   if is_brief and @seats[seat] == id { "{number}" } else { "{@trip.stations[seat]}{number}" }
+}
+
+// In an audit, it takes most of the winning plan to get any questions asked.
+fn Model.planned(self, place: Place) -> Group? {
+  if @trip.sort is :audit { @trip.winning_plan[2 * place.0 + place.1 - 1].group } else { none }
 }
 
 // Half of the lines move the game on, so that it reaches its end. The rest may be anything.
@@ -174,9 +187,13 @@ fn Model.draw(self, edit rng: random.Rng) -> (PlayerId, Line) {
     return (
       id,
       match @stage {
-        :planning => if unchosen is some(place) { :cord(place, group) } else { :ready }
+        :planning => if unchosen is some(place) {
+          :cord(place, @planned(place) else group)
+        } else {
+          :ready
+        }
         :asking => if rng.below(4) == 0 { :answer } else { :show(@draw_places(seat, edit rng)) }
-        :over => :again(rng.below(1000))
+        :over => :again(Sort.all.get(rng.below(4)), rng.below(1000))
       },
     )
   }
@@ -187,7 +204,7 @@ fn Model.draw(self, edit rng: random.Rng) -> (PlayerId, Line) {
 
   // The model has just the one table, so it mustn't be cleared.
   will_another_stay = @seats.any(it => it is some(other) and other != id and not @calls.has(other))
-  line: Line = match rng.below(21) {
+  line: Line = match rng.below(23) {
     0 => if will_another_stay { :leave } else { :join }
     1 => :join
     2 | 13 => :join_at(station)
@@ -195,10 +212,12 @@ fn Model.draw(self, edit rng: random.Rng) -> (PlayerId, Line) {
     4 | 5 => :ready
     6 | 7 | 8 => :pass
     9 => :answer
-    10 => :again(rng.below(1000))
+    10 => :again(Sort.all.get(rng.below(4)), rng.below(1000))
     11 => :slip(rng.choice(["new cusco 3", "join puno", "answer", "cord 1 pink"]) else "")
     12 => if @seats.has(id) { :slip("new puno 4") } else { :slip("say hola") }
     14..=17 => :call(station)
+    18 => :check(none)
+    19 => :check(Tally { trail: station, group })
     else => :show(places)
   }
 
@@ -291,7 +310,7 @@ fn play_against_model(counters: journey.PartySize, seed: u32, line_count: Size) 
     if model.apply(id, line) {
       expect heard.all(text => not text.starts_with("! "))
       for player, text in heard {
-        expect (text != "") == (player == id or model.seats.has(player))
+        expect (text != "") == (player == id or (model.seats.has(player) and line is not :check(_)))
       }
     } else {
       expect heard[id].starts_with("! ") and heard[id].lines().size == 1

@@ -87,8 +87,8 @@ fn check_sum(
   spaced.words().list().count(word => cords.has(word))
 }
 
-// Gives each cord the next of these groups, and lets the caravan pass.
-fn knotted_game(take trip: Journey, groups: [Group]) -> Game {
+// Gives each cord the next of these groups.
+fn planned_game(take trip: Journey, groups: [Group]) -> Game {
   var state = Game(trip)
   for player in 0..state.counters.size {
     seat = state.sit_down(player)
@@ -99,8 +99,6 @@ fn knotted_game(take trip: Journey, groups: [Group]) -> Game {
         groups[seat * state.journey.cords_each + i],
       )
     }
-
-    state.get_ready(seat)
   }
 
   state
@@ -109,7 +107,8 @@ fn knotted_game(take trip: Journey, groups: [Group]) -> Game {
 // Answers each question wrongly, checks every sum that's shown, and returns all of the text.
 fn check_game(take trip: Journey, groups: [Group]) -> Text {
   caravan = copy trip.caravan
-  var state = knotted_game(trip, groups)
+  var state = planned_game(trip, groups)
+  for seat in 0..state.counters.size { state.get_ready(seat) }
   var cords = Map<Text, Described>()
   for i, group in groups {
     station = state.journey.stations[i / state.journey.cords_each]
@@ -119,7 +118,7 @@ fn check_game(take trip: Journey, groups: [Group]) -> Text {
     }
   }
 
-  var text = look(state, 0)
+  var text = readiness(state, 0) + look(state, 0)
   allowed = allowed_by(text)
   while state.is_asking() {
     wanted = copy (sentences(text, "How many").last() else panic("a question was asked"))
@@ -139,6 +138,7 @@ fn check_game(take trip: Journey, groups: [Group]) -> Text {
     text.add(reply)
   }
 
+  if state.journey.sort is :audit { return text }
   account =
     text.cut_text("The whole caravan had {caravan.size} llamas:\n").1 else panic("no account")
   rows = account.lines().first_items(9).map(row => row.trim().cut_text("  "))
@@ -186,4 +186,34 @@ test "a game's sums may have weights and a divisor, and be too many to list" {
   groups = labels.split(',').map(label => llama.parse_group(label) else panic("not a group"))
   text = check_game(Journey(3, 1), groups)
   expect text.contains("2 * ") and text.contains(") / ") and text.contains(" more\n")
+}
+
+test "an audit asks just what a check calls settled, and strikes off the rest" (seed: u32) {
+  var rng = random.new(seed)
+  trip = Journey(each(3..6), seed, :audit)
+
+  // The winning plan, with up to three cords changed to a group that's on the list.
+  var groups = trip.winning_plan.map(tally => tally.group)
+  for _ in 0..rng.below(4) {
+    groups[rng.below(groups.size)] = trip.list[rng.below(5)].group
+  }
+
+  planned = planned_game(trip, groups)
+  posted = (look(planned, 0).cut_text("The inspector's list:\n").1 else panic("no list")).lines()
+  var asked = List<Text>(), struck = List<Text>()
+  for i, line in check(planned, none).lines() {
+    finding = line.cut_text(": ").1 else panic("no finding")
+    if finding == "settled" {
+      asked.append(["Question {i + 1} of 5. The inspector asks:", "  {posted[i][5..]}"])
+    } else {
+      struck.push("Question {i + 1} is struck off: {finding}.")
+    }
+  }
+
+  text = check_game(trip, groups)
+  told = text.lines().filter(it => it.starts_with("Question ") or it.starts_with("  How many "))
+  expect told.join("\n") == (struck + asked).join("\n")
+  expect text.count(" (struck off)\n") == struck.size
+  expect text.contains("would have settled all five") == not struck.is_empty()
+  expect text.contains("\nScore: 0 of 15.\n") and not text.contains("kinds")
 }

@@ -1,5 +1,5 @@
 // Plays whole games against the built server, with many full tables open at once. Their cords
-// overlap heavily, which is the most work for the inspector.
+// overlap heavily, which is the most work for the inspector. It also times the start of audits.
 import exec
 import net
 import settings
@@ -21,6 +21,18 @@ fn run(client: net.Conn, lines: Str, edit serial: Int) -> Text {
 
   if heard.lines().any(line => line.starts_with("! ")) { panic("a command was refused") }
   heard
+}
+
+fn time_audits(client: net.Conn, edit serial: Int) {
+  _ = run(client, "new timed 3", edit serial)
+  for counters in 3..=5 {
+    for seed in List.filled_by(200, i => i) + [Int.max_value()] {
+      start = Clock.monotonic()
+      heard = run(client, "leave\naudit timed {counters} {seed}", edit serial)
+      if Clock.monotonic() - start > 250ms { panic("seed {seed} for {counters} was slow to start") }
+      if not heard.contains("The inspector's list:") { panic("an audit had no list") }
+    }
+  }
 }
 
 fn main() {
@@ -56,6 +68,8 @@ fn main() {
     if not heard.contains("What would have worked:") { panic("an answer got no verdict") }
     if heard.contains("Score: ") != (i % 5 == 4) { panic("a game didn't end after five answers") }
   }
+
+  time_audits(net.connect("127.0.0.1", port), edit serial)
 
   // On Windows, :term is a kill.
   stopped = exec.stop(server, :term, 10s)

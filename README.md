@@ -33,6 +33,23 @@ Talk with `say`, choose each cord as in `cord 1 brown` or `cord 2 white/black wo
 
 Each of five questions is worth up to 3 points, and each of the nine kinds of llama that your cords determine is worth 1. Every road has a plan that makes all 24 possible.
 
+## Checking a plan
+
+Until the caravan passes, `check TRAIL GROUP`, as in `check bridge brown`, tells you alone what the table's cords so far say of that count. It gives the first finding that applies: `always 0` by the customs, `counted by gate1`, `settled` or `not settled`. `check` by itself judges the nine kinds, or an audit's five questions.
+
+## Audits
+
+`audit cusco 3 1` starts a harder game, on the same road and with the same caravan as `new cusco 3 1`. Each counter has only two cords, and the five questions are posted first:
+
+    The inspector's list:
+      1. How many brown or black llamas carrying maize went by the ford?
+      2. How many brown or black llamas carrying salt were in the caravan?
+      ...
+
+Plan until `check` calls all five `settled`. Some plan always does it, but never one with a single kind on each cord. When the caravan passes, any other question is struck off and earns nothing, even if one cord counted it. The rest are asked as usual. There are no points for kinds, so the best score is 15.
+
+After a game, `again [SEED]` starts another of the same sort, and `again audit [SEED]` or `again plain [SEED]` chooses.
+
 ## When a player goes silent or drops out
 
 `call STATION`, as in `call ford`, gives that player 60 seconds to press Enter. Any line will do. If none comes, the game goes on as if they'd typed `leave`, and they stay connected. The seconds run from the call, whether or not it has been read, so a player whose client is far behind can lose their station to a call that they haven't seen.

@@ -37,7 +37,7 @@ pub type Command =
 
 pub table Verb | usage: Str                    | purpose: Str {
   new          | "new TABLE COUNTERS [SEED]"   | "start a table for 3 to 5 counters"
-  audit        | "audit TABLE COUNTERS [SEED]" | "start a harder game, with its questions posted"
+  audit        | "audit TABLE COUNTERS [SEED]" | "start a harder game for 3 to 5 counters"
   tables       | "tables"                      | "list the tables that have an empty station"
   join         | "join TABLE [STATION]"        | "take an empty station at a table"
   look         | "look"                        | "see the road and the cords"

@@ -276,6 +276,10 @@ test "a newcomer is shown the road, its customs and their station" with scenario
 test "a stranger can read the rules, and find a table with room" with scenarios {
   with_server(() => {
     expect send("di", "rules").contains("1. PLAN.")
+    for word in ["audit", "check", "plain"] {
+      expect send("di", "rules").contains(word) and send("di", "help").contains(word)
+    }
+
     seat_three()
     expect send("di", "tables") == "No table has an empty station. Start one with new.\n"
     _ = send("ed", "new puno 5")

@@ -11,6 +11,10 @@ or maize. The road forks and rejoins three times, and no llama is lost on it.
    A cord counts only what passes your station, so mind the map. If no salt goes
    by the river, then the ridge sees all of the salt. When you're done, type
    ready. The caravan passes once everyone has.
+   Until then, you can test the cords that the table has chosen so far:
+     check bridge brown        can we work out the brown llamas on the bridge?
+     check                     the same for each kind, or for an audit's list
+   It finds always 0, counted by one cord, settled by several, or not settled.
 
 2. ANSWER. The inspector asks up to five questions. No one cord answers any of
    them, but some sum or difference does: the brown llamas at the gate, less
@@ -24,4 +28,11 @@ or maize. The road forks and rejoins three times, and no llama is lost on it.
 3. ACCOUNT. There are nine kinds of llama, from brown salt to black maize. You
    get a point for each kind whose number in the whole caravan follows from your
    cords. There's always a plan that gets all nine, and it needs every one of you.
+
+AN AUDIT is a harder game. Start one with audit in place of new, or switch with
+"again audit" and "again plain". You have only two cords each, and the five
+questions are posted first. Plan until check calls all five settled. When the
+caravan passes, any other is struck off and earns nothing, even if one cord
+counted it. There's no step 3, so the best score is 15. Some plan always gets
+all five asked, but never one with a single kind on each cord.
 

@@ -45,7 +45,7 @@ None.
 - An audit's ending shows a winning plan just if a question was struck off. Wrong answers alone don't bring it.
 - A few questions need more than adding and subtracting, as in `(gate1 + gate2 - gate3) / 2`.
 - After an answer, the six shortest ways that have no cord to spare are shown, with a count of any others.
-- A seed is a whole number from 0 to 2^63 - 1. It's shown when the game ends. One that the server chooses is below a million, so that it's easy to pass on, though a player who deals them all can find it, and so learn every count.
+- A seed is a whole number from 0 to 2^63 - 1. It's shown when the game ends. One that the server chooses is below a million, so that it's easy to pass on, though a player who deals them all can find it, and so learn every count. An audit's list gives them enough to do that while planning.
 - Once a game is over, any of its players may start the next with `again`. It's the same sort of game unless they name the other.
 - Commands, table names and station names ignore case. A table's name is 1 to 32 letters, digits or hyphens, and `tables` lists the first 50 that have room.
 - A blank line does nothing but answer a call. A mistake gets one line that begins with `! `. That includes a line over 1,024 bytes, or with a control character other than a tab.

@@ -65,19 +65,22 @@ Proved:
 - **Forks.** Of any group, the llamas on the two sides of a fork add up to those in the whole caravan.
 - **Customs.** The caravan keeps its road's customs, and questions are settled against just the routes that those customs allow. The wording of the customs is only tested.
 - **Questions.** The inspector never asks for just the llamas that one cord counted, and what's asked doesn't depend on the caravan. An answer is marked wrong exactly when it isn't the open question's true count. Only an answer closes a question or earns a mark.
+- **Checks.** A check goes by just the cords that have been chosen. It finds `always 0` exactly when the customs make it so. A cord that it names counts just those llamas, and a count that it calls `settled` follows from the cords, though none of them holds it. An audit's inspector asks just the listed questions that a check of the final cords calls `settled`, in order. That `not settled` is never said of a count that could be worked out, and that the first cord is the one named, are only tested.
 - **Turns.** Nobody reveals, passes or answers out of turn, and nobody reveals a cord whose counter is another player at the table. In your turn you can pass, answer, or reveal any of your cords that isn't out. The turn then goes to the next station that has a player, as it does if you leave.
 - **Stations.** A player who asks for an empty station gets just that one, and nobody is given one that's taken. Leaving or taking a station changes no cord, count, question or mark.
 - **Calls.** Making a call changes no game, and nor does hearing its answer, which ends it. A time-out takes a player from their table if their deadline has passed, and otherwise changes nothing. That it comes 60 seconds after the call, that it does just what `leave` does, and that every line is heard, are only tested.
-- **Mistakes.** A move that the game refuses changes nothing in it. That a mistyped line, or a refused `new`, `join` or `call`, does nothing but answer a call is only tested.
-- **Winning.** Every road that's dealt has a plan that fits its stations and their cords, and adds up to the number of each of the nine kinds, in any caravan that keeps the customs. That a road is found for each seed, and that the plan earns all 24 points, are only tested.
-- **Hidden counts.** Until the game is over, nothing that src/view.stet writes about it depends on a count, except the reader's own, those that are revealed, and a verdict's answer and listed sums. Nor does it depend on the seed, except through the road, the caravan and the questions that the seed dealt. That the reason for a refusal, and the few lines in src/hall.stet, give nothing away is only tested. Timing isn't covered, and a seed that the server chose can be found by trying them all (see NOTES.md).
+- **Mistakes.** A move that the game refuses changes nothing in it. That a mistyped line, or a refused `new`, `audit`, `join` or `call`, does nothing but answer a call is only tested.
+- **Winning.** Every plain game that's dealt has a plan that fits its stations and their cords, and adds up to the number of each of the nine kinds, in any caravan that keeps the customs. That a road is found for each seed, and that the plan earns all 24 points, are only tested.
+- **Hidden counts.** Until the game is over, nothing that src/view.stet writes about it depends on a count, except the reader's own, those that are revealed, and a verdict's answer and listed sums. Nor does it depend on the seed, except through the road, the caravan, the list and the questions that the seed dealt. Neither an audit's list nor a check depends on any count. That the reason for a refusal, and the few lines in src/hall.stet, give nothing away is only tested. Timing isn't covered, and a seed that the server chose can be found by trying them all (see NOTES.md).
 
 Checked on every call:
 - Each question has at least one sum or difference that settles it. Each that's found is checked against every kind of llama on every route that the road allows. It's proved that none skips the check, and that one which passes uses only the table's cords and comes to the true count. So any caravan that keeps the customs and leaves the same counts on the cords has the same answers.
+- Each audit's plan settles all five of its questions without counting any directly, and the customs make none of them 0. It's proved that no audit skips the check, and that the plan fits its stations and their two cords.
 
 Only tested:
 - That a way is found whenever one exists, that all of them are found, and so the points for a right answer and for the kinds. That the inspector asks five questions if the cords settle that many, and that no question's answer has to be 0.
+- That an audit is found for each shape of road, and the other rules for its list and plan in NOTES.md, such as that one kind on each cord can't win. Tests try these by brute force, for 201 seeds at each size of table, and time each on the built server.
 - The sums as they're written. Tests read the customs, questions and sums from the text of drawn games, and work each sum out.
-- That a seed deals what it always has, for 41 seeds at each size of table. The compiler checks that dealing uses nothing but the seed and the number of counters.
+- That a seed deals what it always has, for 41 seeds at each size of table, and the lists of 40. The compiler checks that dealing uses nothing but the seed and the number of counters.
 - The commands and the rest of the text, with tables of three to five played against a plain model.
 - Players who act at once, drop out, fall behind, stop reading or are called while their connection is backed up, and forty full tables on the built server.

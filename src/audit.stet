@@ -1,8 +1,9 @@
 // Draws an audit's list of questions, with a plan that wins it. Nothing here sees the caravan.
 import random
 import ./arithmetic { Cord }
-import ./inspector { judge, question_count }
+import ./inspector { is_askable, judge, question_count }
 import ./llama
+import ./planner { fits }
 import ./road { Llama, Tally, Trail }
 
 pub const cords_each = 2
@@ -15,9 +16,20 @@ const groups_in_plan = 4
 // The plan has `cords_each` tallies for each station, in order along the road.
 pub data Audit { list: List<Tally>, plan: List<Tally> }
 
-// Draws a plan and five of the counts that it settles, until they make a hard enough audit. About
-// one draw in a hundred does on the leanest road.
+// There are five questions, and the plan's cords settle each without counting it directly.
+pub spec fn wins(plan: [Tally], list: [Tally], possible: [Llama]) -> Bool {
+  list.size == 5 and any cords: List<Cord> {
+    cords.map(cord => cord.tally) == plan
+      and every wanted in list { is_askable(wanted, cords, possible) }
+  }
+}
+
+// Draws a plan and five of the counts that it settles, until they make a hard enough audit. That
+// takes about a millisecond. A change to what's drawn changes the lists that players' seeds deal.
 pub fn draw(stations: [Trail], possible: [Llama], seed: Int) -> Audit {
+  proved require every trail: Trail { stations.count(it => it == trail) <= 1 }
+  claim fits(result.plan, stations, cords_each) and wins(result.plan, result.list, possible)
+
   // The generator that dealt the road won't do, since its state depends on the caravan's size.
   var rng = random.stream(seed, 2)
   askable = Map.of(inspector.distinct_tallies(possible), tally => (digits(tally, possible), tally))
@@ -29,25 +41,38 @@ pub fn draw(stations: [Trail], possible: [Llama], seed: Int) -> Audit {
 
     list = rng.sample(short_sums(counted, askable), question_count)
     if list.size < question_count or not is_hard(list, cords_of(plan), possible) { continue }
-    if not list.all(wanted => judge(wanted, cords_of(plan), possible) is :settled) {
-      panic("a sum of digits is exact")
-    }
-
+    if not check(plan, list, possible) { panic("a sum of digits is exact") }
     return Audit { list, plan }
   }
 }
 
+fn check(plan: [Tally], list: [Tally], possible: [Llama]) -> Bool {
+  claim if result { wins(plan, list, possible) }
+
+  cords = cords_of(plan)
+  list.size == question_count and list.all(wanted => judge(wanted, cords, possible) is :settled)
+}
+
 fn draw_plan(stations: [Trail], edit rng: random.Rng) -> List<Tally> {
+  claim every tally in result { stations.has(tally.trail) }
+  claim every place: Trail {
+    result.count(tally => tally.trail == place) <= cords_each * stations.count(it => it == place)
+  }
+
   groups = rng.sample(llama.groups, groups_in_plan)
   var plan = List<Tally>()
   for trail in stations {
-    for group in rng.sample(groups, cords_each) { plan.push(Tally { trail, group }) }
+    pair = rng.sample(groups, cords_each)
+    plan.push(Tally { trail, group: pair[0] })
+    plan.push(Tally { trail, group: pair[1] })
   }
 
   plan
 }
 
 fn cords_of(plan: [Tally]) -> List<Cord> {
+  claim result.map(cord => cord.tally) == plan
+
   List.filled_by(plan.size, i => Cord { number: i % cords_each + 1, tally: plan[i] })
 }
 

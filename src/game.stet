@@ -238,6 +238,15 @@ pub fn Game.get_ready(edit self, seat: Int) {
       and @shown().is_empty()
   }
 
+  // An audit asks just the listed questions that a check would have called settled a moment ago.
+  claim if succeeds
+      and @journey.sort is :audit
+      and @inspection is some(current)
+      and (old self).check(@journey.list) returns checks {
+    current.questions.map(question => question.wanted)
+      == checks.filter(it => it.finding is :settled).map(it => it.wanted)
+  }
+
   if @inspection is not none { fail Foul.already_passed }
   if @counters[seat].choices.has(none) { fail Foul.cords_unchosen }
   @counters[seat].is_ready = true
@@ -247,7 +256,13 @@ pub fn Game.get_ready(edit self, seat: Int) {
 }
 
 // The cords that have been chosen so far, in order along the road.
-fn chosen_cords(counters: [Counter]) -> List<Cord> { counters.flat_map(counter => counter.cords()) }
+fn chosen_cords(counters: [Counter]) -> List<Cord> {
+  claim every cord: Cord {
+    result.has(cord) == any counter in counters { counter.chose(cord) }
+  }
+
+  counters.flat_map(counter => counter.cords())
+}
 
 fn Counter.cords(self) -> List<Cord> {
   claim every cord: Cord { result.has(cord) == @chose(cord) }
@@ -269,6 +284,14 @@ pub data Check { wanted: Tally, finding: Finding }
 
 // Judges each count against the cords that have been chosen so far.
 pub fn Game.check(self, counts: [Tally]) -> List<Check> {
+  claim succeeds == (@inspection is none)
+  claim if succeeds {
+    result.size == counts.size and every i, wanted in counts {
+      result[i].wanted == wanted
+        and result[i].finding == inspector.judge(wanted, chosen_cords(@counters), @journey.possible)
+    }
+  }
+
   if @inspection is not none { fail Foul.already_passed }
   cords = chosen_cords(@counters)
   counts.map(wanted => Check { wanted, finding: inspector.judge(wanted, cords, @journey.possible) })

@@ -116,8 +116,6 @@ pub fn Inspection.work_out(self, way: Way, wanted: Tally) -> Working {
   Working { way, counts: way.terms.map(term => @count(term.cord.tally)), total: @count(wanted) }
 }
 
-pub fn Inspection.asks(self, wanted: Tally) -> Bool { @questions.any(it => it.wanted == wanted) }
-
 // Returns none once the inspection is over.
 pub fn Inspection.open_question(self) -> read Question? { @questions.get(@marks.size) }
 

@@ -24,11 +24,27 @@ spec fn is_uncounted(wanted: Tally, cords: [Cord], possible: [Llama]) -> Bool {
   }
 }
 
+// The cords give this count in any caravan, though none of them holds it, and it needn't be 0.
+pub spec fn is_askable(wanted: Tally, cords: [Cord], possible: [Llama]) -> Bool {
+  (any animal in possible { wanted.includes(animal) })
+    and is_uncounted(wanted, cords, possible)
+    and (any way: Way { settles(way, wanted, cords, possible) })
+}
+
 // What some cords say of a count. The inspector can only ask for one that's `settled`.
 pub type Finding = always_zero | counted_by(Cord) | settled | not_settled
 
 // Returns the first finding that applies.
 pub fn judge(wanted: Tally, cords: [Cord], possible: [Llama]) -> Finding {
+  claim (result is :always_zero) == (every animal in possible { not wanted.includes(animal) })
+  claim match result {
+    :always_zero => true
+    :counted_by(cord) => cords.has(cord)
+      and every animal in possible { cord.tally.includes(animal) == wanted.includes(animal) }
+    :settled => is_askable(wanted, cords, possible)
+    :not_settled => is_uncounted(wanted, cords, possible)
+  }
+
   if not possible.any(animal => wanted.includes(animal)) { return :always_zero }
   if cords.first_where(it => count_the_same(it.tally, wanted, possible)) is some(cord) {
     return :counted_by(cord)
@@ -39,6 +55,10 @@ pub fn judge(wanted: Tally, cords: [Cord], possible: [Llama]) -> Finding {
 
 // An audit's questions are the listed counts that are `settled`, in order.
 pub fn listed_questions(list: [Tally], cords: [Cord], possible: [Llama]) -> List<Question> {
+  claim every question in result { is_fair(question, cords, possible) }
+  claim result.map(question => question.wanted)
+    == list.filter(wanted => judge(wanted, cords, possible) is :settled)
+
   var questions = List<Question>()
   for wanted in list {
     if judge(wanted, cords, possible) is :settled { questions.push(pose(wanted, cords, possible)) }
@@ -48,6 +68,9 @@ pub fn listed_questions(list: [Tally], cords: [Cord], possible: [Llama]) -> List
 }
 
 fn pose(wanted: Tally, cords: [Cord], possible: [Llama]) -> Question {
+  claim result.wanted == wanted
+  claim if is_uncounted(wanted, cords, possible) { is_fair(result, cords, possible) }
+
   ways = arithmetic.all_ways(wanted, cords, possible)
   if ways.is_empty() { panic("a count that's settled has a way") }
   Question { wanted, ways }

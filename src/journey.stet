@@ -1,6 +1,6 @@
 // All that a seed decides: the road, where the counters stand, the caravan, and an audit's list.
 import random
-import ./audit { Audit }
+import ./audit { Audit, wins }
 import ./llama { Kind }
 import ./planner { find_plan, fits, is_census }
 import ./road { Llama, Road, Tally, Trail }
@@ -32,9 +32,10 @@ pub type Journey {
   }
   claim @cords_each == if @sort is :audit { 2 } else if @stations.size == 3 { 4 } else { 3 }
 
-  // Every road can be won.
+  // Every game can be won.
   claim fits(@winning_plan, @stations, @cords_each)
-  claim if @sort is :plain { is_census(@winning_plan, @road) }
+  claim if @sort is :plain { is_census(@winning_plan, @road) and @list.is_empty() }
+  claim if @sort is :audit { wins(@winning_plan, @list, @possible) }
 
 // In a plain game, the plan's cords for a kind add up to that kind's number in any caravan that
 // keeps the customs.
@@ -97,6 +98,12 @@ pub fn Journey.new(counters: PartySize, seed: Seed, sort: Sort = :plain) -> Jour
 fn Journey.audited(take self) -> Journey {
   Audit { list, plan } = audit.draw(@stations, @possible, @seed)
   Journey { ..self, sort: :audit, cords_each: audit.cords_each, list, winning_plan: plan }
+}
+
+// An audit's list gives nothing away, since any other caravan would get the same one.
+pub proof fn list_ignores_the_caravan(a: Journey, b: Journey) {
+  require a.seed == b.seed and a.stations == b.stations and a.possible == b.possible
+  claim if a.audited() returns one and b.audited() returns other { one.list == other.list }
 }
 
 // The same journey with another caravan, so that tests can compare what players are told of each.

@@ -5,6 +5,9 @@ part of view
 spec fn are_alike(a: Game, b: Game) -> Bool {
   a.counters == b.counters
     and a.turn == b.turn
+    and a.journey.sort == b.journey.sort
+    and a.journey.list == b.journey.list
+    and a.journey.possible == b.journey.possible
     and a.journey.road == b.journey.road
     and a.journey.stations == b.journey.stations
     and match (a.inspection, b.inspection) {
@@ -71,6 +74,12 @@ pub proof fn verdict_keeps_secrets(a: Game, b: Game, seat: Int, judged: Verdict)
       mine == theirs
     }
   }
+}
+
+// A check tells no count at all.
+pub proof fn check_keeps_secrets(a: Game, b: Game, wanted: Tally?) {
+  require are_alike(a, b)
+  claim if check(a, wanted) returns one and check(b, wanted) returns other { one == other }
 }
 
 // The other texts tell no count at all. Add each new one here.

@@ -11,7 +11,7 @@ import ./inspection { Inspection, Verdict, Working, best_audit_score, best_score
 import ./inspector { Finding, Question }
 import ./journey { Journey }
 import ./llama
-import ./road { Fork, Road, Tally, Trail }
+import ./road { Fork, Llama, Road, Tally, Trail }
 
 const max_ways_listed = 6
 
@@ -47,15 +47,17 @@ fn road_map(along: Road, stations: [Trail]) -> Text {
 }
 
 // An audit's list, which goes wherever the road is shown.
-fn posted_list(state: Game) -> Text {
-  if state.journey.sort is :plain { return "" }
-  list = state.journey.list
+fn posted_list(list: [Tally], struck: [Tally]) -> Text {
+  if list.is_empty() { return "" }
   rows = List.filled_by(list.size, i => {
-    is_struck_off = state.inspection is some(current) and not current.asks(list[i])
-    "  {i + 1}. {how_many(list[i])}{if is_struck_off { " (struck off)" } else { "" }}"
+    "  {i + 1}. {how_many(list[i])}{if struck.has(list[i]) { " (struck off)" } else { "" }}"
   })
 
   "The inspector's list:\n{lines(rows)}\n"
+}
+
+fn struck_off(list: [Tally], questions: [Question]) -> List<Tally> {
+  list.filter(wanted => not questions.any(asked => asked.wanted == wanted))
 }
 
 // While the cords are being chosen.
@@ -104,10 +106,13 @@ fn station_notes(counter: Counter, own_station: Trail, is_waiting: Bool) -> Text
 
 // All that the player in this seat may see.
 pub fn look(state: Game, seat: Int) -> Text {
-  drawing = road_map(state.journey.road, state.journey.stations) + posted_list(state)
-  current = state.inspection else return drawing + planning_table(state.counters, seat)
+  drawing = road_map(state.journey.road, state.journey.stations)
+  list = state.journey.list
+  current = state.inspection
+    else return drawing + posted_list(list, []) + planning_table(state.counters, seat)
+  posted = posted_list(list, struck_off(list, current.questions))
   cords = knotted_table(state.counters, seat, state.readings(seat, current.cords))
-  drawing + cords + question(current) + prompt(state, seat)
+  drawing + posted + cords + question(current) + prompt(state, seat)
 }
 
 // Says whose turn it is, if it's anyone's.
@@ -196,16 +201,18 @@ pub fn readiness(state: Game, seat: Int) -> Text {
     " Waiting for {awaited.join(", ")}."
   }
 
-  "The {state.counters[seat].station} is ready.{next}\n{strikes(state)}"
+  news = "The {state.counters[seat].station} is ready.{next}\n"
+  current = state.inspection else return news
+  news + strikes(state.journey.list, current.questions, current.cords, state.journey.possible)
 }
 
-// Says why each listed question that won't be asked is struck off, once the caravan has passed.
-fn strikes(state: Game) -> Text {
-  current = state.inspection else return ""
+// Says why each listed question that won't be asked is struck off.
+fn strikes(list: [Tally], questions: [Question], cords: [Cord], possible: [Llama]) -> Text {
+  struck = struck_off(list, questions)
   var text = ""
-  for i, wanted in state.journey.list {
-    if current.asks(wanted) { continue }
-    finding = inspector.judge(wanted, current.cords, state.journey.possible)
+  for i, wanted in list {
+    if not struck.has(wanted) { continue }
+    finding = inspector.judge(wanted, cords, possible)
     text.add("Question {i + 1} is struck off: {worded(finding)}.\n")
   }
 

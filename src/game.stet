@@ -251,6 +251,12 @@ pub fn Game.get_ready(edit self, seat: Int) {
   if @counters[seat].choices.has(none) { fail Foul.cords_unchosen }
   @counters[seat].is_ready = true
   if @counters.all(counter => counter.is_ready) {
+    // Getting ready changes no cord, so the inspector sees those that a check went by.
+    prove if chosen_cords(old @counters) returns checked
+        and chosen_cords(@counters) returns knotted {
+      checked == knotted
+    }
+
     @inspection = Inspection(@journey, chosen_cords(@counters))
   }
 }
@@ -410,6 +416,8 @@ pub fn Game.reveal_cords(edit self, seat: Int, names: [CordName]) -> List<Cord> 
   var cords = List<Cord>()
   for name in names {
     invariant every cord in cords { @may_reveal(seat, cord.tally.trail) }
+
+    // Only cords that were named come out.
     invariant every cord in cords {
       any named in names { named.means(cord, @journey.stations[seat]) }
     }

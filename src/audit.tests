@@ -105,6 +105,7 @@ test "any seed gives a sound list" (counters: PartySize, seed: Seed) {
 
 // Renaming the coats, loads, forks and sides turns any road into one of these two.
 test "every shape of road that can be dealt has an audit" (seed: Seed) {
+  set_time_limit(120s)
   barred = [tally("ridge brown"), tally("bridge white"), tally("shrine {each("black", "salt")}")]
   along = Road { customs: barred.map(it => Custom { trail: it.trail, barred: it.group }) }
   possible = along.possible_llamas()

@@ -27,6 +27,7 @@ pub type Command =
   | join(name: TableName, station: Trail?)
   | look
   | check(wanted: Tally?)
+  | recap
   | play(Move)
   | say(message: Text)
   | call(station: Trail)
@@ -47,6 +48,7 @@ pub table Verb | usage: Str                    | purpose: Str {
   reveal       | "reveal NUMBER..."            | "show cords to the inspector, on your turn"
   pass         | "pass"                        | "end your turn without showing any"
   answer       | "answer COUNT"                | "answer for the whole table, on your turn"
+  recap        | "recap"                       | "see the finished questions and the points"
   again        | "again [audit|plain] [SEED]"  | "start a new road, once the game is over"
   say          | "say MESSAGE"                 | "talk to your table"
   call         | "call STATION"                | "give a silent player 60 seconds to answer"
@@ -106,6 +108,7 @@ fn parse_arguments(verb: Verb, text: Str) -> Command? fails BadLine {
     (:check, [name, _, ..]) => {
       :check(Tally { trail: try Trail.from_name(name), group: parse_group(lowered[name.size..]) })
     }
+    (:recap, []) => :recap
     (:ready, []) => :play(:ready)
     (:reveal, [_, ..]) => {
       var names = List<CordName>()

@@ -24,6 +24,8 @@ expect parse("again {each("hard", "hard 1", "1 audit", "audit -1", "audit plain"
   :again
 )
 
+expect parse("RECAP") == :recap
+expect parse("recap 2") fails :misused(:recap)
 expect parse("say") fails :misused(:say)
 expect parse("call FORD") == :call(:ford)
 expect parse("call {each("", "market", "ford lake")}") fails :misused(:call)

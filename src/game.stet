@@ -347,6 +347,27 @@ pub fn Game.readings(self, seat: Int, cords: [Cord]) -> List<Reading> {
   cords.map(cord => Reading { cord, count: @visible_count(seat, cord), is_shown: shown.has(cord) })
 }
 
+// A question that's finished with.
+pub data Outcome { number: Int, wanted: Tally, count: Int, mark: Mark }
+
+// The outcomes are in order of number, and the points are just those for answers.
+pub data Recap { outcomes: List<Outcome>, points: Int }
+
+pub fn Game.recap(self) -> Recap {
+  current = @inspection else return Recap { outcomes: [], points: 0 }
+  outcomes = List.filled_by(current.marks.size, i => {
+    wanted = current.questions[i].wanted
+    Outcome {
+      number: current.number_of(i),
+      wanted,
+      count: current.count(wanted),
+      mark: current.marks[i],
+    }
+  })
+
+  Recap { outcomes, points: current.points_for_answers() }
+}
+
 fn Game.check_turn(self, seat: Int) {
   if not @is_asking() { fail Foul.no_question }
   if seat != @turn { fail Foul.out_of_turn }

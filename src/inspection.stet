@@ -119,6 +119,12 @@ pub fn Inspection.work_out(self, way: Way, wanted: Tally) -> Working {
 // Returns none once the inspection is over.
 pub fn Inspection.open_question(self) -> read Question? { @questions.get(@marks.size) }
 
+// The number that players know a question by. In an audit, that's its place on the list.
+pub fn Inspection.number_of(self, index: Int) -> Int {
+  if @journey.sort is :plain { return index + 1 }
+  (@journey.list.find(@questions[index].wanted) else panic("an audit keeps to its list")) + 1
+}
+
 pub fn Inspection.show(edit self, cords: [Cord]) {
   proved require every cord in cords { @cords.has(cord) }
   claim every cord: Cord {

@@ -877,3 +877,94 @@ test "again keeps the sort of game, unless it names the other" with scenarios {
     expect third.starts_with("You set out for another road.\n{first_road.cut_text("gate1").0}")
   })
 }
+
+const no_points = "Points for answers: 0.\n"
+
+test "while planning, a recap is one line for its asker, and takes back no ready" with scenarios {
+  with_server(() => {
+    seat_three()
+    for (player, groups) in simple_plan { choose_cords(player, groups) }
+    _ = send("ann", "ready")
+    for player in ["bo", "cy"] { _ = receive(player) }
+
+    expect send("ann", "recap") == no_points
+    for player in ["bo", "cy"] { expect receive(player) == "" }
+    _ = send("bo", "ready")
+    expect send("cy", "ready").contains("The caravan passes")
+    expect send("ann", "recap") == no_points
+  })
+}
+
+// Has the gate, the ford and the lake type these lines in turn.
+fn take_turns(lines: [Str]) {
+  for i, line in lines { _ = send(["ann", "bo", "cy"][i % 3], line) }
+}
+
+test "a recap lists the answered questions, for a newcomer too, until the next game"
+    with scenarios {
+  with_server(() => {
+    plan_simply()
+    take_turns(["reveal 2", "pass", "reveal 4", "answer 33", "answer 17", "answer 20"])
+    first_three = """
+        1. lake brown/black: 33, 3 points
+        2. gate white salt/maize: 17, 1 point
+        3. bridge white/black: 24, 0 points
+
+      """
+    so_far = "{first_three}Points for answers: 4.\n"
+    for player in ["ann", "bo", "cy"] { expect send(player, "recap") == so_far }
+    expect send("bo", "look").ends_with("It's the gate's turn.\n")
+    _ = send("cy", "leave")
+    _ = send("di", "join cusco")
+    expect send("di", "recap") == so_far
+
+    _ = send("ann", "reveal 1 2 3")
+    expect send("ann", "recap") == so_far
+    _ = send("bo", "pass")
+    _ = send("di", "reveal 4")
+    _ = send("ann", "answer 31")
+    expect send("bo", "answer 12").contains("Score: 8 for answers + 3 for kinds")
+    expect send("ann", "recap") == first_three + """
+        4. shrine all: 31, 3 points
+        5. ford brown/black wool/maize: 12, 1 point
+      Points for answers: 8.
+
+      """
+
+    _ = send("ann", "again 1")
+    expect send("ann", "recap") == no_points
+  })
+}
+
+test "an audit's recap leaves out the questions that are still to be answered" with scenarios {
+  with_server(() => {
+    seat_three("audit")
+    knot([
+      ("ann", ["brown/black maize", "brown/black salt/maize"]),
+      ("bo", ["maize", "brown/black salt/maize"]),
+      ("cy", ["maize", "brown/black salt/maize"]),
+    ])
+    _ = send("ann", "answer 3")
+    expect send("ann", "recap")
+      == "  1. ford brown/black maize: 3, 1 point\nPoints for answers: 1.\n"
+  })
+}
+
+test "a recap answers a call" with scenarios {
+  with_server(() => {
+    plan_simply()
+    _ = gate_calls("ford")
+    expect send("bo", "recap") == "The ford is here.\n{no_points}"
+    wait(61s)
+    expect receive("ann") == "The ford is here.\n"
+  })
+}
+
+test "a mistaken recap gets one line, and changes nothing" with scenarios {
+  with_server(() => {
+    seat_three()
+    expect_mistake("di", "recap")
+    expect_mistake("ann", "recap 2")
+    expect send("di", "help").contains("\n  recap ")
+  })
+}

@@ -6,7 +6,7 @@ part secrecy
 
 import unicode
 import ./arithmetic { Cord }
-import ./game { Check, Counter, Game, Reading }
+import ./game { Check, Counter, Game, Reading, Recap }
 import ./inspection { Inspection, Verdict, Working, best_audit_score, best_score, whole_caravan }
 import ./inspector { Finding, Question }
 import ./journey { Journey }
@@ -136,12 +136,11 @@ fn question(current: Inspection) -> Text {
   match current.journey.sort {
     :plain => {
       asked = current.open_question() else return report(current)
-      ask(asked.wanted, current.marks.size + 1, current.questions.size)
+      ask(asked.wanted, current.number_of(current.marks.size), current.questions.size)
     }
     :audit => {
       asked = current.open_question() else return audit_report(current)
-      position = current.journey.list.find(asked.wanted) else panic("an audit keeps to its list")
-      ask(asked.wanted, position + 1, current.journey.list.size)
+      ask(asked.wanted, current.number_of(current.marks.size), current.journey.list.size)
     }
   }
 }
@@ -180,9 +179,11 @@ fn check_lines(checks: [Check], is_numbered: Bool = false) -> Text {
   lines(List.filled_by(checks.size, i => {
     Check { wanted, finding } = checks[i]
     number = if is_numbered { "{i + 1}. " } else { "" }
-    "  {number}{wanted.trail} {wanted.group.label()}: {worded(finding)}"
+    "  {number}{briefly(wanted)}: {worded(finding)}"
   }))
 }
+
+fn briefly(wanted: Tally) -> Text { "{wanted.trail} {wanted.group.label()}" }
 
 fn worded(finding: Finding) -> Text {
   match finding {
@@ -268,6 +269,17 @@ fn marking(station: Trail, judged: Verdict, true_count: Int, workings: [Working]
   unlisted = judged.question.ways.size - workings.size
   if unlisted > 0 { text.add("  and {unlisted} more\n") }
   text
+}
+
+// The questions that are finished with, and the points so far.
+pub fn recap(state: Game) -> Text { recap_lines(state.recap()) }
+
+fn recap_lines(so_far: Recap) -> Text {
+  rows = so_far.outcomes.map(it => {
+    "  {it.number}. {briefly(it.wanted)}: {it.count}, {it.mark.points.with_noun("point", "points")}"
+  })
+
+  "{lines(rows)}Points for answers: {so_far.points}.\n"
 }
 
 // The end of a plain game: what the cords say of the whole caravan, and the score.

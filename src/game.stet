@@ -1,7 +1,7 @@
 // One table's game: who stands where, and what they may do. Nothing here makes text or waits.
 import ./arithmetic { Cord }
 import ./inspection { Inspection, Mark, Verdict }
-import ./inspector { Finding }
+import ./inspector { Finding, count_the_same }
 import ./journey { Journey, PartySize, Seed, Sort }
 import ./llama { Group }
 import ./road { Tally, Trail }
@@ -347,15 +347,17 @@ pub fn Game.readings(self, seat: Int, cords: [Cord]) -> List<Reading> {
   cords.map(cord => Reading { cord, count: @visible_count(seat, cord), is_shown: shown.has(cord) })
 }
 
-// A question that's finished with.
-pub data Outcome { number: Int, wanted: Tally, count: Int, mark: Mark }
+// A question that's finished with, as one counter sees it. If it has no mark, it was struck off.
+pub data Outcome { number: Int, wanted: Tally, count: Int?, mark: Mark? }
 
 // The outcomes are in order of number, and the points are just those for answers.
 pub data Recap { outcomes: List<Outcome>, points: Int }
 
-pub fn Game.recap(self) -> Recap {
+pub fn Game.recap(self, seat: Int) -> Recap {
+  require 0 <= seat < @counters.size
+
   current = @inspection else return Recap { outcomes: [], points: 0 }
-  outcomes = List.filled_by(current.marks.size, i => {
+  answered = List.filled_by(current.marks.size, i => {
     wanted = current.questions[i].wanted
     Outcome {
       number: current.number_of(i),
@@ -365,7 +367,30 @@ pub fn Game.recap(self) -> Recap {
     }
   })
 
+  struck = inspector.struck_off(@journey.list, current.questions).map(wanted => Outcome {
+    number: @journey.number_on_list(wanted),
+    wanted,
+    count: @struck_count(seat, wanted),
+    mark: none,
+  })
+
+  outcomes = (answered + struck).sorted_by(outcome => outcome.number)
   Recap { outcomes, points: current.points_for_answers() }
+}
+
+// No verdict tells a struck-off question's count, and it could give another answer away. So until
+// the game ends, a counter gets it only from a cord that they can read.
+fn Game.struck_count(self, seat: Int, wanted: Tally) -> Int? {
+  require 0 <= seat < @counters.size
+
+  current = try @inspection
+  if not @is_asking() { return current.count(wanted) }
+  for cord in current.cords {
+    count = @visible_count(seat, cord) else continue
+    if count_the_same(cord.tally, wanted, @journey.possible) { return count }
+  }
+
+  none
 }
 
 fn Game.check_turn(self, seat: Int) {

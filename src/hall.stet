@@ -128,7 +128,10 @@ pub fn Hall.run(edit self, edit tx: Tx, id: PlayerId, order: Command) {
       @tell(edit tx, id, view.look(@games.at(name), seat))
     }
     :check(wanted) => @tell(edit tx, id, view.check(@games.at(@place_of(id).0), wanted))
-    :recap => @tell(edit tx, id, view.recap(@games.at(@place_of(id).0)))
+    :recap => {
+      (name, seat) = @place_of(id)
+      @tell(edit tx, id, view.recap(@games.at(name), seat))
+    }
     :play(move) => @play(edit tx, id, move)
     :say(message) => {
       (name, seat) = @place_of(id)

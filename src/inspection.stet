@@ -121,8 +121,11 @@ pub fn Inspection.open_question(self) -> read Question? { @questions.get(@marks.
 
 // The number that players know a question by. In an audit, that's its place on the list.
 pub fn Inspection.number_of(self, index: Int) -> Int {
-  if @journey.sort is :plain { return index + 1 }
-  (@journey.list.find(@questions[index].wanted) else panic("an audit keeps to its list")) + 1
+  if @journey.sort is :plain {
+    index + 1
+  } else {
+    @journey.number_on_list(@questions[index].wanted)
+  }
 }
 
 pub fn Inspection.show(edit self, cords: [Cord]) {

@@ -67,6 +67,10 @@ pub fn listed_questions(list: [Tally], cords: [Cord], possible: [Llama]) -> List
   questions
 }
 
+pub fn struck_off(list: [Tally], questions: [Question]) -> List<Tally> {
+  list.filter(wanted => not questions.any(asked => asked.wanted == wanted))
+}
+
 fn pose(wanted: Tally, cords: [Cord], possible: [Llama]) -> Question {
   claim result.wanted == wanted
   claim if is_uncounted(wanted, cords, possible) { is_fair(result, cords, possible) }
@@ -104,7 +108,7 @@ pub fn choose_questions(cords: [Cord], possible: [Llama], edit rng: random.Rng) 
 // cords overlap, so that waits until a lead is chosen.
 data Lead { wanted: Tally, way: Way }
 
-fn count_the_same(a: Tally, b: Tally, possible: [Llama]) -> Bool {
+pub fn count_the_same(a: Tally, b: Tally, possible: [Llama]) -> Bool {
   possible.all(animal => a.includes(animal) == b.includes(animal))
 }
 

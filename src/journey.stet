@@ -106,6 +106,10 @@ pub proof fn list_ignores_the_caravan(a: Journey, b: Journey) {
   claim if a.audited() returns one and b.audited() returns other { one.list == other.list }
 }
 
+pub fn Journey.number_on_list(self, wanted: Tally) -> Int {
+  (@list.find(wanted) else panic("an audit keeps to its list")) + 1
+}
+
 // The same journey with another caravan, so that tests can compare what players are told of each.
 pub fn Journey.with_caravan(self, take caravan: List<Llama>) -> Journey {
   require caravan.all(animal => @possible.has(animal))

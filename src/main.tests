@@ -950,6 +950,81 @@ test "an audit's recap leaves out the questions that are still to be answered" w
   })
 }
 
+// Starts an audit in which only questions 2 and 4 are asked. The first is what ford1 counts.
+fn audit_with_strikes() {
+  seat_three("audit")
+  knot([
+    ("ann", ["brown/black maize", "brown/black salt/maize"]),
+    ("bo", ["brown/black maize", "white"]),
+    ("cy", ["white", "all"]),
+  ])
+}
+
+test "after an audit, a recap has the counts of the questions that were struck off" with scenarios {
+  with_server(() => {
+    audit_with_strikes()
+    take_turns(["reveal 1 2", "answer 28", "answer 12"])
+    for player in ["ann", "bo", "cy"] {
+      expect send(player, "recap") == """
+          1. ford brown/black maize: 3, struck off
+          2. gate brown/black salt: 28, 3 points
+          3. ford white maize: 6, struck off
+          4. bridge brown/black maize: 13, 0 points
+          5. shrine salt/maize: 21, struck off
+        Points for answers: 3.
+
+        """
+    }
+  })
+}
+
+test "an audit that ends at the last ready has all five counts in its recap" with scenarios {
+  with_server(() => {
+    seat_three("audit")
+    expect send("ann", "recap") == no_points
+    knot_alike("white salt")
+    expect send("ann", "RECAP") == """
+        1. ford brown/black maize: 3, struck off
+        2. gate brown/black salt: 28, struck off
+        3. ford white maize: 6, struck off
+        4. bridge brown/black maize: 13, struck off
+        5. shrine salt/maize: 21, struck off
+      Points for answers: 0.
+
+      """
+  })
+}
+
+// With question 1's count, the gate could answer question 4 alone: it's gate1 - ford1.
+test "during an audit, a recap has a struck-off count only if the asker can read it on a cord"
+    with scenarios {
+  with_server(() => {
+    audit_with_strikes()
+    hidden = """
+        1. ford brown/black maize: ?, struck off
+        3. ford white maize: ?, struck off
+        5. shrine salt/maize: ?, struck off
+      Points for answers: 0.
+
+      """
+    with_first = hidden.replace("black maize: ?", "black maize: 3")
+    for player in ["ann", "cy"] { expect send(player, "recap") == hidden }
+    expect send("bo", "recap") == with_first
+
+    take_turns(["reveal 1 2", "reveal 1"])
+    expect send("ann", "recap") == with_first
+    _ = send("cy", "answer 28")
+    expect send("ann", "recap") == """
+        1. ford brown/black maize: ?, struck off
+        2. gate brown/black salt: 28, 2 points
+        3. ford white maize: ?, struck off
+        5. shrine salt/maize: ?, struck off
+      Points for answers: 2.
+
+      """
+  })
+}
+
 test "a recap answers a call" with scenarios {
   with_server(() => {
     plan_simply()

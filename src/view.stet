@@ -7,8 +7,10 @@ part secrecy
 import unicode
 import ./arithmetic { Cord }
 import ./game { Check, Counter, Game, Reading, Recap }
-import ./inspection { Inspection, Verdict, Working, best_audit_score, best_score, whole_caravan }
-import ./inspector { Finding, Question }
+import ./inspection {
+  Inspection, Mark, Verdict, Working, best_audit_score, best_score, whole_caravan,
+}
+import ./inspector { Finding, Question, struck_off }
 import ./journey { Journey }
 import ./llama
 import ./road { Fork, Llama, Road, Tally, Trail }
@@ -56,10 +58,6 @@ fn posted_list(list: [Tally], struck: [Tally]) -> Text {
   "The inspector's list:\n{lines(rows)}\n"
 }
 
-fn struck_off(list: [Tally], questions: [Question]) -> List<Tally> {
-  list.filter(wanted => not questions.any(asked => asked.wanted == wanted))
-}
-
 // While the cords are being chosen.
 fn planning_table(counters: [Counter], seat: Int) -> Text {
   rows: List<List<Text>> = counters.flat_map(counter => {
@@ -87,13 +85,17 @@ fn knotted_table(counters: [Counter], seat: Int, readings: [Reading]) -> Text {
     readings.filter(it => it.cord.tally.trail == counter.station).map(it => [
       it.cord.name(),
       it.cord.tally.group.label(),
-      if it.count is some(knots) { "{knots}" } else { "?" },
+      count_if_known(it.count),
       if it.is_shown { "revealed" } else { "" },
       if it.cord.number == 1 { notes } else { "" },
     ])
   })
 
   indented_table(rows)
+}
+
+fn count_if_known(count: Int?) -> Text {
+  if count is some(known) { "{known}" } else { "?" }
 }
 
 fn station_notes(counter: Counter, own_station: Trail, is_waiting: Bool) -> Text {
@@ -262,7 +264,7 @@ fn marking(station: Trail, judged: Verdict, true_count: Int, workings: [Working]
 
   var text = lines([
     "The {station} answers {judged.given}.",
-    "{remark} {judged.mark.points.with_noun("point", "points")}.",
+    "{remark} {points_for(judged.mark)}.",
     "What would have worked:",
   ])
   for working in workings { text.add("  {written(working)}\n") }
@@ -271,12 +273,15 @@ fn marking(station: Trail, judged: Verdict, true_count: Int, workings: [Working]
   text
 }
 
+fn points_for(mark: Mark) -> Text { mark.points.with_noun("point", "points") }
+
 // The questions that are finished with, and the points so far.
-pub fn recap(state: Game) -> Text { recap_lines(state.recap()) }
+pub fn recap(state: Game, seat: Int) -> Text { recap_lines(state.recap(seat)) }
 
 fn recap_lines(so_far: Recap) -> Text {
   rows = so_far.outcomes.map(it => {
-    "  {it.number}. {briefly(it.wanted)}: {it.count}, {it.mark.points.with_noun("point", "points")}"
+    fate = if it.mark is some(mark) { points_for(mark) } else { "struck off" }
+    "  {it.number}. {briefly(it.wanted)}: {count_if_known(it.count)}, {fate}"
   })
 
   "{lines(rows)}Points for answers: {so_far.points}.\n"

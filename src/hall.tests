@@ -134,12 +134,13 @@ fn draw_session(trip: Journey, edit rng: random.Rng) -> List<(PlayerId, Command)
 
     wanted = helpers.crowded_tallies(1, edit rng)[0]
     session.append([(id, :look), (id, :check(none)), (id, :check(wanted)), (id, :play(:ready))])
+    session.push((id, :recap))
   }
 
   for _ in 0..80 {
     station = if rng.below(4) == 0 { rng.choice(trip.stations) } else { none }
     name = CordName { station, number: 1 + rng.below(4) }
-    order: Command = match rng.below(12) {
+    order: Command = match rng.below(14) {
       0 => :leave
       1 => :join("cusco", none)
       2 => :tables
@@ -147,6 +148,7 @@ fn draw_session(trip: Journey, edit rng: random.Rng) -> List<(PlayerId, Command)
       5 => :play(:pass)
       6 | 7 => :play(:answer(rng.below(20)))
       8 => :play(if rng.below(2) == 0 { :ready } else { :cord(name, llama.whole_herd) })
+      9 | 10 => :recap
       else => :play(:reveal_cords([name]))
     }
 
@@ -172,6 +174,12 @@ fn may_learn_of(animal: Llama, was: Game, now: Game, seat: Int) -> Bool {
   seen.any(cord => cord.tally.includes(animal))
 }
 
+// A recap repeats the answers in earlier verdicts, even to a player who wasn't there for them.
+fn is_in_an_answer(animal: Llama, state: Game) -> Bool {
+  current = state.inspection else return false
+  current.questions[..current.marks.size].any(question => question.wanted.includes(animal))
+}
+
 test "nobody can tell that there's one more llama, until they may see a count with it" (seed: u32) {
   var rng = random.new(seed)
   trip = Journey(each(3..6), seed, each(Sort.all))
@@ -187,6 +195,10 @@ test "nobody can tell that there's one more llama, until they may see a count wi
       if counter.player is some(player) and may_learn_of(extra, was, now, seat) {
         may_know.add(player)
       }
+    }
+
+    if order is :recap and now.players().has(id) and is_in_an_answer(extra, now) {
+      may_know.add(id)
     }
 
     for player, text in heard {

@@ -21,6 +21,7 @@ type Line =
   | answer
   | again(Sort?, Size)
   | check(Tally?)
+  | recap
   | call(Trail)
   | slip(Text)
 
@@ -35,6 +36,8 @@ type Model {
   shown: Set<Place> = Set(),
   turn: Int = 0,
   calls: Map<PlayerId, Duration> = Map(),  // how long each called player has left, oldest first
+  asked: Map<Int, Tally> = Map(),          // by number, with the latest last
+  fates: Map<Int, Text> = Map(),           // what the table was told of each finished question
 }
 
 fn Model.places_at(self, seat: Int) -> List<Place> {
@@ -95,6 +98,7 @@ fn Model.apply(edit self, id: PlayerId, line: Line) -> Bool {
       @end_turn()
     }
     :check(_) => return @stage == :planning
+    :recap => {}
     :again(sort, seed) => {
       if @stage != :over { return false }
       trip = Journey(@seats.size, seed, sort else @trip.sort)
@@ -148,8 +152,66 @@ fn Model.check_look(self, viewer: Int, text: Str) {
     == (@stage == :asking and @turn != viewer)
 }
 
+fn Model.total(self, wanted: Tally) -> Int {
+  @trip.caravan.count(it => it.passes(wanted.trail) and wanted.group.has(it.kind))
+}
+
+fn Model.open_question(self) -> Tally? { @asked.values().last() }
+
+// Notes the strikes, the verdict and the question in the reply to a `ready` or an answer.
+fn Model.listen(edit self, text: Str) {
+  heard = text.lines()
+  for i, line in heard {
+    match line.words().list() {
+      ["Question", word, "is", "struck", ..] => {
+        @fates[word.to_int() else panic("not a number")] = "struck off"
+      }
+      ["Question", word, "of", ..] => {
+        @asked[word.to_int() else panic("not a number")] = read_question(heard[i + 1])
+      }
+      ["The", _, "answers", _] => {
+        points = heard[i + 1].words().list().last_items(2).join(" ")
+        @fates[@asked.keys().last() else panic("nothing was asked")] = points.trim_suffix(".")
+      }
+      else => {}
+    }
+  }
+}
+
+fn read_question(line: Str) -> Tally {
+  place = line.trim_suffix("?").words().last() else panic("not a question")
+  trail = Trail.from_name(place.replace("caravan", "gate")) else panic("not a trail")
+  verb = if trail == :gate { "were" } else { "went" }
+  group = llama.groups.first_where(it => line.starts_with("  How many {it.phrase()} {verb} "))
+    else panic("not a group")
+  Tally { trail, group }
+}
+
+// Whether `look` shows this seat the count on a cord that counts just those llamas.
+fn Model.can_read(self, viewer: Int, wanted: Tally) -> Bool {
+  (@places_at(viewer) + @shown.keys()).any(place => {
+    cord = Tally { trail: @trip.stations[place.0], group: @groups[place] }
+    @trip.possible.all(animal => cord.includes(animal) == wanted.includes(animal))
+  })
+}
+
+fn Model.recap(self, viewer: Int) -> Text {
+  var text = "", points = 0
+  for number in 1..=5 {
+    fate = @fates.get(number) else continue
+    is_struck = fate == "struck off"
+    wanted = if is_struck { @trip.list[number - 1] } else { @asked[number] }
+    is_secret = is_struck and @stage != :over and not @can_read(viewer, wanted)
+    count = if is_secret { "?" } else { "{@total(wanted)}" }
+    text.add("  {number}. {wanted.trail} {wanted.group.label()}: {count}, {fate}\n")
+    if not is_struck { points += fate.cut(' ').0.to_int() else panic("not points") }
+  }
+
+  "{text}Points for answers: {points}.\n"
+}
+
 // A player's own cord may be named with its station or without.
-fn Model.spell(self, id: PlayerId, line: Line, is_brief: Bool) -> Text {
+fn Model.spell(self, id: PlayerId, line: Line, is_brief: Bool, is_right: Bool) -> Text {
   match line {
     :join => "join cusco"
     :join_at(station) => "join cusco {station}"
@@ -158,10 +220,11 @@ fn Model.spell(self, id: PlayerId, line: Line, is_brief: Bool) -> Text {
     :ready => "ready"
     :show(places) => "reveal {places.map(place => @name(id, place, is_brief)).join(" ")}"
     :pass => "pass"
-    :answer => "answer 7"
+    :answer => "answer {if is_right and @open_question() is some(it) { @total(it) } else { 7 }}"
     :again(sort, seed) => "again {sort?.name else ""} {seed}"
     :check(some(wanted)) => "check {wanted.trail} {wanted.group.label()}"
     :check(none) => "check"
+    :recap => "recap"
     :call(station) => "call {station}"
     :slip(text) => text
   }
@@ -204,7 +267,7 @@ fn Model.draw(self, edit rng: random.Rng) -> (PlayerId, Line) {
 
   // The model has just the one table, so it mustn't be cleared.
   will_another_stay = @seats.any(it => it is some(other) and other != id and not @calls.has(other))
-  line: Line = match rng.below(23) {
+  line: Line = match rng.below(24) {
     0 => if will_another_stay { :leave } else { :join }
     1 => :join
     2 | 13 => :join_at(station)
@@ -218,6 +281,7 @@ fn Model.draw(self, edit rng: random.Rng) -> (PlayerId, Line) {
     14..=17 => :call(station)
     18 => :check(none)
     19 => :check(Tally { trail: station, group })
+    20 => :recap
     else => :show(places)
   }
 
@@ -306,11 +370,13 @@ fn play_against_model(counters: journey.PartySize, seed: u32, line_count: Size) 
     }
 
     (id, line) = model.draw(edit rng)
-    heard = model.enter(id, model.spell(id, line, rng.below(2) == 0), players)
+    typed = model.spell(id, line, is_brief: rng.below(2) == 0, is_right: rng.below(2) == 0)
+    heard = model.enter(id, typed, players)
     if model.apply(id, line) {
       expect heard.all(text => not text.starts_with("! "))
+      is_private = line is :check(_) | :recap
       for player, text in heard {
-        expect (text != "") == (player == id or (model.seats.has(player) and line is not :check(_)))
+        expect (text != "") == (player == id or (model.seats.has(player) and not is_private))
       }
     } else {
       expect heard[id].starts_with("! ") and heard[id].lines().size == 1
@@ -324,7 +390,8 @@ fn play_against_model(counters: journey.PartySize, seed: u32, line_count: Size) 
       }
     }
 
-    // The model doesn't know how many questions the cords settle.
+    // The model doesn't know which questions the cords settle, or how many.
+    if line is :ready | :answer { model.listen(heard[id]) }
     if line is :ready | :answer and heard[id].contains("Score: ") {
       model.stage = :over
       finished += 1
@@ -333,6 +400,7 @@ fn play_against_model(counters: journey.PartySize, seed: u32, line_count: Size) 
     viewer = rng.below(counters)
     if model.seats[viewer] is some(player) {
       model.check_look(viewer, model.enter(player, "look", players)[player])
+      expect model.enter(player, "recap", players)[player] == model.recap(viewer)
     }
   }
 

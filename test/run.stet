@@ -67,6 +67,9 @@ fn main() {
     heard = run(client, "answer 0\nsay {"a".repeat(1020)}", edit serial)
     if not heard.contains("What would have worked:") { panic("an answer got no verdict") }
     if heard.contains("Score: ") != (i % 5 == 4) { panic("a game didn't end after five answers") }
+
+    recap = run(client, "recap", edit serial)
+    if recap.count(" point") != i % 5 + 1 { panic("a recap didn't have a line for each answer") }
   }
 
   time_audits(net.connect("127.0.0.1", port), edit serial)

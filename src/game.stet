@@ -1,10 +1,10 @@
 // One table's game: who stands where, and what they may do. Nothing here makes text or waits.
 import ./arithmetic { Cord }
 import ./inspection { Inspection, Mark, Verdict }
-import ./inspector { Finding, count_the_same }
+import ./inspector { Finding, Question, count_the_same }
 import ./journey { Journey, PartySize, Seed, Sort }
 import ./llama { Group }
-import ./road { Tally, Trail }
+import ./road { Llama, Tally, Trail }
 
 pub type PlayerId = Int
 
@@ -355,9 +355,43 @@ pub data Recap { outcomes: List<Outcome>, points: Int }
 
 pub fn Game.recap(self, seat: Int) -> Recap {
   require 0 <= seat < @counters.size
+  claim if @inspection is none { result.outcomes.is_empty() }
+
+  // Every count is true. Only a struck-off one is ever kept back, and only until the game ends.
+  claim every it in result.outcomes {
+    if it.count is some(count) {
+      count == @journey.caravan.count(animal => it.wanted.includes(animal))
+    } else {
+      it.mark is none and @is_asking()
+    }
+  }
+
+  // Each answered question is there once, with its verdict's mark. Any other was never to be asked.
+  claim result.outcomes.count(it => it.mark is not none) == @marks().size
+  claim if @inspection is some(current) {
+    (every i, mark in current.marks {
+      any it in result.outcomes { it.wanted == current.questions[i].wanted and it.mark == mark }
+    })
+      and every it in result.outcomes {
+        if it.mark is some(mark) {
+          any i in 0..current.marks.size {
+            it.wanted == current.questions[i].wanted and mark == current.marks[i]
+          }
+        } else {
+          every asked in current.questions { asked.wanted != it.wanted }
+        }
+      }
+  }
+
+  claim result.points == @marks().sum(mark => mark.points)
 
   current = @inspection else return Recap { outcomes: [], points: 0 }
-  answered = List.filled_by(current.marks.size, i => {
+  outcomes = answered(current) + @struck(seat, current.questions)
+  Recap { outcomes: outcomes.sorted_by(it => it.number), points: current.points_for_answers() }
+}
+
+pub fn answered(current: Inspection) -> List<Outcome> {
+  List.filled_by(current.marks.size, i => {
     wanted = current.questions[i].wanted
     Outcome {
       number: current.number_of(i),
@@ -366,31 +400,35 @@ pub fn Game.recap(self, seat: Int) -> Recap {
       mark: current.marks[i],
     }
   })
+}
 
-  struck = inspector.struck_off(@journey.list, current.questions).map(wanted => Outcome {
+pub fn Game.struck(self, seat: Int, asked: [Question]) -> List<Outcome> {
+  inspector.struck_off(@journey.list, asked).map(wanted => Outcome {
     number: @journey.number_on_list(wanted),
     wanted,
     count: @struck_count(seat, wanted),
     mark: none,
   })
-
-  outcomes = (answered + struck).sorted_by(outcome => outcome.number)
-  Recap { outcomes, points: current.points_for_answers() }
 }
 
 // No verdict tells a struck-off question's count, and it could give another answer away. So until
 // the game ends, a counter gets it only from a cord that they can read.
-fn Game.struck_count(self, seat: Int, wanted: Tally) -> Int? {
+pub fn Game.struck_count(self, seat: Int, wanted: Tally) -> Int? {
   require 0 <= seat < @counters.size
+  claim if result is some(count) { count == @journey.caravan.count(it => wanted.includes(it)) }
+  claim if @inspection is not none and not @is_asking() { result is not none }
 
   current = try @inspection
   if not @is_asking() { return current.count(wanted) }
-  for cord in current.cords {
-    count = @visible_count(seat, cord) else continue
-    if count_the_same(cord.tally, wanted, @journey.possible) { return count }
-  }
+  count_on_a_cord(wanted, @readings(seat, current.cords), @journey.possible)
+}
 
-  none
+fn count_on_a_cord(wanted: Tally, readings: [Reading], possible: [Llama]) -> Int? {
+  reading = try readings.first_where(it => {
+    it.count is not none and count_the_same(it.cord.tally, wanted, possible)
+  })
+
+  reading.count
 }
 
 fn Game.check_turn(self, seat: Int) {

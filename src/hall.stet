@@ -118,6 +118,14 @@ fn Hall.tell_each(edit self, edit tx: Tx, name: TableName, text_for: fn(Game, In
 }
 
 pub fn Hall.run(edit self, edit tx: Tx, id: PlayerId, order: Command) {
+  // A recap changes no game, moves nobody, and starts or ends no call.
+  claim if order is :recap {
+    identical(@games, old @games) and every other: PlayerId {
+      @table_of(other) == (old self).table_of(other)
+        and @deadline_of(other) == (old self).deadline_of(other)
+    }
+  }
+
   match order {
     :new(name, counters, seed) => @open_table(edit tx, id, name, counters, seed, :plain)
     :audit(name, counters, seed) => @open_table(edit tx, id, name, counters, seed, :audit)

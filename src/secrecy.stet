@@ -24,6 +24,18 @@ spec fn agree(a: Game, b: Game, tally: Tally) -> Bool {
   tally.agrees(a.journey.caravan, b.journey.caravan)
 }
 
+spec fn agree_on_visible_cords(a: Game, b: Game, seat: Int) -> Bool {
+  if a.inspection is some(current) {
+    every cord in current.cords {
+      if cord.tally.trail == a.counters[seat].station or current.shown.has(cord) {
+        agree(a, b, cord.tally)
+      }
+    }
+  } else {
+    true
+  }
+}
+
 spec fn is_over(state: Game) -> Bool {
   state.inspection is some(current) and current.marks.size >= current.questions.size
 }
@@ -31,13 +43,7 @@ spec fn is_over(state: Game) -> Bool {
 // Until the game is over, a player is shown only their own counts and those that are out.
 pub proof fn look_keeps_secrets(a: Game, b: Game, seat: Int) {
   require are_alike(a, b) and 0 <= seat < a.counters.size and not is_over(a)
-  require if a.inspection is some(current) {
-    every cord in current.cords {
-      if cord.tally.trail == a.counters[seat].station or current.shown.has(cord) {
-        agree(a, b, cord.tally)
-      }
-    }
-  }
+  require agree_on_visible_cords(a, b, seat)
 
   claim look(a, seat) == look(b, seat)
 
@@ -74,6 +80,42 @@ pub proof fn verdict_keeps_secrets(a: Game, b: Game, seat: Int, judged: Verdict)
       mine == theirs
     }
   }
+}
+
+// Until the game is over, a recap tells only the answers that verdicts gave, and counts that `look`
+// shows the same player.
+pub proof fn recap_keeps_secrets(a: Game, b: Game, seat: Int) {
+  require are_alike(a, b) and 0 <= seat < a.counters.size and not is_over(a)
+  require agree_on_visible_cords(a, b, seat)
+  require if a.inspection is some(current) {
+    every i in 0..current.marks.size { agree(a, b, current.questions[i].wanted) }
+  }
+
+  claim if recap(a, seat) returns mine and recap(b, seat) returns theirs { mine == theirs }
+
+  if a.inspection is some(one) and b.inspection is some(other) {
+    prove if a.readings(seat, one.cords) returns mine
+        and b.readings(seat, other.cords) returns theirs {
+      mine == theirs
+    }
+
+    prove if game.answered(one) returns mine and game.answered(other) returns theirs {
+      mine == theirs
+    }
+
+    prove every wanted: Tally {
+      if a.struck_count(seat, wanted) returns mine and b.struck_count(seat, wanted) returns theirs {
+        mine == theirs
+      }
+    }
+
+    prove if a.struck(seat, one.questions) returns mine
+        and b.struck(seat, other.questions) returns theirs {
+      mine == theirs
+    }
+  }
+
+  prove if a.recap(seat) returns mine and b.recap(seat) returns theirs { mine == theirs }
 }
 
 // A check tells no count at all.

@@ -413,7 +413,7 @@ pub fn Game.struck(self, seat: Int, asked: [Question]) -> List<Outcome> {
 
 // No verdict tells a struck-off question's count, and it could give another answer away. So until
 // the game ends, a counter gets it only from a cord that they can read.
-pub fn Game.struck_count(self, seat: Int, wanted: Tally) -> Int? {
+fn Game.struck_count(self, seat: Int, wanted: Tally) -> Int? {
   require 0 <= seat < @counters.size
   claim if result is some(count) { count == @journey.caravan.count(it => wanted.includes(it)) }
   claim if @inspection is not none and not @is_asking() { result is not none }

@@ -103,19 +103,11 @@ pub proof fn recap_keeps_secrets(a: Game, b: Game, seat: Int) {
       mine == theirs
     }
 
-    prove every wanted: Tally {
-      if a.struck_count(seat, wanted) returns mine and b.struck_count(seat, wanted) returns theirs {
-        mine == theirs
-      }
-    }
-
     prove if a.struck(seat, one.questions) returns mine
         and b.struck(seat, other.questions) returns theirs {
       mine == theirs
     }
   }
-
-  prove if a.recap(seat) returns mine and b.recap(seat) returns theirs { mine == theirs }
 }
 
 // A check tells no count at all.

@@ -50,6 +50,19 @@ Plan until `check` calls all five `settled`. Some plan always does it, but never
 
 After a game, `again [SEED]` starts another of the same sort, and `again audit [SEED]` or `again plain [SEED]` chooses.
 
+## Catching up
+
+At any stage, `recap` shows you alone each question that has been answered or struck off in this game, even before you sat down, with its true count and its points:
+
+      1. ford brown/black maize: 3, struck off
+      2. gate brown/black salt: 28, 3 points
+      3. ford white maize: 6, struck off
+      4. bridge brown/black maize: 13, 0 points
+      5. shrine salt/maize: 21, struck off
+    Points for answers: 3.
+
+Until an audit ends, a struck-off question's count is `?`, unless your own or a revealed cord counts just those llamas. The total leaves out a plain game's points for kinds.
+
 ## When a player goes silent or drops out
 
 `call STATION`, as in `call ford`, gives that player 60 seconds to press Enter. Any line will do. If none comes, the game goes on as if they'd typed `leave`, and they stay connected. The seconds run from the call, whether or not it has been read, so a player whose client is far behind can lose their station to a call that they haven't seen.
@@ -66,12 +79,13 @@ Proved:
 - **Customs.** The caravan keeps its road's customs, and questions are settled against just the routes that those customs allow. The wording of the customs is only tested.
 - **Questions.** The inspector never asks for just the llamas that one cord counted, and what's asked doesn't depend on the caravan. An answer is marked wrong exactly when it isn't the open question's true count. Only an answer closes a question or earns a mark.
 - **Checks.** A check goes by just the cords that have been chosen. It finds `always 0` exactly when the customs make it so. A cord that it names counts just those llamas, and a count that it calls `settled` follows from the cords, though none of them holds it. An audit's inspector asks just the listed questions that a check of the final cords calls `settled`, in order. That `not settled` is never said of a count that could be worked out, and that the first cord is the one named, are only tested.
+- **Recaps.** Every count in a recap is the true one for this game's caravan, and none is kept back but a struck-off question's, until the game ends. Each answered question is there once, with the mark that its verdict gave, and the total is those marks' points. No question that's open or still to come is there. A recap changes no game, and moves nobody. That every struck-off question is listed, with its count as soon as the asker can read it on a cord, and the lines' numbers, order and wording, are only tested.
 - **Turns.** Nobody reveals, passes or answers out of turn, and nobody reveals a cord whose counter is another player at the table. In your turn you can pass, answer, or reveal any of your cords that isn't out. The turn then goes to the next station that has a player, as it does if you leave.
 - **Stations.** A player who asks for an empty station gets just that one, and nobody is given one that's taken. Leaving or taking a station changes no cord, count, question or mark.
 - **Calls.** Making a call changes no game, and nor does hearing its answer, which ends it. A time-out takes a player from their table if their deadline has passed, and otherwise changes nothing. That it comes 60 seconds after the call, that it does just what `leave` does, and that every line is heard, are only tested.
 - **Mistakes.** A move that the game refuses changes nothing in it. That a mistyped line, or a refused `new`, `audit`, `join` or `call`, does nothing but answer a call is only tested.
 - **Winning.** Every plain game that's dealt has a plan that fits its stations and their cords, and adds up to the number of each of the nine kinds, in any caravan that keeps the customs. That a road is found for each seed, and that the plan earns all 24 points, are only tested.
-- **Hidden counts.** Until the game is over, nothing that src/view.stet writes about it depends on a count, except the reader's own, those that are revealed, and a verdict's answer and listed sums. Nor does it depend on the seed, except through the road, the caravan, the list and the questions that the seed dealt. Neither an audit's list nor a check depends on any count. That the reason for a refusal, and the few lines in src/hall.stet, give nothing away is only tested. Timing isn't covered, and a seed that the server chose can be found by trying them all (see NOTES.md).
+- **Hidden counts.** Until the game is over, nothing that src/view.stet writes about it depends on a count, except the reader's own, those that are revealed, and a verdict's answer and listed sums. A recap repeats those answers, even to a newcomer. Nor does it depend on the seed, except through the road, the caravan, the list and the questions that the seed dealt. Neither an audit's list nor a check depends on any count. That the reason for a refusal, and the few lines in src/hall.stet, give nothing away is only tested. Timing isn't covered, and a seed that the server chose can be found by trying them all (see NOTES.md).
 
 Checked on every call:
 - Each question has at least one sum or difference that settles it. Each that's found is checked against every kind of llama on every route that the road allows. It's proved that none skips the check, and that one which passes uses only the table's cords and comes to the true count. So any caravan that keeps the customs and leaves the same counts on the cords has the same answers.

@@ -71,30 +71,39 @@ Until an audit ends, a struck-off question's count is `?`, unless your own or a 
 
 ## What's proved, checked and tested
 
-The proofs are about one table's game, for calls that return. Reading a typed line, finding the sender's table and sending each player the right text are only tested.
+The proofs cover the game's rules, and not the work around them. So for every rule below, these parts are only tested:
+- reading a typed line, and passing it to the sender's own table and station
+- which llamas a group such as `brown salt` means, and which trails a route takes
+- writing counts, questions and customs out correctly, and sending each player the right text
+- that a command finishes, and doesn't crash
 
 Proved:
-- **Cords.** The cords before the inspector are just those that the counters chose, each at its counter's station, and a choice changes only when that counter makes another before the caravan passes. The count that's read from one is the exact number of matching llamas that passed there, in that game's caravan. What a group's words mean, and which trails a route takes, are only tested.
+- **Cords.** The inspector sees just the cords that the counters chose, each at its counter's station. Only the counter at a station can change its choices, and only before the caravan passes. A cord holds the exact number of matching llamas that passed its station.
 - **Forks.** Of any group, the llamas on the two sides of a fork add up to those in the whole caravan.
-- **Customs.** The caravan keeps its road's customs, and questions are settled against just the routes that those customs allow. The wording of the customs is only tested.
-- **Questions.** The inspector never asks for just the llamas that one cord counted, and what's asked doesn't depend on the caravan. An answer is marked wrong exactly when it isn't the open question's true count. Only an answer closes a question or earns a mark.
-- **Checks.** A check goes by just the cords that have been chosen. It finds `always 0` exactly when the customs make it so. A cord that it names counts just those llamas, and a count that it calls `settled` follows from the cords, though none of them holds it. An audit's inspector asks just the listed questions that a check of the final cords calls `settled`, in order. That `not settled` is never said of a count that could be worked out, and that the first cord is the one named, are only tested.
-- **Recaps.** Every count in a recap is the true one for this game's caravan, and none is kept back but a struck-off question's, until the game ends. Each answered question is there once, with the mark that its verdict gave, and the total is those marks' points. No question that's open or still to come is there. A recap changes no game, and moves nobody. That every struck-off question is listed, with its count as soon as the asker can read it on a cord, and the lines' numbers, order and wording, are only tested.
-- **Turns.** Nobody reveals, passes or answers out of turn, and nobody reveals a cord whose counter is another player at the table. In your turn you can pass, answer, or reveal any of your cords that isn't out. The turn then goes to the next station that has a player, as it does if you leave.
-- **Stations.** A player who asks for an empty station gets just that one, and nobody is given one that's taken. Leaving or taking a station changes no cord, count, question or mark.
-- **Calls.** Making a call changes no game, and nor does hearing its answer, which ends it. A time-out takes a player from their table if their deadline has passed, and otherwise changes nothing. That it comes 60 seconds after the call, that it does just what `leave` does, and that every line is heard, are only tested.
-- **Mistakes.** A move that the game refuses changes nothing in it. That a mistyped line, or a refused `new`, `audit`, `join` or `call`, does nothing but answer a call is only tested.
-- **Winning.** Every plain game that's dealt has a plan that fits its stations and their cords, and adds up to the number of each of the nine kinds, in any caravan that keeps the customs. That a road is found for each seed, and that the plan earns all 24 points, are only tested.
-- **Hidden counts.** Until the game is over, nothing that src/view.stet writes about it depends on a count, except the reader's own, those that are revealed, and a verdict's answer and listed sums. A recap repeats those answers, even to a newcomer. Nor does it depend on the seed, except through the road, the caravan, the list and the questions that the seed dealt. Neither an audit's list nor a check depends on any count. That the reason for a refusal, and the few lines in src/hall.stet, give nothing away is only tested. Timing isn't covered, and a seed that the server chose can be found by trying them all (see NOTES.md).
+- **Customs.** The caravan keeps its road's customs. Questions are settled against just the routes that those customs allow.
+- **Questions.** The inspector never asks for just the llamas that one cord counted, and what's asked doesn't depend on the caravan. An answer is marked wrong exactly when it isn't the true count. Only an answer closes a question or earns points.
+- **Checks.** `check` goes by just the cords that have been chosen. It says `always 0` exactly when the customs make it so. Otherwise, if any cord counts just those llamas, it names one that does. An audit asks just the listed questions that `check` calls `settled` for the final cords, in order.
+- **Recaps.** Every count in a recap is true. The only count that it can hide is a struck-off question's, and only until the game ends. Each answered question is there once, with the points that it earned, and the total adds those up. No question that's open or still to come is there. A recap changes no game, and moves nobody.
+- **Turns.** Nobody reveals, passes or answers out of turn, and nobody reveals the cords of another player who is at the table. In your turn you can pass, answer, or reveal any of your cords that isn't out. The turn then goes to the next station that has a player, as it does if you leave.
+- **Stations.** If you ask for an empty station you get that one, and nobody is given one that's taken. Leaving or taking a station changes no cord, count, question or points. But when the last player leaves, the table is cleared and its game is lost. That it's cleared only then is tested, and not proved.
+- **Calls.** Calling a player changes no game. Nor does their reply, which ends the call. A time-out takes a player from their table if their deadline has passed, and otherwise changes nothing.
+- **Mistakes.** A move that the game refuses changes nothing in it.
+- **Winning.** Every plain game has a choice of cords that gives the number of each of the nine kinds, in any caravan that keeps the customs.
+- **Hidden counts.** Until the game is over, its text gives away no count but those on your station's cords, those that are revealed, and those shown after an answer: the true count, and the cords in the sums that would have worked. A recap repeats the true counts, even to a newcomer. Neither an audit's list nor a check depends on any count. The text tells nothing of the seed except what it dealt, but that's enough to find a seed that the server chose, by trying them all (see NOTES.md). How long a reply takes isn't covered.
 
-Checked on every call:
-- Each question has at least one sum or difference that settles it. Each that's found is checked against every kind of llama on every route that the road allows. It's proved that none skips the check, and that one which passes uses only the table's cords and comes to the true count. So any caravan that keeps the customs and leaves the same counts on the cords has the same answers.
-- Each audit's plan settles all five of its questions without counting any directly, and the customs make none of them 0. It's proved that no audit skips the check, and that the plan fits its stations and their two cords.
+Checked by the server every time, so that it would drop the sender's connection rather than give a wrong result:
+- **Sums.** Each question has at least one sum or difference that settles it, and so does each count that `check` calls `settled`. Each sum is checked against every kind of llama, on every route that the road allows. It's proved that none skips the check, and that one which passes uses only the table's cords and comes to the true count. So nobody has to guess: any caravan that keeps the customs and leaves the same counts on the cords has the same answers.
+- **Audits.** Each audit has a plan that settles all five questions without counting any directly, and the customs make none of them 0. It's proved that no audit skips the check, and that the plan needs just two cords at each station.
 
 Only tested:
-- That a way is found whenever one exists, that all of them are found, and so the points for a right answer and for the kinds. That the inspector asks five questions if the cords settle that many, and that no question's answer has to be 0.
+- That every sum that settles a count is found. The points for a right answer and for the kinds depend on that, and so does `check` being right when it says `not settled`. That `check` names the first cord that fits.
+- That a road is found for each seed, and that its plan earns all 24 points. That the inspector asks five questions if the cords settle that many, and that no question's answer has to be 0.
 - That an audit is found for each shape of road, and the other rules for its list and plan in NOTES.md, such as that one kind on each cord can't win. Tests try these by brute force, for 201 seeds at each size of table, and time each on the built server.
 - The sums as they're written. Tests read the customs, questions and sums from the text of drawn games, and work each sum out.
+- That a recap lists just the right questions as struck off, each with its count as soon as you can read it on a cord, and that its lines are numbered and in order.
+- That a time-out comes 60 seconds after the call and does just what `leave` does, and that any line answers a call.
+- That a mistyped line, or a refused `new`, `audit`, `join` or `call`, does nothing but answer a call.
+- That no hidden count shows in the reason for a refusal, or in the few fixed lines such as `You leave the table.`
 - That a seed deals what it always has, for 41 seeds at each size of table, and the lists of 40. The compiler checks that dealing uses nothing but the seed and the number of counters.
 - The commands and the rest of the text, with tables of three to five played against a plain model.
 - Players who act at once, drop out, fall behind, stop reading or are called while their connection is backed up, and forty full tables on the built server.

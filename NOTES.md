@@ -1,7 +1,7 @@
 # Notes
 
 ## Open questions about the spec
-- Should `recap` tell a struck-off question's count while the audit is still going? Its ticket says so, but rule 8 forbids it, and that count can give away the answer to a question that's still to come. Rule 8 is kept: until the audit ends, the line reads `3. ford white maize: ?, struck off`. The count is shown sooner only if `look` already shows it to the asker, on their own or a revealed cord that counts just those llamas.
+None.
 
 ## Rules that must always hold
 1. My cord holds the exact count of the matching llamas that passed my station.
@@ -32,6 +32,7 @@
 - A check goes by the cords chosen so far, including an empty station's, and takes any trail. If several cords count just those llamas, it names the first in `look`'s order.
 - Only the asker hears a check, and it takes back no `ready`. It's a mistake away from a table, or once the caravan has passed.
 - A recap lists every struck-off question from the moment that the caravan passes, even one whose number is after the open question's. It's a mistake away from a table, or with anything after it.
+- Until an audit ends, a recap shows `?` for a struck-off question's count, since that count can give away an answer that's still to come. It's shown sooner only if `look` already shows it to the asker, on their own or a revealed cord that counts just those llamas.
 - At each fork, one coat or load never takes one side. Everyone is told, and a sum may rely on it.
 - Anyone may take an empty station, and there are no passwords. A newcomer who names none takes the first along the road. It's a mistake to name one that's taken, or that the road doesn't have.
 - A table is cleared when its last player leaves.

@@ -510,6 +510,7 @@ test "each call has its own 60 seconds, and outlasts its caller" with scenarios 
     wait_until(first + 60s)
     expect send("ann", "tables") == "  cusco: 1 of 3 counters, planning\n"
     wait_until(second + 60s)
+    expect send("ann", "tables") == "  cusco: 0 of 3 counters, planning\n"
     expect send("ann", "new cusco 3").contains("You count at the ")
   })
 }
@@ -1041,5 +1042,97 @@ test "a mistaken recap gets one line, and changes nothing" with scenarios {
     expect_mistake("di", "recap")
     expect_mistake("ann", "recap 2")
     expect send("di", "help").contains("\n  recap ")
+  })
+}
+
+const no_such_table = "! There's no table of that name.\n"
+
+// Closes the players' connections, and returns when the last one closed.
+fn drop_out(players: [Str]) -> MonotonicTime {
+  for player in players { close(player) }
+  Clock.monotonic()
+}
+
+// Like `send`, but the line goes out at just that time.
+fn send_at(time: MonotonicTime, player: Str, line: Str) -> Text {
+  _ = receive(player)
+  wait_until(time)
+  write_bytes(player, "{line}\n", 1s).bytes().utf8_lossy()
+}
+
+test "a table is kept for 10 minutes each time that its last player drops out" with scenarios {
+  with_server(() => {
+    plan_simply()
+    first = drop_out(["ann", "bo", "cy"])
+    expect send("ed", "tables") == "  cusco: 0 of 3 counters, before the inspector\n"
+    seen = send_at(first + 9m + 59s, "di", "join cusco ford")
+    expect counts_at("ford", seen) == "36 19 20 20" and seen.contains("Your turn: ")
+
+    second = drop_out(["di"])
+    expect send_at(second + 9m + 58s, "ed", "tables").starts_with("  cusco: 0 of 3")
+    expect send_at(second + 10m + 10ms, "ed", "join cusco") == no_such_table
+  })
+}
+
+test "the last player's leave or quit clears a table at once" with scenarios {
+  line = each("leave", "quit")
+  with_server(() => {
+    plan_simply()
+    _ = drop_out(["ann", "bo", "cy"])
+    expect counts_at("ford", send("di", "join cusco ford")) == "36 19 20 20"
+    _ = send("di", line)
+    expect send("ed", "join cusco") == no_such_table
+  })
+}
+
+test "a quit counts from when it's typed, even on a connection that has backed up" with scenarios {
+  is_last = each(true, false)
+  with_server(() => {
+    ford = backed_up_ford()
+    if is_last { _ = drop_out(["ann", "cy"]) }
+    _ = receive("di")
+    ford.add("quit\n")
+    _ = receive("di")
+    if not is_last { _ = drop_out(["ann", "cy"]) }
+    for _ in 0..2 {
+      expect send("di", "tables").starts_with(if is_last { "No table" } else { "  cusco: 0 of 3" })
+      wait(2m)
+    }
+  })
+}
+
+test "a new game replaces a kept table, unless it's a mistake" with scenarios {
+  verb = each("new", "audit")
+  with_server(() => {
+    seat_three()
+    _ = drop_out(["ann", "bo", "cy"])
+    _ = send("di", "new puno 3")
+    expect send("di", "{verb} cusco 4") == "! You're already at a table. Type leave first.\n"
+    expect send("di", "tables").starts_with("  cusco: 0 of 3 counters, planning\n")
+    expect send("ed", "{verb} cusco 4").contains("You count at the ")
+    wait(11m)
+    expect send("di", "tables").starts_with("  cusco: 1 of 4 counters, planning")
+  })
+}
+
+test "at most 100 tables are kept, and the one that's been empty longest goes first"
+    with scenarios {
+  with_server(() => {
+    for number in 1..=101 {
+      _ = send("ann", "new t{number} 3 1")
+      close("ann")
+    }
+
+    expect send("bo", "join t1") == no_such_table
+    expect send("bo", "join t2").contains("You count at the gate.")
+
+    // Now t3 has been empty longest.
+    close("bo")
+    _ = send("ann", "new t102 3 1")
+    close("ann")
+    expect send("cy", "join t3") == no_such_table
+    for number in [2, 4, 102] {
+      expect send("guest-{number}", "join t{number}").contains("You count at the gate.")
+    }
   })
 }

@@ -46,6 +46,16 @@ pub type Hall {
 spec fn Hall.table_of(self, id: PlayerId) -> TableName? { @players.get(id)?.table }
 spec fn Hall.deadline_of(self, id: PlayerId) -> MonotonicTime? { @players.get(id)?.deadline }
 
+// The table is still there, with every cord, count, question and mark that it had.
+spec fn Hall.has_game_of(self, was: Hall, name: TableName) -> Bool {
+  @games.get(name) is some(now)
+    and was.games.get(name) is some(then)
+    and identical(now.journey, then.journey)
+    and identical(now.inspection, then.inspection)
+    and now.counters.size == then.counters.size
+    and every seat, counter in then.counters { now.counters[seat].choices == counter.choices }
+}
+
 pub table Refusal | reason: Str {
   seated          | "You're already at a table. Type leave first."
   not_seated      | "You aren't at a table. Start one with new, or join one."
@@ -77,6 +87,8 @@ pub fn Hall.arrive(edit self, edit tx: Tx) -> PlayerId {
 
 // This is a connection's cleanup, which may run twice.
 pub fn Hall.depart(edit self, edit tx: Tx, id: PlayerId) {
+  claim if (old self).table_of(id) is some(name) { @has_game_of(old self, name) }
+
   if @players.get(id)?.table is some(name) { @stand_up(edit tx, id, name) }
   @players.remove(id)
 }
@@ -237,6 +249,10 @@ pub fn Hall.time_out(edit self, edit tx: Tx, id: PlayerId, now: MonotonicTime) {
     else => identical(self, old self)
   }
 
+  claim if (old self).table_of(id) is some(name) and (old @games).has(name) {
+    @has_game_of(old self, name)
+  }
+
   if not (@players.get(id)?.deadline is some(deadline) and deadline <= now) { return }
   name = @players.at(id).table else panic("a call ends when its player stands up")
   state = @games.at(name)
@@ -288,6 +304,8 @@ fn Hall.open_table(
 }
 
 fn Hall.sit_down(edit self, edit tx: Tx, id: PlayerId, name: TableName, station: Trail?) {
+  claim if succeeds { @has_game_of(old self, name) }
+
   if @players.at(id).table is not none { fail Refusal.seated }
   edit state = @games.get_to_edit(name) else fail Refusal.no_such_table
   others = state.players()

@@ -15,7 +15,7 @@ None.
 9. A mistake changes nothing, except that it answers a call to me.
 10. While I keep reading, and send a line within 60 seconds of each call to me, nothing that another player sends can cost me my station.
 11. A silent player never holds us up for more than 60 seconds after we call them.
-12. Calling, being timed out and coming back never change a cord, a count, a question or a mark.
+12. Calling, being timed out, dropping out and coming back, even to a kept table, never change a cord, a count, a question or a mark.
 13. An audit's inspector asks just the listed questions that `check` calls `settled` for our final cords.
 14. Neither the list nor a check depends on any count in the caravan.
 15. Every count in a recap is the true one for this game's caravan, and its points are those that the verdicts gave.
@@ -35,7 +35,8 @@ None.
 - Until an audit ends, a recap shows `?` for a struck-off question's count, since that count can give away an answer that's still to come. It's shown sooner only if `look` already shows it to the asker, on their own or a revealed cord that counts just those llamas.
 - At each fork, one coat or load never takes one side. Everyone is told, and a sum may rely on it.
 - Anyone may take an empty station, and there are no passwords. A newcomer who names none takes the first along the road. It's a mistake to name one that's taken, or that the road doesn't have.
-- A table is cleared when its last player leaves.
+- A `quit` frees its player's station at once, even if their connection has backed up.
+- A player who is disconnected for 30 minutes of silence has dropped out like any other. A kept table is listed among the rest, and like any empty station, its stations aren't ready.
 - The caravan passes when every station has a player who is ready, with every cord chosen. Changing a cord or leaving takes back that player's `ready`, and nobody else's.
 - Everyone sees what every cord totals.
 - Turns go along the road, from the first station. Revealing, passing and answering each end a turn, and one turn may reveal several cords.
@@ -43,7 +44,6 @@ None.
 - Any seated player may call another at any stage, in or out of turn. It uses no turn, and takes back no `ready`. It's a mistake to call yourself, an empty station, a place with no station, or a player who is already being called.
 - A call is to a player. It ends if their connection does, and never touches whoever takes the station next. It outlasts the caller's leaving, and `again`, after which its lines name the player's new station. Several players may be called at once, each with their own 60 seconds.
 - Only a whole line answers a call, and one that's too long does so when it ends.
-- A player who is timed out is told how to come back even if they were the last, and so the table has been cleared.
 - A player who answers calls can't be removed, and neither turns nor `say` have a limit.
 - The inspector never asks for a count that the road's customs make 0. If fewer than five questions are asked, the points for the rest are lost.
 - An audit's ending shows a winning plan just if a question was struck off. Wrong answers alone don't bring it.

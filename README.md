@@ -69,6 +69,8 @@ Until an audit ends, a struck-off question's count is `?`, unless your own or a 
 
 `join TABLE STATION`, as in `join cusco lake`, takes just that station if it's empty, with the cords that were left there.
 
+If a table's last player is timed out or disconnected, it's kept for 10 minutes. `tables` lists it, and `join` resumes it. During questions, the first player back has the turn. The last player's `leave` or `quit` clears a table at once, and a `new` or `audit` of its name replaces a kept one. At most 100 are kept, and the one that's been empty longest goes first.
+
 ## What's proved, checked and tested
 
 The proofs cover the game's rules, and not the work around them. So for every rule below, these parts are only tested:
@@ -85,7 +87,7 @@ Proved:
 - **Checks.** `check` goes by just the cords that have been chosen. It says `always 0` exactly when the customs make it so. Otherwise, if any cord counts just those llamas, it names one that does. An audit asks just the listed questions that `check` calls `settled` for the final cords, in order.
 - **Recaps.** Every count in a recap is true. The only count that it can hide is a struck-off question's, and only until the game ends. Each answered question is there once, with the points that it earned, and the total adds those up. No question that's open or still to come is there. A recap changes no game, and moves nobody.
 - **Turns.** Nobody reveals, passes or answers out of turn, and nobody reveals the cords of another player who is at the table. In your turn you can pass, answer, or reveal any of your cords that isn't out. The turn then goes to the next station that has a player, as it does if you leave.
-- **Stations.** If you ask for an empty station you get that one, and nobody is given one that's taken. Leaving or taking a station changes no cord, count, question or points. But when the last player leaves, the table is cleared and its game is lost. That it's cleared only then is tested, and not proved.
+- **Stations.** If you ask for an empty station you get that one, and nobody is given one that's taken. Leaving or taking a station changes no cord, count, question or points. When you're disconnected or timed out, your table is still there with its game, even if you were its last player. How long it's then kept, and that no other table is cleared too soon, is only tested.
 - **Calls.** Calling a player changes no game. Nor does their reply, which ends the call. A time-out takes a player from their table if their deadline has passed, and otherwise changes nothing.
 - **Mistakes.** A move that the game refuses changes nothing in it.
 - **Winning.** Every plain game has a choice of cords that gives the number of each of the nine kinds, in any caravan that keeps the customs.

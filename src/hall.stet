@@ -10,9 +10,12 @@ import ./view
 
 const max_backlog = 64 << 10  // A player who falls further behind than this misses some lines.
 const max_tables_listed = 50
+const max_tables_kept = 100
 const time_to_answer = 60s
+const time_to_come_back = 10m
 const output_added = tasks.Notify.new()
 pub const call_made = tasks.Notify.new()
+pub const table_kept = tasks.Notify.new()
 
 // What a player has yet to be sent. If `is_last` is set, the connection ends after that.
 pub data Outbox { text: Text = "", is_last: Bool = false }
@@ -32,14 +35,17 @@ data Player {
 }
 
 pub data Call { player: PlayerId, deadline: MonotonicTime }
+pub data KeptTable { name: TableName, deadline: MonotonicTime }
 
 pub shared port Shared = SharedState<Hall>
 
-// A table goes when its last player does, so the number of connections bounds all of this.
+// Only so many tables are kept without a player, and the number of connections bounds the rest.
 pub type Hall {
   players: Table<PlayerId, Player> = Table(),
   games: Table<TableName, Game> = Table(),
   called: KeyQueue<PlayerId> = KeyQueue(),  // the players who have a deadline, soonest first
+  kept: KeyQueue<TableName> = KeyQueue(),   // the tables that have no player, longest empty first
+  kept_until: Table<TableName, MonotonicTime> = Table(),
   next_id: PlayerId = 0,
 }
 
@@ -70,6 +76,8 @@ fn Hall.visit_tables(edit self, edit visitor: Visitor) {
   @players.visit(edit visitor)
   @games.visit(edit visitor)
   @called.visit(edit visitor)
+  @kept.visit(edit visitor)
+  @kept_until.visit(edit visitor)
 }
 
 pub fn new() -> SharedState<Hall> { shared_state.new(Hall {}, Hall.visit_tables) }
@@ -89,7 +97,7 @@ pub fn Hall.arrive(edit self, edit tx: Tx) -> PlayerId {
 pub fn Hall.depart(edit self, edit tx: Tx, id: PlayerId) {
   claim if (old self).table_of(id) is some(name) { @has_game_of(old self, name) }
 
-  if @players.get(id)?.table is some(name) { @stand_up(edit tx, id, name) }
+  if @players.get(id)?.table is some(name) { @drop_out(edit tx, id, name, Clock.monotonic()) }
   @players.remove(id)
 }
 
@@ -158,10 +166,14 @@ pub fn Hall.run(edit self, edit tx: Tx, id: PlayerId, order: Command) {
       @tell_table(edit tx, name, "<{@games.at(name).counters[seat].station}> {message}\n")
     }
     :call(station) => @call(edit tx, id, station, Clock.monotonic())
-    :leave => @leave(edit tx, id, @place_of(id).0)
+    :leave => {
+      @leave(edit tx, id, @place_of(id).0)
+      @tell(edit tx, id, view.leaving)
+    }
     :rules => @tell(edit tx, id, view.rules)
     :help => @tell(edit tx, id, command.help())
     :quit => {
+      if @players.at(id).table is some(name) { @leave(edit tx, id, name) }
       @tell(edit tx, id, "Safe travels.\n")
       @players.at_to_edit(id).outbox.is_last = true
     }
@@ -259,8 +271,8 @@ pub fn Hall.time_out(edit self, edit tx: Tx, id: PlayerId, now: MonotonicTime) {
   seat = state.seat_of(id)
   way_back = view.way_back(name, state, seat)
   @tell_table(edit tx, name, view.silence(state, seat))
-  @leave(edit tx, id, name)
-  @tell(edit tx, id, way_back)
+  @drop_out(edit tx, id, name, now)
+  @tell(edit tx, id, view.leaving + way_back)
 }
 
 pub fn Hall.end_call(edit self, id: PlayerId) {
@@ -298,7 +310,7 @@ fn Hall.open_table(
   seed: Seed?,
   sort: Sort,
 ) {
-  if @games.has(name) { fail Refusal.name_taken }
+  if @games.has(name) and not @kept.has(name) { fail Refusal.name_taken }
   @games.put(name, Game(Journey(counters, seed else fresh_seed(), sort)))
   @sit_down(edit tx, id, name, none)
 }
@@ -311,27 +323,60 @@ fn Hall.sit_down(edit self, edit tx: Tx, id: PlayerId, name: TableName, station:
   others = state.players()
   seat = state.sit_down(id, station)
   @players.at_to_edit(id).table = name
+  @stop_keeping(name)
 
   for other in others { @tell(edit tx, other, view.arrival(@games.at(name), seat)) }
   @tell(edit tx, id, view.look(@games.at(name), seat))
 }
 
+// The player has chosen to go, so if they're the last, the table goes too.
 fn Hall.leave(edit self, edit tx: Tx, id: PlayerId, name: TableName) {
   claim @table_of(id) is none
 
   @stand_up(edit tx, id, name)
-  @tell(edit tx, id, "You leave the table.\n")
+  if @games.at(name).players().is_empty() { @clear_table(name) }
+}
+
+// The player hasn't chosen to go, so if they're the last, the table is kept.
+fn Hall.drop_out(edit self, edit tx: Tx, id: PlayerId, name: TableName, now: MonotonicTime) {
+  claim @table_of(id) is none
+  claim @has_game_of(old self, name)
+
+  if @games.at(name).players().size == 1 { @keep(edit tx, name, now) }
+  @stand_up(edit tx, id, name)
 }
 
 fn Hall.stand_up(edit self, edit tx: Tx, id: PlayerId, name: TableName) {
   claim @table_of(id) is none
+  claim @has_game_of(old self, name)
 
   @end_call(id)
   @players.at_to_edit(id).table = none
   edit state = @games.at_to_edit(name)
   seat = state.seat_of(id)
   state.stand_up(seat)
-  if state.players().is_empty() { return @games.remove(name) }
   @tell_table(edit tx, name, view.departure(@games.at(name), seat))
   @tell_each(edit tx, name, view.prompt)
+}
+
+fn Hall.keep(edit self, edit tx: Tx, name: TableName, now: MonotonicTime) {
+  if @kept.size() == max_tables_kept and @kept.first() is some(oldest) { @clear_table(oldest) }
+  @kept.push_back(name)
+  @kept_until.put(name, now + time_to_come_back)
+  tx.wake_all(table_kept)
+}
+
+fn Hall.stop_keeping(edit self, name: TableName) {
+  @kept.remove(name)
+  @kept_until.remove(name)
+}
+
+pub fn Hall.oldest_kept_table(self) -> KeptTable? {
+  name = try @kept.first()
+  KeptTable { name, deadline: @kept_until.at(name) }
+}
+
+pub fn Hall.clear_table(edit self, name: TableName) {
+  @games.remove(name)
+  @stop_keeping(name)
 }

@@ -1,10 +1,12 @@
-// Ends the calls that nobody answers. It's a task of its own, since a silent player's connection
-// may be stuck, and everyone else may have gone.
+// Ends the calls that nobody answers, and clears the tables that nobody comes back to. It's a task
+// of its own, since a silent player's connection may be stuck, and everyone else may have gone.
 import shared_state
 import tasks
-import ./hall { Call, Shared }
+import ./hall { Call, KeptTable, Shared }
 
-pub fn run() {
+pub fn run() { _ = tasks.all(watch_calls, watch_kept_tables) }
+
+fn watch_calls() {
   while hall.call_made.wait_for_item(oldest_call) is :ok(call) {
     if tasks.sleep(call.deadline - Clock.monotonic()) is not :woke { return }
     now = Clock.monotonic()
@@ -27,4 +29,19 @@ fn end_overdue_calls(now: MonotonicTime) {
       shared_state.change(Shared, (state, _) => state.end_call(call.player))
     }
   }
+}
+
+fn watch_kept_tables() {
+  while hall.table_kept.wait_for_item(oldest_kept_table) is :ok(kept) {
+    time_left = kept.deadline - Clock.monotonic()
+    if time_left <= 0s {
+      shared_state.change(Shared, (state, _) => state.clear_table(kept.name))
+    } else {
+      _ = tasks.sleep(time_left)  // Someone may come back meanwhile, so the loop looks again.
+    }
+  }
+}
+
+fn oldest_kept_table() -> KeptTable? {
+  shared_state.read(Shared, state => state.oldest_kept_table())
 }

@@ -25,6 +25,8 @@ pub const welcome = """
 
   """
 
+pub const leaving = "You leave the table.\n"
+
 fn lines(texts: [Text]) -> Text { texts.map(text => "{text}\n").join("") }
 
 fn indented_table(rows: [List<Text>]) -> Text {

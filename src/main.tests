@@ -1136,3 +1136,99 @@ test "at most 100 tables are kept, and the one that's been empty longest goes fi
     }
   })
 }
+
+fn visitor_calls(station: Str) -> Text {
+  "A visitor calls the {station}, who has 60 seconds to press Enter.\n"
+}
+
+test "visitors can free a table whose connections are all left hanging, and play on"
+    with scenarios {
+  with_server(() => {
+    plan_simply()
+    _ = send("ann", "reveal 1")
+    for visitor in ["di", "ed", "flo"] { _ = receive(visitor) }
+    start = Clock.monotonic()
+    expect send_at(start + 2s, "di", "call cusco gate") == visitor_calls("gate")
+    expect send_at(start + 4s, "ed", "call CUSCO Ford") == visitor_calls("ford")
+    expect send_at(start + 6s, "flo", "call cusco lake") == visitor_calls("lake")
+
+    for i, (visitor, station) in [("di", "gate"), ("ed", "ford"), ("flo", "lake")] {
+      wait_until(start + 61.9s + 2s * i)
+      expect glance(visitor) == ""
+      wait_until(start + 62s + 2s * i)
+      expect glance(visitor) == "The {station} didn't answer.\n"
+    }
+
+    expect send("flo", "tables") == "  cusco: 0 of 3 counters, before the inspector\n"
+    seen = send("flo", "join cusco lake")
+    expect counts_at("lake", seen) == "8 13 9 63" and counts_at("gate", seen) == "31 ? ? ?"
+    expect seen.contains(" 31  revealed") and seen.contains("Your turn: ")
+    expect send("flo", "answer 33").starts_with("The lake answers 33.\nRight")
+    for visitor in ["di", "ed"] { expect receive(visitor) == "" }
+  })
+}
+
+test "a visitor hears how their call ends, and nothing else of the table's" with scenarios {
+  with_server(() => {
+    plan_simply()
+    for player in ["ann", "bo", "cy", "di"] { _ = receive(player) }
+    called = Clock.monotonic() + 2s
+    expect send_at(called, "di", "call cusco ford") == visitor_calls("ford")
+    for player in ["ann", "bo", "cy"] { expect receive(player) == visitor_calls("ford") }
+    expect send("ann", "call ford") == "! That counter is already being called.\n"
+    expect send("ed", "call cusco ford") == "! That counter is already being called.\n"
+    _ = send("ann", "reveal 1")
+    _ = receive("cy")
+    expect send_at(called + 59s, "bo", "") == "The ford is here.\n"
+    for player in ["ann", "cy", "di"] { expect receive(player) == "The ford is here.\n" }
+
+    _ = send("cy", "leave")
+    for words in ["cusco lake", "cusco ridge", "quito gate", "gate", "cusco market", "a/b gate"] {
+      expect_mistake("di", "call {words}")
+    }
+
+    expect_mistake("ann", "call cusco ford")
+    expect send("di", "help").contains("\n  call TABLE STATION ")
+  })
+}
+
+test "a visitor's call outlasts them, and they hear its end only if they're still unseated"
+    with scenarios {
+  (line, does_answer) = (each("join cusco", "new puno 3", "quit"), each(true, false))
+  with_server(() => {
+    seat_three()
+    _ = send("cy", "leave")
+    _ = send("di", "call cusco ford")
+    _ = send("di", line)
+    if does_answer { _ = send("bo", "") } else { wait(60s) }
+    news = if does_answer { "The ford is here.\n" } else { "The ford didn't answer.\n" }
+    expect receive("ann").count(news) == 1
+    expect receive("di").count(news) == Int(line == "join cusco")
+  })
+}
+
+test "a visitor isn't left waiting if the player's connection ends during the call" with scenarios {
+  with_server(() => {
+    seat_three()
+    _ = send("di", "call cusco ford")
+    _ = receive("ann")
+    close("bo")
+    expect receive("di") == "The ford didn't answer.\n"
+    wait(61s)
+    expect receive("di") == "" and receive("ann") == "The counter at the ford leaves.\n"
+  })
+}
+
+test "of several visitors who call one player at once, only one makes the call" with scenarios {
+  with_server(() => {
+    seat_three()
+    replies =
+      simulate(only: [], () => tasks.map_index(3, i => send("guest-{i}", "call cusco ford")))
+    expect replies.count(reply => reply == visitor_calls("ford")) == 1
+    wait(60s)
+    for i, reply in replies {
+      expect receive("guest-{i}")
+        == if reply.starts_with("! ") { "" } else { "The ford didn't answer.\n" }
+    }
+  })
+}

@@ -23,6 +23,7 @@ type Line =
   | check(Tally?)
   | recap
   | call(Trail)
+  | call_from_outside(Trail)
   | slip(Text)
 
 type Stage = planning | asking | over
@@ -35,9 +36,10 @@ type Model {
   ready: Set<Int> = Set(),
   shown: Set<Place> = Set(),
   turn: Int = 0,
-  calls: Map<PlayerId, Duration> = Map(),  // how long each called player has left, oldest first
-  asked: Map<Int, Tally> = Map(),          // by number, with the latest last
-  fates: Map<Int, Text> = Map(),           // what the table was told of each finished question
+  calls: Map<PlayerId, Duration> = Map(),     // how long each called player has left, oldest first
+  visitors: Map<PlayerId, PlayerId> = Map(),  // for each call from outside, who made it
+  asked: Map<Int, Tally> = Map(),             // by number, with the latest last
+  fates: Map<Int, Text> = Map(),              // what the table was told of each finished question
 }
 
 fn Model.places_at(self, seat: Int) -> List<Place> {
@@ -46,11 +48,26 @@ fn Model.places_at(self, seat: Int) -> List<Place> {
 
 fn Model.end_turn(edit self) {
   taken = List.filled_by(@seats.size, seat => seat).filter(seat => @seats[seat] is not none)
-  @turn = taken.first_where(seat => seat > @turn) else taken[0]
+  @turn = taken.first_where(seat => seat > @turn) else taken.first() else @turn
 }
 
 fn Model.station_of(self, id: PlayerId) -> Trail {
   @trip.stations[@seats.find(id) else panic("the player is seated")]
+}
+
+// Returns false, and changes nothing, if that station can't be called.
+fn Model.call(edit self, caller: PlayerId, station: Trail) -> Bool {
+  called = @seats[@trip.stations.find(station) else return false] else return false
+  if called == caller or @calls.has(called) { return false }
+  @calls[called] = 60s
+  if not @seats.has(caller) { @visitors[called] = caller }
+  true
+}
+
+// Forgets any visitor who called this player, and returns them if they're still unseated.
+fn Model.take_visitor(edit self, called: PlayerId) -> List<PlayerId> {
+  visitor = @visitors.swap_remove(called) else return []
+  if @seats.has(visitor) { [] } else { [visitor] }
 }
 
 // Returns false, and changes nothing, if the line is a mistake.
@@ -59,17 +76,19 @@ fn Model.apply(edit self, id: PlayerId, line: Line) -> Bool {
     wanted = match line {
       :join => @seats.find(none) else return false
       :join_at(station) => @trip.stations.find(station) else return false
+      :call_from_outside(station) => return @call(id, station)
       else => return false
     }
 
     if @seats[wanted] is not none { return false }
+    if @stage == :asking and @seats.all(it => it is none) { @turn = wanted }
     @seats[wanted] = id
     return true
   }
 
   has_turn = @stage == :asking and @turn == seat
   match line {
-    :join | :join_at(_) | :slip(_) => return false
+    :join | :join_at(_) | :call_from_outside(_) | :slip(_) => return false
     :leave => {
       @seats[seat] = none
       @ready.swap_remove(seat)
@@ -102,13 +121,9 @@ fn Model.apply(edit self, id: PlayerId, line: Line) -> Bool {
     :again(sort, seed) => {
       if @stage != :over { return false }
       trip = Journey(@seats.size, seed, sort else @trip.sort)
-      self = Model { trip, seats: @seats, calls: @calls }
+      self = Model { trip, seats: @seats, calls: @calls, visitors: @visitors }
     }
-    :call(station) => {
-      called = @seats[@trip.stations.find(station) else return false] else return false
-      if called == id or @calls.has(called) { return false }
-      @calls[called] = 60s
-    }
+    :call(station) => return @call(id, station)
   }
 
   true
@@ -226,6 +241,7 @@ fn Model.spell(self, id: PlayerId, line: Line, is_brief: Bool, is_right: Bool) -
     :check(none) => "check"
     :recap => "recap"
     :call(station) => "call {station}"
+    :call_from_outside(station) => "call cusco {station}"
     :slip(text) => text
   }
 }
@@ -265,10 +281,10 @@ fn Model.draw(self, edit rng: random.Rng) -> (PlayerId, Line) {
   places = @draw_places(@seats.find(id) else 0, edit rng)
   station = Trail.all[rng.below(Trail.all.size)]
 
-  // The model has just the one table, so it mustn't be cleared.
-  will_another_stay = @seats.any(it => it is some(other) and other != id and not @calls.has(other))
-  line: Line = match rng.below(24) {
-    0 => if will_another_stay { :leave } else { :join }
+  // The model has just the one table, so it mustn't be cleared or replaced. Calls may empty it.
+  is_another_seated = @seats.any(it => it is some(other) and other != id)
+  line: Line = match rng.below(28) {
+    0 => if is_another_seated { :leave } else { :join }
     1 => :join
     2 | 13 => :join_at(station)
     3 => :cord(places[0], group)
@@ -276,12 +292,16 @@ fn Model.draw(self, edit rng: random.Rng) -> (PlayerId, Line) {
     6 | 7 | 8 => :pass
     9 => :answer
     10 => :again(Sort.all.get(rng.below(4)), rng.below(1000))
-    11 => :slip(rng.choice(["new cusco 3", "join puno", "answer", "cord 1 pink"]) else "")
+    11 if is_another_seated => {
+      :slip(rng.choice(["new cusco 3", "join puno", "answer", "cord 1 pink"]) else "")
+    }
     12 => if @seats.has(id) { :slip("new puno 4") } else { :slip("say hola") }
     14..=17 => :call(station)
     18 => :check(none)
     19 => :check(Tally { trail: station, group })
     20 => :recap
+    21 => :call_from_outside(station)
+    22..=24 => :call_from_outside(@trip.stations[rng.below(@seats.size)])
     else => :show(places)
   }
 
@@ -313,7 +333,7 @@ fn Model.enter(edit self, id: PlayerId, line: Str, players: Size) -> List<Text> 
   if not @calls.has(id) { return heard }
   @calls.retain((called, _) => called != id)
   news = "The {@station_of(id)} is here.\n"
-  for player in @seats.filter_map(it => it) {
+  for player in @take_visitor(id) + @seats.filter_map(it => it) {
     expect heard[player].starts_with(news)
     heard[player] = heard[player].trim_prefix(news)
   }
@@ -329,6 +349,7 @@ fn Model.pause(edit self, time: Duration, players: Size) {
     @calls[id] -= time
     if @calls[id] > 0s { continue }
     station = @station_of(id)
+    for visitor in @take_visitor(id) { expected[visitor].push("The {station} didn't answer.") }
     expect @apply(id, :leave)
     expected[id].append([
       "The {station} didn't answer.",
@@ -377,6 +398,11 @@ fn play_against_model(counters: journey.PartySize, seed: u32, line_count: Size) 
       is_private = line is :check(_) | :recap
       for player, text in heard {
         expect (text != "") == (player == id or (model.seats.has(player) and not is_private))
+      }
+
+      if line is :call_from_outside(station) {
+        news = "A visitor calls the {station}, who has 60 seconds to press Enter.\n"
+        expect heard.all(text => text == "" or text == news)
       }
     } else {
       expect heard[id].starts_with("! ") and heard[id].lines().size == 1

@@ -20,6 +20,7 @@ None.
 14. Neither the list nor a check depends on any count in the caravan.
 15. Every count in a recap is the true one for this game's caravan, and its points are those that the verdicts gave.
 16. Asking for a recap changes nothing, except that it answers a call to me.
+17. A visitor's call shows them no count.
 
 ## Other rules
 - A llama has one of three coats and one of three loads, and a cord totals any choice of coats with any choice of loads.
@@ -43,6 +44,7 @@ None.
 - An empty station's turn is skipped, and whoever has the turn may reveal its cords, as in `reveal ford2`.
 - Any seated player may call another at any stage, in or out of turn. It uses no turn, and takes back no `ready`. It's a mistake to call yourself, an empty station, a place with no station, or a player who is already being called.
 - A call is to a player. It ends if their connection does, and never touches whoever takes the station next. It outlasts the caller's leaving, and `again`, after which its lines name the player's new station. Several players may be called at once, each with their own 60 seconds.
+- A visitor hears how their call ends if they're at no table at that moment. If the called player's connection ends first, the visitor reads `The ford didn't answer.` at once, though the table reads only that the ford leaves. A visitor may call several players at once, and a call outlasts its visitor.
 - Only a whole line answers a call, and one that's too long does so when it ends.
 - A player who answers calls can't be removed, and neither turns nor `say` have a limit.
 - The inspector never asks for a count that the road's customs make 0. If fewer than five questions are asked, the points for the rest are lost.

@@ -67,6 +67,8 @@ Until an audit ends, a struck-off question's count is `?`, unless your own or a 
 
 `call STATION`, as in `call ford`, gives that player 60 seconds to press Enter. Any line will do. If none comes, the game goes on as if they'd typed `leave`, and they stay connected. The seconds run from the call, whether or not it has been read, so a player whose client is far behind can lose their station to a call that they haven't seen.
 
+Away from a table, `call TABLE STATION`, as in `call cusco ford`, does the same. So if your old connection is left hanging, call it from a new one, and take the station back a minute later. You hear whether the player answered, and nothing else of the table's.
+
 `join TABLE STATION`, as in `join cusco lake`, takes just that station if it's empty, with the cords that were left there.
 
 If a table's last player is timed out or disconnected, it's kept for 10 minutes. `tables` lists it, and `join` resumes it. During questions, the first player back has the turn. The last player's `leave` or `quit` clears a table at once, and a `new` or `audit` of its name replaces a kept one. At most 100 are kept, and the one that's been empty longest goes first.
@@ -88,7 +90,7 @@ Proved:
 - **Recaps.** Every count in a recap is true. The only count that it can hide is a struck-off question's, and only until the game ends. Each answered question is there once, with the points that it earned, and the total adds those up. No question that's open or still to come is there. A recap changes no game, and moves nobody.
 - **Turns.** Nobody reveals, passes or answers out of turn, and nobody reveals the cords of another player who is at the table. In your turn you can pass, answer, or reveal any of your cords that isn't out. The turn then goes to the next station that has a player, as it does if you leave.
 - **Stations.** If you ask for an empty station you get that one, and nobody is given one that's taken. Leaving or taking a station changes no cord, count, question or points. When you're disconnected or timed out, your table is still there with its game, even if you were its last player. How long it's then kept, and that no other table is cleared too soon, is only tested.
-- **Calls.** Calling a player changes no game. Nor does their reply, which ends the call. A time-out takes a player from their table if their deadline has passed, and otherwise changes nothing.
+- **Calls.** Calling a player, from their table or from outside, changes no game. Nor does their reply, which ends the call. A time-out takes a player from their table if their deadline has passed, and otherwise changes nothing.
 - **Mistakes.** A move that the game refuses changes nothing in it.
 - **Winning.** Every plain game has a choice of cords that gives the number of each of the nine kinds, in any caravan that keeps the customs.
 - **Hidden counts.** Until the game is over, its text gives away no count but those on your station's cords, those that are revealed, and those shown after an answer: the true count, and the cords in the sums that would have worked. A recap repeats the true counts, even to a newcomer. Neither an audit's list nor a check depends on any count. The text tells nothing of the seed except what it dealt, but that's enough to find a seed that the server chose, by trying them all (see NOTES.md). How long a reply takes isn't covered.
@@ -104,6 +106,7 @@ Only tested:
 - The sums as they're written. Tests read the customs, questions and sums from the text of drawn games, and work each sum out.
 - That a recap lists just the right questions as struck off, each with its count as soon as you can read it on a cord, and that its lines are numbered and in order.
 - That a time-out comes 60 seconds after the call and does just what `leave` does, and that any line answers a call.
+- That a visitor is sent just the call and how it ended. It's proved that those lines hold no count.
 - That a mistyped line, or a refused `new`, `audit`, `join` or `call`, does nothing but answer a call.
 - That no hidden count shows in the reason for a refusal, or in the few fixed lines such as `You leave the table.`
 - That a seed deals what it always has, for 41 seeds at each size of table, and the lists of 40. The compiler checks that dealing uses nothing but the seed and the number of counters.

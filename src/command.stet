@@ -31,6 +31,7 @@ pub type Command =
   | play(Move)
   | say(message: Text)
   | call(station: Trail)
+  | call_from_outside(name: TableName, station: Trail)
   | leave
   | rules
   | help
@@ -58,7 +59,17 @@ pub table Verb | usage: Str                    | purpose: Str {
   quit         | "quit"                        | "disconnect"
 }
 
-pub type BadLine = not_text | unknown_verb | bad_table_name | bad_group | misused(Verb)
+// The form that `call` takes away from a table.
+const outside_usage = "call TABLE STATION"
+const outside_purpose = "call a player when you aren't at a table"
+
+pub type BadLine =
+  | not_text
+  | unknown_verb
+  | bad_table_name
+  | bad_group
+  | bad_outside_call
+  | misused(Verb)
 
 pub fn BadLine.advice(self) -> Text {
   match self {
@@ -66,12 +77,19 @@ pub fn BadLine.advice(self) -> Text {
     :unknown_verb => "That isn't a command. Type help to list them."
     :bad_table_name => "A table's name is 1 to 32 letters, digits or hyphens."
     :bad_group => "A group is all, or any of brown, white, black, salt, wool and maize."
+    :bad_outside_call => "Type \"{outside_usage}\" to {outside_purpose}."
     :misused(verb) => "Type \"{verb.usage}\" to {verb.purpose}."
   }
 }
 
 pub fn help() -> Text {
-  unicode.format_table(Verb.all.map(verb => ["  {verb.usage}", "{verb.purpose}"]), [])
+  var rows = List<List<Text>>()
+  for verb in Verb.all {
+    rows.push(["  {verb.usage}", verb.purpose])
+    if verb is :call { rows.push(["  {outside_usage}", outside_purpose]) }
+  }
+
+  unicode.format_table(rows, [])
 }
 
 pub fn parse(line: [u8]) -> Command fails BadLine {
@@ -123,6 +141,10 @@ fn parse_arguments(verb: Verb, text: Str) -> Command? fails BadLine {
     (:again, [sort, seed]) => :play(:again(try Sort.from_name(sort), try parse_seed(seed)))
     (:say, [_, ..]) => :say(text)
     (:call, [station]) => :call(try Trail.from_name(station))
+    (:call, [name, word]) => {
+      station = Trail.from_name(word) else fail BadLine.bad_outside_call
+      :call_from_outside(parse_name(name), station)
+    }
     (:leave, []) => :leave
     (:rules, []) => :rules
     (:help, []) => :help

@@ -32,6 +32,7 @@ data Player {
   outbox: Outbox = Outbox {},
   table: TableName? = none,
   deadline: MonotonicTime? = none,  // when they have to answer by, if they're being called
+  visitor: PlayerId? = none,        // who made that call, if it came from outside the table
 }
 
 pub data Call { player: PlayerId, deadline: MonotonicTime }
@@ -67,6 +68,7 @@ pub table Refusal | reason: Str {
   not_seated      | "You aren't at a table. Start one with new, or join one."
   name_taken      | "There's already a table of that name."
   no_such_table   | "There's no table of that name."
+  not_a_visitor   | "You're at a table, so call with just a station, as in \"call ford\"."
   calling_self    | "That's your own station."
   nobody_there    | "Nobody is at that station."
   already_called  | "That counter is already being called."
@@ -97,7 +99,12 @@ pub fn Hall.arrive(edit self, edit tx: Tx) -> PlayerId {
 pub fn Hall.depart(edit self, edit tx: Tx, id: PlayerId) {
   claim if (old self).table_of(id) is some(name) { @has_game_of(old self, name) }
 
-  if @players.get(id)?.table is some(name) { @drop_out(edit tx, id, name, Clock.monotonic()) }
+  if copy @players.get(id)?.table is some(name) {
+    state = @games.at(name)
+    @tell_visitor(edit tx, id, view.silence(state, state.seat_of(id)))
+    @drop_out(edit tx, id, name, Clock.monotonic())
+  }
+
   @players.remove(id)
 }
 
@@ -124,6 +131,14 @@ fn Hall.tell_table(edit self, edit tx: Tx, name: TableName, text: Str) {
   claim every other: PlayerId { @deadline_of(other) == (old self).deadline_of(other) }
 
   for id in @games.at(name).players() { @tell(edit tx, id, text) }
+}
+
+// Tells whoever is calling this player from outside, if they're still here and still unseated.
+fn Hall.tell_visitor(edit self, edit tx: Tx, called: PlayerId, text: Str) {
+  visitor = @players.at(called).visitor else return
+  if @players.get(visitor) is some(player) and player.table is none {
+    @tell(edit tx, visitor, text)
+  }
 }
 
 // Tells each player at the table what `text_for` gives for their seat.
@@ -166,6 +181,9 @@ pub fn Hall.run(edit self, edit tx: Tx, id: PlayerId, order: Command) {
       @tell_table(edit tx, name, "<{@games.at(name).counters[seat].station}> {message}\n")
     }
     :call(station) => @call(edit tx, id, station, Clock.monotonic())
+    :call_from_outside(name, station) => {
+      @call_from_outside(edit tx, id, name, station, Clock.monotonic())
+    }
     :leave => {
       @leave(edit tx, id, @place_of(id).0)
       @tell(edit tx, id, view.leaving)
@@ -223,7 +241,36 @@ fn Hall.call(edit self, edit tx: Tx, caller: PlayerId, station: Trail, now: Mono
   claim identical(@games, old @games)
 
   (name, seat) = @place_of(caller)
-  state = @games.at(name)
+  _ = @start_call(edit tx, caller, name, station, now)
+  @tell_table(edit tx, name, view.call(@games.at(name), seat, station, time_to_answer.seconds()))
+}
+
+fn Hall.call_from_outside(
+  edit self,
+  edit tx: Tx,
+  visitor: PlayerId,
+  name: TableName,
+  station: Trail,
+  now: MonotonicTime,
+) {
+  claim identical(@games, old @games)
+
+  if @players.at(visitor).table is not none { fail Refusal.not_a_visitor }
+  id = @start_call(edit tx, visitor, name, station, now)
+  @players.at_to_edit(id).visitor = visitor
+  @tell_of_call(edit tx, id, name, view.call_from_outside(station, time_to_answer.seconds()))
+}
+
+// Returns the player who is called.
+fn Hall.start_call(
+  edit self,
+  edit tx: Tx,
+  caller: PlayerId,
+  name: TableName,
+  station: Trail,
+  now: MonotonicTime,
+) -> PlayerId {
+  state = @games.get(name) else fail Refusal.no_such_table
   id = state.counters[state.seat_at(station)].player else fail Refusal.nobody_there
   if id == caller { fail Refusal.calling_self }
   if @is_called(id) { fail Refusal.already_called }
@@ -231,7 +278,12 @@ fn Hall.call(edit self, edit tx: Tx, caller: PlayerId, station: Trail, now: Mono
   @players.at_to_edit(id).deadline = now + time_to_answer
   @called.push_back(id)
   tx.wake_all(call_made)
-  @tell_table(edit tx, name, view.call(state, seat, station, time_to_answer.seconds()))
+  id
+}
+
+fn Hall.tell_of_call(edit self, edit tx: Tx, called: PlayerId, name: TableName, text: Str) {
+  @tell_table(edit tx, name, text)
+  @tell_visitor(edit tx, called, text)
 }
 
 pub fn Hall.is_called(self, id: PlayerId) -> Bool { @players.at(id).deadline is not none }
@@ -248,9 +300,9 @@ pub fn Hall.hear_from(edit self, edit tx: Tx, id: PlayerId) {
 
   if not @is_called(id) { return }
   name = @players.at(id).table else panic("a call ends when its player stands up")
-  @end_call(id)
   state = @games.at(name)
-  @tell_table(edit tx, name, view.presence(state, state.seat_of(id)))
+  @tell_of_call(edit tx, id, name, view.presence(state, state.seat_of(id)))
+  @end_call(id)
 }
 
 // Makes the player leave their table, if they should have answered a call by now.
@@ -270,14 +322,17 @@ pub fn Hall.time_out(edit self, edit tx: Tx, id: PlayerId, now: MonotonicTime) {
   state = @games.at(name)
   seat = state.seat_of(id)
   way_back = view.way_back(name, state, seat)
-  @tell_table(edit tx, name, view.silence(state, seat))
+  @tell_of_call(edit tx, id, name, view.silence(state, seat))
   @drop_out(edit tx, id, name, now)
   @tell(edit tx, id, view.leaving + way_back)
 }
 
 pub fn Hall.end_call(edit self, id: PlayerId) {
   @called.remove(id)
-  if edit @players.get_to_edit(id) is some(player) { player.deadline = none }
+  if edit @players.get_to_edit(id) is some(player) {
+    player.deadline = none
+    player.visitor = none
+  }
 }
 
 fn Hall.vacancies(self) -> Text {

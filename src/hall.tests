@@ -91,6 +91,7 @@ test "new and again deal the journey of the seed that's given" (first: Seed, sec
 // Runs a command, and leaves any refusal in its sender's outbox.
 fn submit(edit state: Hall, id: PlayerId, order: Command) {
   var tx = Tx.for_test()
+  state.hear_from(edit tx, id)
   state.run(edit tx, id, order) catch e {
     match e {
       Refusal(refusal) => state.tell(edit tx, id, "! {refusal.reason}\n")
@@ -153,6 +154,9 @@ fn draw_session(trip: Journey, edit rng: random.Rng) -> List<(PlayerId, Command)
     }
 
     session.push((rng.below(counters + 1), order))
+    if station is some(called) {
+      session.push((counters, :call_from_outside("cusco", called)))
+    }
   }
 
   session

@@ -542,7 +542,9 @@ test "a mistaken call gets one line, and nobody else hears of it" with scenarios
     expect send("ann", "call gate") == "! That's your own station.\n"
     expect send("ann", "call lake") == "! Nobody is at that station.\n"
     expect send("ann", "call ridge") == "! That road has no such station.\n"
-    for line in ["call market", "call", "call ford lake"] {
+    expect send("ann", "call ford lake")
+      == "! You're at a table, so call with just a station, as in \"call ford\".\n"
+    for line in ["call market", "call", "call cusco ford lake"] {
       expect send("ann", line)
         == "! Type \"call STATION\" to give a silent player 60 seconds to answer.\n"
     }

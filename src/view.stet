@@ -379,6 +379,11 @@ pub fn call(state: Game, seat: Int, called: Trail, seconds: Int) -> Text {
   "The {state.counters[seat].station} calls the {called}, who has {seconds} seconds to press Enter.\n"
 }
 
+// A visitor reads this too, and then `presence` or `silence`.
+pub fn call_from_outside(called: Trail, seconds: Int) -> Text {
+  "A visitor calls the {called}, who has {seconds} seconds to press Enter.\n"
+}
+
 pub fn presence(state: Game, seat: Int) -> Text { "The {state.counters[seat].station} is here.\n" }
 
 pub fn silence(state: Game, seat: Int) -> Text {

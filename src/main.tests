@@ -1234,3 +1234,20 @@ test "of several visitors who call one player at once, only one makes the call" 
     }
   })
 }
+
+const too_long = "! A line can be at most 1024 bytes.\n"
+
+test "output keeps coming during a long unfinished line, and none of that line runs"
+    with scenarios {
+  with_server(() => {
+    seat_three()
+    _ = write_bytes("bo", "x".repeat(2000), 1s)
+    _ = send("ann", "say hello")
+    called = gate_calls("ford")
+    expect glance("bo")
+      == "<gate> hello\nThe gate calls the ford, who has 60 seconds to press Enter.\n"
+    expect send_at(called + 30s, "bo", "leave") == "The ford is here.\n{too_long}"
+    wait(60s)
+    expect send("bo", "say Still here") == "<ford> Still here\n"
+  })
+}

@@ -1251,3 +1251,46 @@ test "output keeps coming during a long unfinished line, and none of that line r
     expect send("bo", "say Still here") == "<ford> Still here\n"
   })
 }
+
+// A piece of what a client sends. The sizes lie around the limit on a line, and a buffer's.
+table Piece    | text: Str | times: Int {
+  letter       | "x"       | 1
+  half_a_line  | "x"       | 512
+  just_under   | "x"       | 1023
+  several_kb   | "x"       | 5000
+  many_buffers | "x"       | 150_000
+  carriage     | "\r"      | 1
+  newline      | "\n"      | 1
+  two_newlines | "\n"      | 2
+}
+
+// What the server says to a line of x's and carriage returns.
+fn reply_to_nonsense(line: Str) -> Str {
+  text = line.strip_suffix("\r") else line
+  if text.size > 1024 { return too_long }
+  if text.is_blank() { return "" }
+  if text.has('\r') {
+    return "! Send plain UTF-8 text, with no control characters.\n"
+  }
+
+  "! That isn't a command. Type help to list them.\n"
+}
+
+test "however a player's input is cut up, they hear the table at once, and one reply to each line" (
+  pieces: [Piece; 8],
+) with scenarios {
+  with_server(() => {
+    _ = send("ann", "new cusco 3 1")
+    _ = send("bo", "join cusco")
+    var unfinished = ""
+    for piece in pieces {
+      text = piece.text.repeat(piece.times)
+      lines = (unfinished + text).split('\n').map(line => "{line}")
+      unfinished = lines[lines.size - 1]
+      replies = lines[..lines.size - 1].map(reply_to_nonsense).join("")
+      expect write_bytes("bo", text, 1s).bytes().utf8_lossy() == replies
+      _ = send("ann", "say hello")
+      expect glance("bo") == "<gate> hello\n"
+    }
+  })
+}

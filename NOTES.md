@@ -45,7 +45,7 @@ None.
 - Any seated player may call another at any stage, in or out of turn. It uses no turn, and takes back no `ready`. It's a mistake to call yourself, an empty station, a place with no station, or a player who is already being called.
 - A call is to a player. It ends if their connection does, and never touches whoever takes the station next. It outlasts the caller's leaving, and `again`, after which its lines name the player's new station. Several players may be called at once, each with their own 60 seconds.
 - A visitor hears how their call ends if they're at no table at that moment. If the called player's connection ends first, the visitor reads `The ford didn't answer.` at once, though the table reads only that the ford leaves. A visitor may call several players at once, and a call outlasts its visitor.
-- Only a whole line answers a call, and one that's too long does so when it ends.
+- Only a whole line answers a call, and one that's too long does so when it ends. None of such a line runs, and output keeps coming while it's unfinished.
 - A player who answers calls can't be removed, and neither turns nor `say` have a limit.
 - The inspector never asks for a count that the road's customs make 0. If fewer than five questions are asked, the points for the rest are lost.
 - An audit's ending shows a winning plan just if a question was struck off. Wrong answers alone don't bring it.

@@ -110,5 +110,6 @@ Only tested:
 - That a mistyped line, or a refused `new`, `audit`, `join` or `call`, does nothing but answer a call.
 - That no hidden count shows in the reason for a refusal, or in the few fixed lines such as `You leave the table.`
 - That a seed deals what it always has, for 41 seeds at each size of table, and the lists of 40. The compiler checks that dealing uses nothing but the seed and the number of counters.
+- That output keeps coming during an unfinished line, and that each line gets one reply, however the input is cut up.
 - The commands and the rest of the text, with tables of three to five played against a plain model.
 - Players who act at once, drop out, fall behind, stop reading or are called while their connection is backed up, and forty full tables on the built server.

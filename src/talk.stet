@@ -30,9 +30,20 @@ fn depart(id: PlayerId) {
   shared_state.change(Shared, (state, tx) => state.depart(edit tx, id))
 }
 
+// What has to be remembered of a player's input from one read to the next.
+type Input {
+  is_overlong: Bool = false,  // whether the line that's arriving has lost its start, as too long
+}
+
+// Leaves the newline, if it has come, so that the line ends at a later read like any other.
+fn Input.drop_long_line(edit self, edit connection: listener.Connection) {
+  connection.skip(connection.buffered().find_or_end('\n'))
+  @is_overlong = true
+}
+
 pub fn handle_connection(edit connection: listener.Connection) {
   visit = Visit { id: shared_state.change(Shared, (state, tx) => state.arrive(edit tx)) }
-  var unsent = ""
+  var unsent = "", input = Input {}
   loop {
     outbox = shared_state.change(Shared, (state, _) => state.take_outbox(visit.id))
     unsent.add(outbox.text)
@@ -40,13 +51,14 @@ pub fn handle_connection(edit connection: listener.Connection) {
 
     // The replies to a burst of lines go out together.
     if unsent.size >= batch_size or not connection.buffered().has('\n') {
-      new_replies = deliver(edit connection, visit.id, replace(edit unsent, ""))
+      new_replies = deliver(edit connection, edit input, visit.id, replace(edit unsent, ""))
       if new_replies > 0 { continue }  // They go out first, since a read may end the connection.
       connection.mark_idle()
     }
 
     _ = run_next_line(
       edit connection,
+      edit input,
       visit.id,
       () => shared_state.read(Shared, state => state.has_output(visit.id)),
     )
@@ -68,7 +80,12 @@ fn Progress.is_finished(self) -> Bool { @is_done }
 // Sends the text. If that has to wait, it runs the player's lines meanwhile, and returns how many
 // got a reply. With `connection.send`, someone could talk until this connection backed up, and so
 // keep an answer to their call from being heard.
-fn deliver(edit connection: listener.Connection, id: PlayerId, text: [u8]) -> Int {
+fn deliver(
+  edit connection: listener.Connection,
+  edit input: Input,
+  id: PlayerId,
+  text: [u8],
+) -> Int {
   if text.is_empty() { return 0 }
   socket = connection.socket
   :sent(size) = Net.write_some(socket, text) else fail listener.EndReason.aborted
@@ -76,7 +93,7 @@ fn deliver(edit connection: listener.Connection, id: PlayerId, text: [u8]) -> In
 
   with Delivery = Progress {} {
     (replies, _) = tasks.all(
-      () => run_lines_until_delivered(edit connection, id),
+      () => run_lines_until_delivered(edit connection, edit input, id),
       () => {
         if not write_patiently(socket, text[size..]) { fail listener.EndReason.aborted }
         Delivery.finish(hall.doorbell(id))
@@ -102,12 +119,20 @@ fn write_patiently(socket: net.ConnId, text: [u8]) -> Bool {
     and tasks.uncanceled(shutdown_grace, () => Net.write(socket, text[size..])) is :sent
 }
 
-fn run_lines_until_delivered(edit connection: listener.Connection, id: PlayerId) -> Int {
+fn run_lines_until_delivered(
+  edit connection: listener.Connection,
+  edit input: Input,
+  id: PlayerId,
+) -> Int {
   var replies = 0
   while not is_sent() and not shared_state.read(Shared, state => state.has_quit(id)) {
     if replies < max_replies_ahead or is_called(id) {
       // When input ends, the text is still due. The next read will fail in the same way.
-      has_reply = run_next_line(edit connection, id, is_sent) catch :closed | :draining { break }
+      has_reply = run_next_line(edit connection, edit input, id, is_sent) catch :closed
+          | :draining {
+        break
+      }
+
       if has_reply { replies += 1 }
     } else if not hall.doorbell(id).wait_until(forever, () => is_sent() or is_called(id)) {
       break
@@ -120,21 +145,26 @@ fn run_lines_until_delivered(edit connection: listener.Connection, id: PlayerId)
 fn is_sent() -> Bool { Delivery.is_finished() }
 fn is_called(id: PlayerId) -> Bool { shared_state.read(Shared, state => state.is_called(id)) }
 
-// Waits for a line and runs it, unless `should_stop` comes true first. Returns whether there's a
-// reply, as there is to any line that isn't blank.
+// Waits for a line and runs it, unless `should_stop` comes true first or part of a long line has to
+// be dropped. Returns whether there's a reply, as there is to any line that isn't blank.
 fn run_next_line(
   edit connection: listener.Connection,
+  edit input: Input,
   id: PlayerId,
   should_stop: concurrent nonblocking fn() -> Bool,
 ) -> Bool {
   line = connection.read_line_or(max_line_size, hall.doorbell(id), should_stop) catch :too_long {
-    connection.skip_line()
+    input.drop_long_line(edit connection)
+    return false
+  }
+
+  bytes = line else return false
+  if replace(edit input.is_overlong, false) {
     hear_from(id)
     refuse(id, "A line can be at most {max_line_size} bytes.")
     return true
   }
 
-  bytes = line else return false
   run_line(id, bytes)
   not bytes.trim().is_empty()
 }

@@ -347,7 +347,7 @@ test "a shutdown tells the players, and doesn't wait for them" with scenarios {
   })
 }
 
-test "a player who stops reading is dropped, and holds nobody up" with scenarios {
+test "a player who stops reading stays, and holds nobody up" with scenarios {
   with_server(() => {
     _ = send("ann", "new cusco 3 1")
     _ = send("bo", "join cusco")
@@ -360,8 +360,8 @@ test "a player who stops reading is dropped, and holds nobody up" with scenarios
         == 10
     }
 
-    wait(61s)
-    expect receive("ann") == "The counter at the ford leaves.\n"
+    wait(5m)
+    expect receive("ann") == ""
   })
 }
 
@@ -1293,4 +1293,71 @@ test "however a player's input is cut up, they hear the table at once, and one r
       expect glance("bo") == "<gate> hello\n"
     }
   })
+}
+
+// Connects a client that reads only when the test has it do so.
+fn connect_and_send(line: Str) -> net.Conn {
+  client = net.connect("127.0.0.1", 8090)
+  client.add("{line}\n")
+  wait(1s)
+  client
+}
+
+// Has ann say 4 KB a second until that time, and returns all else that she hears.
+fn talk_until(time: MonotonicTime, slow_reader: net.Conn) -> Text {
+  var news = ""
+  while Clock.monotonic() < time {
+    next_second = Clock.monotonic() + 1s
+    heard = write_bytes("ann", "say {"a".repeat(1000)}\n".repeat(4), 1s).bytes().utf8_lossy()
+    for line in heard.lines().filter(it => not it.starts_with("<gate>")) { news.add("{line}\n") }
+    var bytes = List<u8>()
+    expect Net.read_some(slow_reader, edit bytes, 500) == :ok(500)
+    wait_until(next_second)
+  }
+
+  news
+}
+
+test "another's talk disconnects nobody, though a call and the 30 minutes still apply"
+    with scenarios {
+  set_time_limit(120s)
+  with_server(() => {
+    _ = send("ann", "new cusco 3 1")
+    ford = connect_and_send("join cusco")
+    joined = Clock.monotonic()
+    lake = connect_and_send("join cusco")
+    for _ in 0..200 {
+      _ = write_bytes("ann", "say {"a".repeat(1000)}\n".repeat(30), 1s)
+    }
+
+    expect talk_until(Clock.monotonic() + 3m, ford) == ""
+
+    called = gate_calls("lake")
+    expect talk_until(called + 59s, ford) == ""
+    expect talk_until(called + 61s, ford)
+      == "The lake didn't answer.\nThe counter at the lake leaves.\n"
+
+    for time in [10m, 20m, 29m + 58s] {
+      ford.add("\n")
+      expect talk_until(joined + time, ford) == ""
+      expect Net.peek(lake) is :has_input
+    }
+
+    expect talk_until(joined + 30m + 5s, ford) == ""
+    expect is_cut_off(lake)
+    ford.add("\n")
+    expect talk_until(joined + 36m, ford) == ""
+  })
+}
+
+// Reads all that's waiting, and returns whether the server has ended the connection.
+fn is_cut_off(client: net.Conn) -> Bool {
+  var bytes = List<u8>()
+  loop {
+    match tasks.limit_waits(1s, () => Net.read(client, edit bytes, 1 << 16)) {
+      :ok(_) => {}
+      :closed | :malformed => return true
+      :timed_out | :canceled => return false
+    }
+  }
 }

@@ -1361,3 +1361,91 @@ fn is_cut_off(client: net.Conn) -> Bool {
     }
   }
 }
+
+// Each state that a connection can be in while it's backed up.
+type Stall = silent | part_of_a_line | long_part | few_replies | lines_wait | half_closed
+
+fn stalled_ford(stall: Stall) -> net.Conn {
+  ford = backed_up_ford()
+  ford.add("\n")
+  match stall {
+    :silent => {}
+    :part_of_a_line => ford.add("loo")
+    :long_part => ford.add("x".repeat(5000))
+    :few_replies => ford.add("look\n".repeat(15))
+    :lines_wait => ford.add("look\n".repeat(16))
+    :half_closed => Net.shutdown(ford)
+  }
+
+  ford
+}
+
+const ford_leaves = "The counter at the ford leaves.\n"
+
+// Lets time pass until then, while ann and cy keep their own connections alive.
+fn keep_company_until(time: MonotonicTime) {
+  while Clock.monotonic() < time {
+    for player in ["ann", "cy"] { expect write_bytes(player, "\n", 10ms).bytes().is_empty() }
+    wait(min(9m, time - Clock.monotonic()))
+  }
+}
+
+test "however it's backed up, a connection lasts for just 30 minutes of silence" with scenarios {
+  stall = each(Stall.all)
+  with_server(() => {
+    ford = stalled_ford(stall)
+    last_line = Clock.monotonic()
+    keep_company_until(last_line + 20m)
+    if stall is :lines_wait { ford.add("\nlook\n") }
+    keep_company_until(last_line + 29m + 59s)
+    expect glance("ann") == ""
+    wait(2s)
+    expect glance("ann") == ford_leaves
+  })
+}
+
+test "however it's backed up, a call gets just 60 seconds, and doesn't break the silence"
+    with scenarios {
+  stall = each(Stall.all)
+  with_server(() => {
+    ford = stalled_ford(stall)
+    last_line = Clock.monotonic()
+    keep_company_until(last_line + 5m)
+    called = gate_calls("ford")
+    wait_until(called + 59.9s)
+    expect glance("ann") == ""
+    wait_until(called + 60s)
+    expect glance("ann") == "The ford didn't answer.\n{ford_leaves}"
+    _ = receive("cy")
+    keep_company_until(last_line + 30m + 1s)
+    expect is_cut_off(ford)
+  })
+}
+
+test "however it's backed up, a player who keeps sending stays, if they read now and then"
+    with scenarios {
+  stall = each(Stall.all.filter(it => it is not :half_closed))
+  with_server(() => {
+    ford = stalled_ford(stall)
+    for _ in 0..3 {
+      ford.add("\n{"help\n".repeat(40)}")
+      keep_company_until(Clock.monotonic() + 25m)
+      var bytes = List<u8>()
+      while bytes.size < 48 << 10 { expect Net.read(ford, edit bytes, 4096) is :ok(_) }
+    }
+
+    expect receive("ann") == ""
+  })
+}
+
+test "a player who quits while backed up has a minute to read the rest" with scenarios {
+  (stalled_for, reads_after) = (each(0s, 310s), each(59s, 62s))
+  with_server(() => {
+    ford = backed_up_ford()
+    wait(stalled_for)
+    ford.add("quit\n")
+    wait(reads_after)
+    heard = read_to_end(ford) catch _ { "" }
+    expect heard.ends_with("Safe travels.\n") == (reads_after < 1m)
+  })
+}

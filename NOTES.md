@@ -13,7 +13,7 @@ None.
 7. The same seed and number of counters give the same road and the same caravan in either game, and the same list in every audit.
 8. Until the game ends, I'm sent no count but my own, those that are revealed, and those in the verdict on an answer. Nor am I sent a seed that the server chose.
 9. A mistake changes nothing, except that it answers a call to me.
-10. While I keep reading, and send a line within 60 seconds of each call to me, nothing that another player sends can cost me my station.
+10. While I keep reading, and send a line within 60 seconds of each call to me, nothing that anyone else sends can cost me my station. My own 30 minutes of silence still can, and lines of mine that are waiting to be run don't break a silence.
 11. A silent player never holds us up for more than 60 seconds after we call them.
 12. Calling, being timed out, dropping out and coming back, even to a kept table, never change a cord, a count, a question or a mark.
 13. An audit's inspector asks just the listed questions that `check` calls `settled` for our final cords.
@@ -37,7 +37,7 @@ None.
 - At each fork, one coat or load never takes one side. Everyone is told, and a sum may rely on it.
 - Anyone may take an empty station, and there are no passwords. A newcomer who names none takes the first along the road. It's a mistake to name one that's taken, or that the road doesn't have.
 - A `quit` frees its player's station at once, even if their connection has backed up.
-- A player who is disconnected for 30 minutes of silence has dropped out like any other. A kept table is listed among the rest, and like any empty station, its stations aren't ready.
+- A table is kept after 30 minutes of silence too. Coming back to one that was planning takes a fresh `ready` from everyone.
 - The caravan passes when every station has a player who is ready, with every cord chosen. Changing a cord or leaving takes back that player's `ready`, and nobody else's.
 - Everyone sees what every cord totals.
 - Turns go along the road, from the first station. Revealing, passing and answering each end a turn, and one turn may reveal several cords.
@@ -55,7 +55,8 @@ None.
 - Once a game is over, any of its players may start the next with `again`. It's the same sort of game unless they name the other.
 - Commands, table names and station names ignore case. A table's name is 1 to 32 letters, digits or hyphens, and `tables` lists the first 50 that have room.
 - A blank line does nothing but answer a call. A mistake gets one line that begins with `! `. That includes a line over 1,024 bytes, or with a control character other than a tab.
-- A player is disconnected after 30 minutes without sending anything, or if their connection has backed up and they read nothing for a minute.
+- Even part of a line breaks a silence, unless it's behind lines that are waiting. A waiting line breaks it when it's run. A silent player who is still reading a backlog may get more than the 30 minutes.
+- After a `quit`, a player whose connection has backed up is cut off once they've read nothing for a minute, counted from the `quit` at the earliest. A `quit` that's waiting to be run doesn't count yet.
 - A player who falls more than 64 KB behind misses the older half of it, and gets a line that begins with `! ` in its place.
 - While a player's connection is backed up, their lines still run as they arrive, until 16 replies are waiting. Later lines wait for the player to read. A call lets the next one through, and it counts as the answer.
 - There are no quotas, since the server is for people who trust each other.

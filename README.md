@@ -73,6 +73,8 @@ Away from a table, `call TABLE STATION`, as in `call cusco ford`, does the same.
 
 If a table's last player is timed out or disconnected, it's kept for 10 minutes. `tables` lists it, and `join` resumes it. During questions, the first player back has the turn. The last player's `leave` or `quit` clears a table at once, and a `new` or `audit` of its name replaces a kept one. At most 100 are kept, and the one that's been empty longest goes first.
 
+A player is disconnected after 30 minutes of silence. Reading slowly, or not at all, disconnects nobody, except that a player who has typed `quit` is cut off if they read nothing for a minute. But once 16 replies are waiting on a connection that has backed up, its later lines wait to be run, and **waiting lines don't break a silence**. So that player has 30 minutes to read enough for them to run.
+
 ## What's proved, checked and tested
 
 The proofs cover the game's rules, and not the work around them. So for every rule below, these parts are only tested:
@@ -112,4 +114,5 @@ Only tested:
 - That a seed deals what it always has, for 41 seeds at each size of table, and the lists of 40. The compiler checks that dealing uses nothing but the seed and the number of counters.
 - That output keeps coming during an unfinished line, and that each line gets one reply, however the input is cut up.
 - The commands and the rest of the text, with tables of three to five played against a plain model.
+- The 30 minutes of silence, a call's 60 seconds and the minute after `quit`, in each state that a backed-up connection can be in.
 - Players who act at once, drop out, fall behind, stop reading or are called while their connection is backed up, and forty full tables on the built server.

@@ -11,6 +11,9 @@ const max_line_size = 1024
 const batch_size = 32 << 10
 const shutdown_grace = 3s  // This has to fit in the listener's shutdown_timeout.
 
+// The system may not wake a write until a slow reader has taken a megabyte, so it's tried afresh.
+const write_retry_time = 1s
+
 // A client that sends lines faster than it reads the replies has to wait after this many, unless
 // it's being called. That's too few to fill its outbox.
 const max_replies_ahead = 16
@@ -32,6 +35,8 @@ fn depart(id: PlayerId) {
 
 // What has to be remembered of a player's input from one read to the next.
 type Input {
+  last_line_at: MonotonicTime,  // when a line was last run, or else when they connected
+  has_ended: Bool = false,
   is_overlong: Bool = false,  // whether the line that's arriving has lost its start, as too long
 }
 
@@ -43,7 +48,7 @@ fn Input.drop_long_line(edit self, edit connection: listener.Connection) {
 
 pub fn handle_connection(edit connection: listener.Connection) {
   visit = Visit { id: shared_state.change(Shared, (state, tx) => state.arrive(edit tx)) }
-  var unsent = "", input = Input {}
+  var unsent = "", input = Input { last_line_at: Clock.monotonic() }
   loop {
     outbox = shared_state.change(Shared, (state, _) => state.take_outbox(visit.id))
     unsent.add(outbox.text)
@@ -95,7 +100,7 @@ fn deliver(
     (replies, _) = tasks.all(
       () => run_lines_until_delivered(edit connection, edit input, id),
       () => {
-        if not write_patiently(socket, text[size..]) { fail listener.EndReason.aborted }
+        if not write_patiently(socket, id, text[size..]) { fail listener.EndReason.aborted }
         Delivery.finish(hall.doorbell(id))
       },
     )
@@ -104,15 +109,18 @@ fn deliver(
   }
 }
 
-// Returns whether all of the text was sent.
-fn write_patiently(socket: net.ConnId, text: [u8]) -> Bool {
-  size = if Net.write_counted(socket, text, options.write_timeout) is :sent(count) {
-    count
-  } else {
-    0
+// Returns whether all of the text was sent. It's others who back a connection up, so there's no
+// time limit until the player has quit.
+fn write_patiently(socket: net.ConnId, id: PlayerId, text: [u8]) -> Bool {
+  var size = 0
+  loop {
+    is_leaving = has_quit(id)
+    patience = if is_leaving { options.write_timeout } else { write_retry_time }
+    (outcome, count) = net.write_counted(socket, text[size..], patience)
+    size += count
+    if size == text.size { return true }
+    if is_leaving or outcome is not :timed_out { break }
   }
-
-  if size == text.size { return true }
 
   // The listener doesn't know of this write, so a shutdown cancels it at once.
   listener.is_draining()
@@ -125,17 +133,28 @@ fn run_lines_until_delivered(
   id: PlayerId,
 ) -> Int {
   var replies = 0
-  while not is_sent() and not shared_state.read(Shared, state => state.has_quit(id)) {
-    if replies < max_replies_ahead or is_called(id) {
-      // When input ends, the text is still due. The next read will fail in the same way.
-      has_reply = run_next_line(edit connection, edit input, id, is_sent) catch :closed
-          | :draining {
-        break
+  while not is_sent() and not has_quit(id) {
+    (has_room, has_ended) = (replies < max_replies_ahead, input.has_ended)
+    if not has_ended and (has_room or is_called(id)) {
+      has_reply = run_next_line(
+        edit connection,
+        edit input,
+        id,
+        () => is_sent() or not (has_room or is_called(id)),
+      ) catch :closed | :draining {
+        input.has_ended = true  // The text is still due. The next read will fail in the same way.
+        false
       }
 
       if has_reply { replies += 1 }
-    } else if not hall.doorbell(id).wait_until(forever, () => is_sent() or is_called(id)) {
-      break
+    } else {
+      // The listener times a silence only during a read.
+      time_left = input.last_line_at + options.idle_timeout - Clock.monotonic()
+      is_woken = hall.doorbell(id)
+        .wait_until(time_left, () => { is_sent() or (is_called(id) and not has_ended) })
+
+      if tasks.is_canceled() { break }
+      if not is_woken { fail listener.EndReason.idle }
     }
   }
 
@@ -143,6 +162,7 @@ fn run_lines_until_delivered(
 }
 
 fn is_sent() -> Bool { Delivery.is_finished() }
+fn has_quit(id: PlayerId) -> Bool { shared_state.read(Shared, state => state.has_quit(id)) }
 fn is_called(id: PlayerId) -> Bool { shared_state.read(Shared, state => state.is_called(id)) }
 
 // Waits for a line and runs it, unless `should_stop` comes true first or part of a long line has to
@@ -159,6 +179,7 @@ fn run_next_line(
   }
 
   bytes = line else return false
+  input.last_line_at = Clock.monotonic()
   if replace(edit input.is_overlong, false) {
     hear_from(id)
     refuse(id, "A line can be at most {max_line_size} bytes.")

@@ -1,5 +1,6 @@
 // These tests run the real main on a simulated network and clock.
 import net
+import sim
 import tasks
 import server/scenarios { checkpoint, close, send_sigterm, wait, write_bytes }
 import ./helpers
@@ -1447,5 +1448,26 @@ test "a player who quits while backed up has a minute to read the rest" with sce
     wait(reads_after)
     heard = read_to_end(ford) catch _ { "" }
     expect heard.ends_with("Safe travels.\n") == (reads_after < 1m)
+  })
+}
+
+// Freezes the server from 57 to 62 seconds after the call, and has the ford send this at 58.
+fn send_during_pause(ford: net.Conn, called: MonotonicTime, text: Str) {
+  wait_until(called + 57s)
+  scenarios.main_host().pause(5s)
+  wait(1s)
+  ford.add(text)
+
+  // The server's tasks may wake in any order, and some of them late.
+  sim.set_max_delay(100ms)
+  simulate(only: [], () => wait(6s))
+}
+
+test "a line that comes in time answers a call, though the server is paused" with scenarios {
+  with_server(() => {
+    _ = send("ann", "new cusco 3 1")
+    ford = connect_and_send("join cusco")
+    send_during_pause(ford, gate_calls("ford"), "\n")
+    expect receive("ann") == "The ford is here.\n"
   })
 }

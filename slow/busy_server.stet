@@ -91,7 +91,41 @@ fn answer_during_pause(server: exec.Child, port: net.Port) {
   if Clock.monotonic() > called + 64s { panic("a time-out was late") }
 }
 
+// The traffic goes on until the call has ended. The ford's own is one line that never ends.
+fn silence_during_endless_traffic(port: net.Port) {
+  cusco = seat_two(port, "cusco")
+  crowd = List.filled_by(1000, _ => connect(port, "", "or help."))
+  called = Clock.monotonic()
+  cusco.call_ford()
+
+  sleep_until(called + 56s)
+  tasks.cancel_when(
+    () => tasks.limit_waits(14s, () => cusco.expect_news(timed_out)),
+    () => tasks.each_index(crowd.size + 1, i => {
+      // Each of these fails once it's canceled.
+      if i < crowd.size {
+        keep_auditing(crowd[i], "t{i}") catch _ {}
+      } else {
+        keep_typing(cusco.ford) catch _ {}
+      }
+    }),
+  )
+}
+
+fn keep_auditing(client: net.Conn, name: Str) {
+  loop {
+    client.add("audit {name} 5\nleave\n")
+    _ = read_until(client, "You leave the table.")
+  }
+}
+
+fn keep_typing(client: net.Conn) {
+  letters = "x".repeat(1 << 20)
+  loop { client.add(letters) }
+}
+
 fn main() {
   with_server((server, port) => answer_during_pause(server, port))
   with_server((_, port) => answer_during_flood(port))
+  with_server((_, port) => silence_during_endless_traffic(port))
 }

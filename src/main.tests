@@ -1471,3 +1471,41 @@ test "a line that comes in time answers a call, though the server is paused" wit
     expect receive("ann") == "The ford is here.\n"
   })
 }
+
+// Each thing that a called player may send, and whether it ends a line.
+fn last_moment_sends() -> List<(Text, Bool)> {
+  long = "x".repeat(60_000)
+  [("", false), ("x", false), (long, false), ("\n", true), ("{long}\n", true)]
+}
+
+test "however late the server is, just a whole line answers a call, on any connection"
+    with scenarios {
+  stall = each(none, some(Stall.silent), some(Stall.long_part), some(Stall.lines_wait))
+  (text, is_whole) = last_moment_sends()[each(0..5)]
+  with_server(() => {
+    ford = if stall is some(state) {
+      stalled_ford(state)
+    } else {
+      _ = send("ann", "new cusco 3 1")
+      connect_and_send("join cusco")
+    }
+
+    send_during_pause(ford, gate_calls("ford"), text)
+    expect glance("ann")
+      == if is_whole { "The ford is here.\n" } else { "The ford didn't answer.\n{ford_leaves}" }
+  })
+}
+
+test "a line of the greatest length answers a call and runs, wherever a pause cuts it"
+    with scenarios {
+  line = "say {"a".repeat(1020)}\r\n"
+  cut = each(1023, 1024, 1025)
+  with_server(() => {
+    _ = send("ann", "new cusco 3 1")
+    ford = connect_and_send("join cusco")
+    called = gate_calls("ford")
+    ford.add(line[..cut])
+    send_during_pause(ford, called, line[cut..])
+    expect glance("ann") == "The ford is here.\n<ford> {"a".repeat(1020)}\n"
+  })
+}

@@ -14,7 +14,7 @@ None.
 8. Until the game ends, I'm sent no count but my own, those that are revealed, and those in the verdict on an answer. Nor am I sent a seed that the server chose.
 9. A mistake changes nothing, except that it answers a call to me.
 10. While I keep reading, and send a line within 60 seconds of each call to me, nothing that anyone else sends can cost me my station. My own 30 minutes of silence still can, and lines of mine that are waiting to be run don't break a silence.
-11. A silent player never holds us up for more than 60 seconds after we call them.
+11. A silent player never holds us up for more than 60 seconds after we call them, except while a busy or paused server catches up. That lasts until it has had a turn at their connection and read what had arrived there, so nobody's traffic can put it off indefinitely.
 12. Calling, being timed out, dropping out and coming back, even to a kept table, never change a cord, a count, a question or a mark.
 13. An audit's inspector asks just the listed questions that `check` calls `settled` for our final cords.
 14. Neither the list nor a check depends on any count in the caravan.
@@ -45,6 +45,7 @@ None.
 - Any seated player may call another at any stage, in or out of turn. It uses no turn, and takes back no `ready`. It's a mistake to call yourself, an empty station, a place with no station, or a player who is already being called.
 - A call is to a player. It ends if their connection does, and never touches whoever takes the station next. It outlasts the caller's leaving, and `again`, after which its lines name the player's new station. Several players may be called at once, each with their own 60 seconds.
 - A visitor hears how their call ends if they're at no table at that moment. If the called player's connection ends first, the visitor reads `The ford didn't answer.` at once, though the table reads only that the ford leaves. A visitor may call several players at once, and a call outlasts its visitor.
+- A line that arrives within the 60 seconds answers a call, however late the server gets to it. So does a later one, if the server is later still, since it can't tell them apart.
 - Only a whole line answers a call, and one that's too long does so when it ends. None of such a line runs, and output keeps coming while it's unfinished.
 - A player who answers calls can't be removed, and neither turns nor `say` have a limit.
 - The inspector never asks for a count that the road's customs make 0. If fewer than five questions are asked, the points for the rest are lost.

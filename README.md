@@ -67,6 +67,8 @@ Until an audit ends, a struck-off question's count is `?`, unless your own or a 
 
 `call STATION`, as in `call ford`, gives that player 60 seconds to press Enter. Any line will do. If none comes, the game goes on as if they'd typed `leave`, and they stay connected. The seconds run from the call, whether or not it has been read, so a player whose client is far behind can lose their station to a call that they haven't seen.
 
+A line that arrives within the 60 seconds counts, however late the server gets to it. So on a busy or paused server, a time-out can be late, but only while the server catches up: it comes once the server has read what was waiting on that player's connection. Other people's traffic can't put it off indefinitely.
+
 Away from a table, `call TABLE STATION`, as in `call cusco ford`, does the same. So if your old connection is left hanging, call it from a new one, and take the station back a minute later. You hear whether the player answered, and nothing else of the table's.
 
 `join TABLE STATION`, as in `join cusco lake`, takes just that station if it's empty, with the cords that were left there.
@@ -107,7 +109,7 @@ Only tested:
 - That an audit is found for each shape of road, and the other rules for its list and plan in NOTES.md, such as that one kind on each cord can't win. Tests try these by brute force, for 201 seeds at each size of table, and time each on the built server.
 - The sums as they're written. Tests read the customs, questions and sums from the text of drawn games, and work each sum out.
 - That a recap lists just the right questions as struck off, each with its count as soon as you can read it on a cord, and that its lines are numbered and in order.
-- That a time-out comes 60 seconds after the call and does just what `leave` does, and that any line answers a call.
+- That a time-out comes 60 seconds after the call and does just what `leave` does, and that any line answers a call, even if the server is paused or flooded. slow/busy_server.stet tries that on the built server, and is run by hand.
 - That a visitor is sent just the call and how it ended. It's proved that those lines hold no count.
 - That a mistyped line, or a refused `new`, `audit`, `join` or `call`, does nothing but answer a call.
 - That no hidden count shows in the reason for a refusal, or in the few fixed lines such as `You leave the table.`

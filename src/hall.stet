@@ -44,7 +44,7 @@ pub shared port Shared = SharedState<Hall>
 pub type Hall {
   players: Table<PlayerId, Player> = Table(),
   games: Table<TableName, Game> = Table(),
-  called: KeyQueue<PlayerId> = KeyQueue(),  // the players who have a deadline, soonest first
+  called: KeyQueue<PlayerId> = KeyQueue(),  // those with a deadline still to come, soonest first
   kept: KeyQueue<TableName> = KeyQueue(),   // the tables that have no player, longest empty first
   kept_until: Table<TableName, MonotonicTime> = Table(),
   next_id: PlayerId = 0,
@@ -84,7 +84,7 @@ fn Hall.visit_tables(edit self, edit visitor: Visitor) {
 
 pub fn new() -> SharedState<Hall> { shared_state.new(Hall {}, Hall.visit_tables) }
 
-// Wakes a connection when there's something in its player's outbox.
+// Wakes a connection when there's something in its player's outbox, or their call is overdue.
 pub fn doorbell(id: PlayerId) -> tasks.Notify { output_added.derive(id) }
 
 pub fn Hall.arrive(edit self, edit tx: Tx) -> PlayerId {
@@ -288,9 +288,19 @@ fn Hall.tell_of_call(edit self, edit tx: Tx, called: PlayerId, name: TableName, 
 
 pub fn Hall.is_called(self, id: PlayerId) -> Bool { @players.at(id).deadline is not none }
 
+pub fn Hall.is_overdue(self, id: PlayerId, now: MonotonicTime) -> Bool {
+  @players.at(id).deadline is some(deadline) and deadline <= now
+}
+
 pub fn Hall.oldest_call(self) -> Call? {
   player = try @called.first()
   Call { player, deadline: @players.at(player).deadline else panic("a call has a deadline") }
+}
+
+// Leaves an overdue call to its player's connection, which alone can tell if an answer has come.
+pub fn Hall.hand_over_call(edit self, edit tx: Tx, id: PlayerId) {
+  @called.remove(id)
+  tx.wake_all(doorbell(id))
 }
 
 // Notes that the player has sent a line, which answers any call to them.
@@ -317,7 +327,7 @@ pub fn Hall.time_out(edit self, edit tx: Tx, id: PlayerId, now: MonotonicTime) {
     @has_game_of(old self, name)
   }
 
-  if not (@players.get(id)?.deadline is some(deadline) and deadline <= now) { return }
+  if not @is_overdue(id, now) { return }
   name = @players.at(id).table else panic("a call ends when its player stands up")
   state = @games.at(name)
   seat = state.seat_of(id)
@@ -327,7 +337,7 @@ pub fn Hall.time_out(edit self, edit tx: Tx, id: PlayerId, now: MonotonicTime) {
   @tell(edit tx, id, view.leaving + way_back)
 }
 
-pub fn Hall.end_call(edit self, id: PlayerId) {
+fn Hall.end_call(edit self, id: PlayerId) {
   @called.remove(id)
   if edit @players.get_to_edit(id) is some(player) {
     player.deadline = none

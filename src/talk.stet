@@ -14,6 +14,9 @@ const shutdown_grace = 3s  // This has to fit in the listener's shutdown_timeout
 // The system may not wake a write until a slow reader has taken a megabyte, so it's tried afresh.
 const write_retry_time = 1s
 
+// More than a system holds of one connection's unread input.
+const max_unread_size = 64 << 20
+
 // A client that sends lines faster than it reads the replies has to wait after this many, unless
 // it's being called. That's too few to fill its outbox.
 const max_replies_ahead = 16
@@ -44,6 +47,23 @@ type Input {
 fn Input.drop_long_line(edit self, edit connection: listener.Connection) {
   connection.skip(connection.buffered().find_or_end('\n'))
   @is_overlong = true
+}
+
+// Reads what has already arrived, and returns whether a line ends in it. It doesn't wait for the
+// player, and stops even if they keep sending.
+fn Input.catch_up(edit self, edit connection: listener.Connection) -> Bool {
+  var dropped = 0
+  while not connection.buffered().has('\n') {
+    if dropped > max_unread_size or net.read_would_block(connection.socket) { return false }
+    if connection.buffered_size() > max_line_size + "\r".size {
+      dropped += connection.buffered_size()
+      @drop_long_line(edit connection)
+    }
+
+    connection.fill_buffer()
+  }
+
+  true
 }
 
 pub fn handle_connection(edit connection: listener.Connection) {
@@ -147,11 +167,14 @@ fn run_lines_until_delivered(
       }
 
       if has_reply { replies += 1 }
+    } else if is_overdue(id) {
+      time_out(id)  // Their input has ended, so no answer can be waiting.
     } else {
       // The listener times a silence only during a read.
       time_left = input.last_line_at + options.idle_timeout - Clock.monotonic()
-      is_woken = hall.doorbell(id)
-        .wait_until(time_left, () => { is_sent() or (is_called(id) and not has_ended) })
+      is_woken = hall.doorbell(id).wait_until(time_left, () => {
+        is_sent() or if has_ended { is_overdue(id) } else { is_called(id) }
+      })
 
       if tasks.is_canceled() { break }
       if not is_woken { fail listener.EndReason.idle }
@@ -165,15 +188,34 @@ fn is_sent() -> Bool { Delivery.is_finished() }
 fn has_quit(id: PlayerId) -> Bool { shared_state.read(Shared, state => state.has_quit(id)) }
 fn is_called(id: PlayerId) -> Bool { shared_state.read(Shared, state => state.is_called(id)) }
 
-// Waits for a line and runs it, unless `should_stop` comes true first or part of a long line has to
-// be dropped. Returns whether there's a reply, as there is to any line that isn't blank.
+fn is_overdue(id: PlayerId) -> Bool {
+  shared_state.read(Shared, state => state.is_overdue(id, Clock.monotonic()))
+}
+
+fn time_out(id: PlayerId) {
+  shared_state.change(Shared, (state, tx) => state.time_out(edit tx, id, Clock.monotonic()))
+}
+
+// Waits for a line and runs it. It returns sooner if `should_stop` comes true, a call's time runs
+// out or part of a long line has to be dropped. Returns whether there's a reply, as there is to any
+// line that isn't blank.
 fn run_next_line(
   edit connection: listener.Connection,
   edit input: Input,
   id: PlayerId,
   should_stop: concurrent nonblocking fn() -> Bool,
 ) -> Bool {
-  line = connection.read_line_or(max_line_size, hall.doorbell(id), should_stop) catch :too_long {
+  // A busy server may get here long after an answer that came in time.
+  if is_overdue(id) and not input.catch_up(edit connection) {
+    time_out(id)
+    return false
+  }
+
+  line = connection.read_line_or(
+    max_line_size,
+    hall.doorbell(id),
+    () => should_stop() or is_overdue(id),
+  ) catch :too_long {
     input.drop_long_line(edit connection)
     return false
   }

@@ -341,9 +341,17 @@ fn Model.enter(edit self, id: PlayerId, line: Str, players: Size) -> List<Text> 
   heard
 }
 
+// Does what a player's connection does while they send nothing.
+fn stay_silent(id: PlayerId, time: Duration) {
+  if hall.doorbell(id).wait_until(time, () => is_overdue(id)) { time_out(id) }
+}
+
 // Lets time pass while nobody types, and checks that just the calls that have had 60 seconds end.
 fn Model.pause(edit self, time: Duration, players: Size) {
-  expect tasks.sleep(time) is :woke
+  _ = tasks.all(
+    () => tasks.sleep(time),
+    () => tasks.each_index(players, id => stay_silent(id, time)),
+  )
   var expected = List.filled(players, List<Text>())
   for id in @calls.keys() {
     @calls[id] -= time
@@ -508,7 +516,7 @@ fn Inn.apply(edit self, guest: Guest, event: Event) {
       station = reply_to(id, "say hola")[1..].cut('>').0
       caller = arrive()
       for line in ["join {town}", "call {station}", "leave"] { run_line(caller, line) }
-      expect tasks.sleep(60.01s) is :woke
+      stay_silent(id, 60.01s)
       @unseat(guest, did_choose_to: false)
     }
     :wait(span) => { expect tasks.sleep(span.time) is :woke }

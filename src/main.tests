@@ -1509,3 +1509,18 @@ test "a line of the greatest length answers a call and runs, wherever a pause cu
     expect glance("ann") == "The ford is here.\n<ford> {"a".repeat(1020)}\n"
   })
 }
+
+test "a message may hold a mark of direction, but no override, and a command may hold neither"
+    with scenarios {
+  with_server(() => {
+    seat_three()
+    for mark in ["\u{200f}", "\u{200e}", "\u{61c}"] {
+      heard = [send("ann", "say שלום{mark} 31"), receive("bo"), receive("cy")]
+      expect heard.all(text => text == "<gate> שלום{mark} 31\n")
+    }
+
+    for char in ["\u{202e}", "\u{2066}", "\u{1b}"] { expect_mistake("ann", "say שלום{char} 31") }
+    for (player, groups) in simple_plan { choose_cords(player, groups) }
+    expect_mistake("ann", "ready\u{200f}")
+  })
+}

@@ -39,3 +39,33 @@ expect parse([0xff]) fails :not_text
 test "any line is either read or explained" (line: List<u8>) {
   _ = parse(line) catch bad { expect not bad.advice().is_empty() }
 }
+
+// Control characters, line separators, whatever overrides or isolates a direction, and the code
+// points that stand for bad bytes.
+fn is_barred(code: Int) -> Bool {
+  code is 0..=8 | 0xa..=0x1f | 0x7f..=0x9f | 0x2028..=0x202e | 0x2066..=0x2069 | 0x10fe80..=0x10feff
+}
+
+test "a message keeps every character that isn't barred" {
+  plane = each(0..17)
+  for code in plane << 16..(plane + 1) << 16 {
+    char = Char.of(u32(code)) else continue
+    if is_barred(code) {
+      expect parse("say a{char}b") fails :not_text
+    } else if char != '\t' {
+      expect parse("say a{char}b") == :say("a{char}b")
+    }
+  }
+}
+
+test "a mark of direction is refused everywhere but in a message" {
+  mark = each("\u{200e}", "\u{200f}", "\u{61c}")
+  expect parse(" SAY\t{mark}a{mark} ") == :say("{mark}a{mark}")
+  expect parse("say {mark}\u{202e}") fails :not_text
+  for line in ["say ", "ready ", "new say 3", "call cusco ford", "cord 1 brown"] {
+    for at in 0..=line.size {
+      if line == "say " and at == line.size { continue }
+      expect parse("{line[..at]}{mark}{line[at..]} a") fails :not_text
+    }
+  }
+}

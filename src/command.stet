@@ -95,12 +95,20 @@ pub fn help() -> Text {
 pub fn parse(line: [u8]) -> Command fails BadLine {
   text = (line.utf8() else fail BadLine.not_text).replace("\t", " ")
 
-  // With a control character, a message could pass for the server's or take over a terminal.
-  if text.char_list().any(char => char.is_unsafe_to_print()) { fail BadLine.not_text }
-
   (first, after) = text.trim().cut(' ')
-  verb = Verb.from_name(first.lower_ascii()) else fail BadLine.unknown_verb
+  named = Verb.from_name(first.lower_ascii())
+  if not text.char_list().all(char => is_allowed(char, in_message: named == :say)) {
+    fail BadLine.not_text
+  }
+
+  verb = named else fail BadLine.unknown_verb
   parse_arguments(verb, (after else "").trim()) else fail BadLine.misused(verb)
+}
+
+// With a control character, a message could pass for the server's or take over a terminal. The
+// three marks that pasted Hebrew and Arabic have unseen can do neither.
+fn is_allowed(char: Char, in_message: Bool) -> Bool {
+  not char.is_unsafe_to_print() or (in_message and char is '\u{200e}' | '\u{200f}' | '\u{61c}')
 }
 
 fn parse_arguments(verb: Verb, text: Str) -> Command? fails BadLine {

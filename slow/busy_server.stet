@@ -1,5 +1,5 @@
-// Calls players on the built server while it's flooded or paused. It waits out real calls, so it
-// takes minutes, and needs over 4,000 open files:
+// Tries the time limits on the built server while it's flooded, paused or backed up. It waits them
+// out, so it takes over five minutes, and it needs over 4,000 open files:
 //
 //     stet build && PROGRAM=tmp/main PORT=9000 stet run slow/busy_server.stet
 import exec
@@ -41,10 +41,10 @@ fn connect(port: net.Port, line: Str, reply: Str) -> net.Conn {
 type Table { gate: net.Conn, ford: net.Conn }
 
 fn seat_two(port: net.Port, name: Str) -> Table {
-  Table {
-    gate: connect(port, "new {name} 3 1", "type ready"),
-    ford: connect(port, "join {name}", "type ready"),
-  }
+  gate = connect(port, "new {name} 3 1", "type ready")
+  ford = connect(port, "join {name}", "type ready")
+  _ = read_until(gate, "arrives at the ford.\n")
+  Table { gate, ford }
 }
 
 fn Table.call_ford(self) {
@@ -54,7 +54,7 @@ fn Table.call_ford(self) {
 
 fn Table.expect_news(self, news: Str) {
   heard = read_until(@gate, "\n")
-  if not heard.starts_with(news) { panic("a call ended in the wrong way") }
+  if not heard.starts_with(news) { panic("the gate heard the wrong news") }
 }
 
 fn sleep_until(time: MonotonicTime) { _ = tasks.sleep(time - Clock.monotonic()) }
@@ -124,8 +124,26 @@ fn keep_typing(client: net.Conn) {
   loop { client.add(letters) }
 }
 
+// Unlike a simulated connection, a real one shows no sign of such slow reading for minutes.
+fn read_slowly_during_talk(port: net.Port) {
+  cusco = seat_two(port, "cusco")
+  for _ in 0..6000 { cusco.talk() }
+  for _ in 0..130 {
+    for _ in 0..4 { cusco.talk() }
+    var bytes = List<u8>()
+    if Net.read(cusco.ford, edit bytes, 100) is not :ok(_) { panic("a slow reader was cut off") }
+    _ = tasks.sleep(1s)
+  }
+}
+
+fn Table.talk(self) {
+  @gate.add("say {"a".repeat(1000)}\n")
+  @expect_news("<gate> ")
+}
+
 fn main() {
   with_server((server, port) => answer_during_pause(server, port))
   with_server((_, port) => answer_during_flood(port))
   with_server((_, port) => silence_during_endless_traffic(port))
+  with_server((_, port) => read_slowly_during_talk(port))
 }

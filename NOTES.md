@@ -1,7 +1,8 @@
 # Notes
 
 ## Open questions about the spec
-None.
+- Should a visitor be told if the called player's connection ends during the call? The table then reads only that the ford leaves, which a visitor mustn't hear. So that they aren't left waiting, they read `The ford didn't answer.` at once.
+- Rule 10 was asked for with no exception, but so was the limit that waiting lines don't break a silence. The limit is kept. So others' talk can still cost a station to a player with 16 replies waiting, who reads too little in 30 minutes for their next line to run.
 
 ## Rules that must always hold
 1. My cord holds the exact count of the matching llamas that passed my station.
@@ -44,8 +45,8 @@ None.
 - An empty station's turn is skipped, and whoever has the turn may reveal its cords, as in `reveal ford2`.
 - Any seated player may call another at any stage, in or out of turn. It uses no turn, and takes back no `ready`. It's a mistake to call yourself, an empty station, a place with no station, or a player who is already being called.
 - A call is to a player. It ends if their connection does, and never touches whoever takes the station next. It outlasts the caller's leaving, and `again`, after which its lines name the player's new station. Several players may be called at once, each with their own 60 seconds.
-- A visitor hears how their call ends if they're at no table at that moment. If the called player's connection ends first, the visitor reads `The ford didn't answer.` at once, though the table reads only that the ford leaves. A visitor may call several players at once, and a call outlasts its visitor.
-- A line that arrives within the 60 seconds answers a call, however late the server gets to it. So does a later one, if the server is later still, since it can't tell them apart.
+- A visitor hears how their call ends if they're at no table at that moment. A visitor may call several players at once, and a call outlasts its visitor.
+- A line that arrives after the 60 seconds still answers a call if the server is later still, since it can't tell when the line came.
 - Only a whole line answers a call, and one that's too long does so when it ends. None of such a line runs, and output keeps coming while it's unfinished.
 - A player who answers calls can't be removed, and neither turns nor `say` have a limit.
 - The inspector never asks for a count that the road's customs make 0. If fewer than five questions are asked, the points for the rest are lost.

@@ -67,9 +67,9 @@ Until an audit ends, a struck-off question's count is `?`, unless your own or a 
 
 `call STATION`, as in `call ford`, gives that player 60 seconds to press Enter. Any line will do. If none comes, the game goes on as if they'd typed `leave`, and they stay connected. The seconds run from the call, whether or not it has been read, so a player whose client is far behind can lose their station to a call that they haven't seen.
 
-A line that arrives within the 60 seconds counts, however late the server gets to it. So on a busy or paused server, a time-out can be late, but only while the server catches up: it comes once the server has read what was waiting on that player's connection. Other people's traffic can't put it off indefinitely.
-
 Away from a table, `call TABLE STATION`, as in `call cusco ford`, does the same. So if your old connection is left hanging, call it from a new one, and take the station back a minute later. You hear whether the player answered, and nothing else of the table's.
+
+A line that arrives within the 60 seconds counts, however late the server gets to it. So on a busy or paused server, a time-out can be late, but only while the server catches up: it comes once the server has read what was waiting on that player's connection. Other people's traffic can't put it off indefinitely.
 
 `join TABLE STATION`, as in `join cusco lake`, takes just that station if it's empty, with the cords that were left there.
 
@@ -93,7 +93,7 @@ Proved:
 - **Checks.** `check` goes by just the cords that have been chosen. It says `always 0` exactly when the customs make it so. Otherwise, if any cord counts just those llamas, it names one that does. An audit asks just the listed questions that `check` calls `settled` for the final cords, in order.
 - **Recaps.** Every count in a recap is true. The only count that it can hide is a struck-off question's, and only until the game ends. Each answered question is there once, with the points that it earned, and the total adds those up. No question that's open or still to come is there. A recap changes no game, and moves nobody.
 - **Turns.** Nobody reveals, passes or answers out of turn, and nobody reveals the cords of another player who is at the table. In your turn you can pass, answer, or reveal any of your cords that isn't out. The turn then goes to the next station that has a player, as it does if you leave.
-- **Stations.** If you ask for an empty station you get that one, and nobody is given one that's taken. Leaving or taking a station changes no cord, count, question or points. When you're disconnected or timed out, your table is still there with its game, even if you were its last player. How long it's then kept, and that no other table is cleared too soon, is only tested.
+- **Stations.** If you ask for an empty station you get that one, and nobody is given one that's taken. Giving up or taking a station changes no cord, count, question or points. When you're disconnected or timed out, your table is still there with its game, even if you were its last player. That a table is cleared only by its last player's `leave` or `quit`, after 10 minutes, to make room or by a new game of its name is only tested.
 - **Calls.** Calling a player, from their table or from outside, changes no game. Nor does their reply, which ends the call. A time-out takes a player from their table if their deadline has passed, and otherwise changes nothing.
 - **Mistakes.** A move that the game refuses changes nothing in it.
 - **Winning.** Every plain game has a choice of cords that gives the number of each of the nine kinds, in any caravan that keeps the customs.
@@ -109,12 +109,15 @@ Only tested:
 - That an audit is found for each shape of road, and the other rules for its list and plan in NOTES.md, such as that one kind on each cord can't win. Tests try these by brute force, for 201 seeds at each size of table, and time each on the built server.
 - The sums as they're written. Tests read the customs, questions and sums from the text of drawn games, and work each sum out.
 - That a recap lists just the right questions as struck off, each with its count as soon as you can read it on a cord, and that its lines are numbered and in order.
-- That a time-out comes 60 seconds after the call and does just what `leave` does, and that any line answers a call, even if the server is paused or flooded. slow/busy_server.stet tries that on the built server, and is run by hand.
-- That a visitor is sent just the call and how it ended. It's proved that those lines hold no count.
+- That a time-out comes 60 seconds after the call and frees the station as `leave` does, and that any line answers a call, even if the server is paused or flooded.
+- That a visitor is sent just the call and how it ended. The first of those lines is written without the game, and the proof of hidden counts covers the second.
 - That a mistyped line, or a refused `new`, `audit`, `join` or `call`, does nothing but answer a call.
 - That no hidden count shows in the reason for a refusal, or in the few fixed lines such as `You leave the table.`
 - That a seed deals what it always has, for 41 seeds at each size of table, and the lists of 40. The compiler checks that dealing uses nothing but the seed and the number of counters.
 - That output keeps coming during an unfinished line, and that each line gets one reply, however the input is cut up.
+- Which characters a message may hold, by trying every one.
 - The commands and the rest of the text, with tables of three to five played against a plain model.
 - The 30 minutes of silence, a call's 60 seconds and the minute after `quit`, in each state that a backed-up connection can be in.
 - Players who act at once, drop out, fall behind, stop reading or are called while their connection is backed up, and forty full tables on the built server.
+
+Floods, a pause and a very slow reader are tried on the real clock by slow/busy_server.stet, which takes minutes and is run by hand.

@@ -1480,6 +1480,7 @@ fn last_moment_sends() -> List<(Text, Bool)> {
 
 test "however late the server is, just a whole line answers a call, on any connection"
     with scenarios {
+  set_time_limit(120s)
   stall = each(none, some(Stall.silent), some(Stall.long_part), some(Stall.lines_wait))
   (text, is_whole) = last_moment_sends()[each(0..5)]
   with_server(() => {

@@ -58,7 +58,7 @@
 - Commands, table names and station names ignore case. A table's name is 1 to 32 letters, digits or hyphens, and `tables` lists the first 50 that have room.
 - A blank line does nothing but answer a call. A mistake gets one line that begins with `! `. That includes a line over 1,024 bytes, or with a control character other than a tab.
 - A message may contain the marks U+200E, U+200F and U+061C, which are passed on as sent. They're mistakes anywhere else, and other characters that change the direction of text are mistakes everywhere.
-- Even part of a line breaks a silence, unless it's behind lines that are waiting. A waiting line breaks it when it's run. A silent player who is still reading a backlog may get more than the 30 minutes.
+- Even part of a line breaks a silence, unless it's behind lines that are waiting. A waiting line breaks it when it's run. A silent player who is still reading a backlog may get more than the 30 minutes. A backed-up connection is then reset, with no goodbye.
 - After a `quit`, a player whose connection has backed up is cut off once they've read nothing for a minute, counted from the `quit` at the earliest. A `quit` that's waiting to be run doesn't count yet.
 - A player who falls more than 64 KB behind misses the older half of it, and gets a line that begins with `! ` in its place.
 - While a player's connection is backed up, their lines still run as they arrive, until 16 replies are waiting. Later lines wait for the player to read. A call lets the next one through, and it counts as the answer.

@@ -1402,6 +1402,7 @@ test "however it's backed up, a connection lasts for just 30 minutes of silence"
     expect glance("ann") == ""
     wait(2s)
     expect glance("ann") == ford_leaves
+    expect Net.peek(ford) is :broken
   })
 }
 

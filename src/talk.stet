@@ -123,7 +123,10 @@ fn deliver(
         if not write_patiently(socket, id, text[size..]) { fail listener.EndReason.aborted }
         Delivery.finish(hall.doorbell(id))
       },
-    )
+    ) catch :idle {
+      // A goodbye or a plain close would wait behind all that they haven't read, so it's a reset.
+      fail listener.EndReason.aborted
+    }
 
     replies
   }

@@ -11,7 +11,7 @@ const max_line_size = 1024
 const batch_size = 32 << 10
 const shutdown_grace = 3s  // This has to fit in the listener's shutdown_timeout.
 
-// The system may not wake a write until a slow reader has taken a megabyte, so it's tried afresh.
+// A write that's waiting starts afresh this often, so that it notices if the player has quit.
 const write_retry_time = 1s
 
 // More than a system holds of one connection's unread input.

@@ -3,26 +3,23 @@ import net
 import shared_state
 import tasks
 import server/listener
-import ./command
-import ./game { Foul, PlayerId }
-import ./hall { Refusal, Shared }
+import ./dispatch
+import ./game { PlayerId }
+import ./hall { Shared }
+import ./input { Input, max_silence }
 
-const max_line_size = 1024
 const batch_size = 32 << 10
 const shutdown_grace = 3s  // This has to fit in the listener's shutdown_timeout.
 
 // A write that's waiting starts afresh this often, so that it notices if the player has quit.
 const write_retry_time = 1s
 
-// More than a system holds of one connection's unread input.
-const max_unread_size = 64 << 20
-
 // A client that sends lines faster than it reads the replies has to wait after this many, unless
 // it's being called. That's too few to fill its outbox.
 const max_replies_ahead = 16
 
 pub const options: listener.Options = listener.Options {
-  idle_timeout: 30m,  // Players think, and wait for each other.
+  idle_timeout: max_silence,
   shutdown_timeout: 4s,
   files_per_connection: 0,
   memory_per_connection: 128 << 10,
@@ -36,39 +33,9 @@ fn depart(id: PlayerId) {
   shared_state.change(Shared, (state, tx) => state.depart(edit tx, id))
 }
 
-// What has to be remembered of a player's input from one read to the next.
-type Input {
-  last_line_at: MonotonicTime,  // when a line was last run, or else when they connected
-  has_ended: Bool = false,
-  is_overlong: Bool = false,  // whether the line that's arriving has lost its start, as too long
-}
-
-// Leaves the newline, if it has come, so that the line ends at a later read like any other.
-fn Input.drop_long_line(edit self, edit connection: listener.Connection) {
-  connection.skip(connection.buffered().find_or_end('\n'))
-  @is_overlong = true
-}
-
-// Reads what has already arrived, and returns whether a line ends in it. It doesn't wait for the
-// player, and stops even if they keep sending.
-fn Input.catch_up(edit self, edit connection: listener.Connection) -> Bool {
-  var dropped = 0
-  while not connection.buffered().has('\n') {
-    if dropped > max_unread_size or net.read_would_block(connection.socket) { return false }
-    if connection.buffered_size() > max_line_size + "\r".size {
-      dropped += connection.buffered_size()
-      @drop_long_line(edit connection)
-    }
-
-    connection.fill_buffer()
-  }
-
-  true
-}
-
 pub fn handle_connection(edit connection: listener.Connection) {
   visit = Visit { id: shared_state.change(Shared, (state, tx) => state.arrive(edit tx)) }
-  var unsent = "", input = Input { last_line_at: Clock.monotonic() }
+  var unsent = "", input = Input(hall.doorbell(visit.id))
   loop {
     outbox = shared_state.change(Shared, (state, _) => state.take_outbox(visit.id))
     unsent.add(outbox.text)
@@ -174,7 +141,7 @@ fn run_lines_until_delivered(
       time_out(id)  // Their input has ended, so no answer can be waiting.
     } else {
       // The listener times a silence only during a read.
-      time_left = input.last_line_at + options.idle_timeout - Clock.monotonic()
+      time_left = input.silence_deadline() - Clock.monotonic()
       is_woken = hall.doorbell(id).wait_until(time_left, () => {
         is_sent() or if has_ended { is_overdue(id) } else { is_called(id) }
       })
@@ -209,54 +176,14 @@ fn run_next_line(
   should_stop: concurrent nonblocking fn() -> Bool,
 ) -> Bool {
   // A busy server may get here long after an answer that came in time.
-  if is_overdue(id) and not input.catch_up(edit connection) {
+  if is_overdue(id) {
+    if input.read_arrived_line(edit connection) is some(line) { return dispatch.run_line(id, line) }
     time_out(id)
     return false
   }
 
-  line = connection.read_line_or(
-    max_line_size,
-    hall.doorbell(id),
-    () => should_stop() or is_overdue(id),
-  ) catch :too_long {
-    input.drop_long_line(edit connection)
-    return false
-  }
-
-  bytes = line else return false
-  input.last_line_at = Clock.monotonic()
-  if replace(edit input.is_overlong, false) {
-    hear_from(id)
-    refuse(id, "A line can be at most {max_line_size} bytes.")
-    return true
-  }
-
-  run_line(id, bytes)
-  not bytes.trim().is_empty()
-}
-
-// A mistake doesn't close the connection, since it's people who type these lines.
-fn run_line(id: PlayerId, line: [u8]) {
-  hear_from(id)
-  if line.trim().is_empty() { return }
-  order = command.parse(line) catch bad { return refuse(id, bad.advice()) }
-  shared_state.change(Shared, (state, tx) => state.run(edit tx, id, order)) catch e {
-    match e {
-      Refusal(refusal) => refuse(id, refusal.reason)
-      Foul(foul) => refuse(id, foul.reason)
-    }
-  }
-}
-
-// This is a change of its own, so that it stands even if the line is then refused.
-fn hear_from(id: PlayerId) {
-  if is_called(id) {
-    shared_state.change(Shared, (state, tx) => state.hear_from(edit tx, id))
-  }
-}
-
-fn refuse(id: PlayerId, reason: Str) {
-  shared_state.change(Shared, (state, tx) => state.tell(edit tx, id, "! {reason}\n"))
+  line = input.read_line(edit connection, () => should_stop() or is_overdue(id)) else return false
+  dispatch.run_line(id, line)
 }
 
 // The listener calls this whenever a connection ends, unless handle_connection returned normally.

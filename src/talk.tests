@@ -315,9 +315,11 @@ fn Model.draw_places(self, seat: Int, edit rng: random.Rng) -> List<Place> {
   })
 }
 
+fn send_line(id: PlayerId, line: Str) { _ = dispatch.run_line(id, :typed(copy line.bytes)) }
+
 // Runs a line, and returns what each of the players is sent.
 fn type_line(id: PlayerId, line: Str, players: Size) -> List<Text> {
-  run_line(id, line)
+  send_line(id, line)
   take_outboxes(players)
 }
 
@@ -476,7 +478,7 @@ fn arrive() -> PlayerId {
 // Runs a line, and returns the reply.
 fn reply_to(id: PlayerId, line: Str) -> Text {
   _ = shared_state.change(Shared, (state, _) => state.take_outbox(id))
-  run_line(id, line)
+  send_line(id, line)
   shared_state.change(Shared, (state, _) => state.take_outbox(id)).text
 }
 
@@ -501,11 +503,11 @@ fn Inn.apply(edit self, guest: Guest, event: Event) {
     :start(town) => @enter(guest, town, "new {town} 4 1", @count_at(town) == 0)
     :join(town) => @enter(guest, town, "join {town}", @count_at(town) > 0 or @kept.has(town))
     :leave => {
-      run_line(id, "leave")
+      send_line(id, "leave")
       @unseat(guest, did_choose_to: true)
     }
     :quit | :disconnect => {
-      if event is :quit { run_line(id, "quit") }
+      if event is :quit { send_line(id, "quit") }
       depart(id)
       depart(id)  // A cleanup may run twice.
       @ids[guest] = arrive()
@@ -515,7 +517,7 @@ fn Inn.apply(edit self, guest: Guest, event: Event) {
       town = @seated.get(guest) else return
       station = reply_to(id, "say hola")[1..].cut('>').0
       caller = arrive()
-      for line in ["join {town}", "call {station}", "leave"] { run_line(caller, line) }
+      for line in ["join {town}", "call {station}", "leave"] { send_line(caller, line) }
       stay_silent(id, 60.01s)
       @unseat(guest, did_choose_to: false)
     }

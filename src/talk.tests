@@ -3,7 +3,6 @@ import random
 import ./journey { Journey, Sort }
 import ./llama { Group }
 import ./road { Tally, Trail }
-import ./timekeeper
 
 with Shared = hall.new()
 
@@ -345,7 +344,9 @@ fn Model.enter(edit self, id: PlayerId, line: Str, players: Size) -> List<Text> 
 
 // Does what a player's connection does while they send nothing.
 fn stay_silent(id: PlayerId, time: Duration) {
-  if hall.doorbell(id).wait_until(time, () => is_overdue(id)) { time_out(id) }
+  if hall.doorbell(id).wait_until(time, () => timekeeper.is_overdue(id)) {
+    shared_state.change(Shared, (state, tx) => state.time_out(edit tx, id, Clock.monotonic()))
+  }
 }
 
 // Lets time pass while nobody types, and checks that just the calls that have had 60 seconds end.

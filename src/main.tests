@@ -5,70 +5,17 @@ import tasks
 import server/scenarios { checkpoint, close, send_sigterm, wait, write_bytes }
 import ./helpers
 import ./journey { Journey }
-
-fn with_server(scenario: fn()) {
-  scenarios.run(main, settings: ["--listen", "127.0.0.1:8090"], scenario)
-}
-
-// Returns what the named player has been sent and hasn't read yet.
-fn receive(player: Str) -> Text { write_bytes(player, "", 1s).bytes().utf8_lossy() }
-
-// Sends a line, and returns what arrives after it.
-fn send(player: Str, line: Str) -> Text {
-  _ = receive(player)
-  write_bytes(player, "{line}\r\n", 1s).bytes().utf8_lossy()
-}
-
-// Seats ann at the gate, bo at the ford and cy at the lake, with nothing left to read.
-fn seat_three(verb: Str = "new") {
-  _ = send("ann", "{verb} cusco 3 1")
-  for player in ["bo", "cy"] { _ = send(player, "join cusco") }
-  for player in ["ann", "bo", "cy"] { _ = receive(player) }
-}
-
-// Plays on until the first question, with cords that determine the whole caravan.
-fn plan_well() {
-  follow_plan([
-    ("ann", ["brown", "black", "brown wool", "black wool"]),
-    ("bo", ["brown salt", "white salt", "black salt", "brown"]),
-    ("cy", ["white", "white wool", "black", "brown wool"]),
-  ])
-}
-
-// The same, with cords that leave some of it unknown.
-fn plan_simply() { follow_plan(simple_plan) }
-
-const simple_plan: List<(Text, List<Text>)> = [
-  ("ann", ["brown", "white", "black", "salt"]),
-  ("bo", ["salt", "white", "black", "brown"]),
-  ("cy", ["white salt", "white wool", "white maize", "all"]),
-]
-
-fn choose_cords(player: Str, groups: [Text]) {
-  for i, group in groups { _ = send(player, "cord {i + 1} {group}") }
-}
-
-fn follow_plan(plan: [(Text, List<Text>)]) {
-  seat_three()
-  knot(plan)
-}
-
-fn knot(plan: [(Text, List<Text>)]) {
-  for (player, groups) in plan {
-    choose_cords(player, groups)
-    _ = send(player, "ready")
-  }
-}
-
-// Reads a station's counts from a table of cords, as in "31 ? ? ?".
-fn counts_at(station: Str, text: Str) -> Text {
-  rows = text.lines().filter(line => line.starts_with("  {station}"))
-  rows.join(" ").words().filter(word => word == "?" or word.to_int() is not none).join(" ")
+import ./sessions/scene {
+  already_called, already_seated, audit_plan, choose_cords, choose_plan, counts_at, drop_out,
+  exchange, expect_mistake, expect_no_news, ford_is_called, ford_is_here, ford_is_silent,
+  ford_leaves, full_plan, gate_calls, glance, knot, no_such_table, not_seated, not_your_cord,
+  out_of_turn, port, receive, seat_ann, seat_three, seed_told, send, simple_plan, skip_unread,
+  start_game, table_full, take_turns, too_long, unknown_verb, useless_plan, wait_until, with_server,
 }
 
 test "a question is asked, worked out in turns, and explained" with scenarios {
   with_server(() => {
-    plan_well()
+    start_game(full_plan)
     expect receive("cy") == ""
     expect receive("ann").ends_with("""
       Question 1 of 5. The inspector asks:
@@ -76,7 +23,7 @@ test "a question is asked, worked out in turns, and explained" with scenarios {
       Your turn: reveal NUMBER..., pass, or answer COUNT.
 
       """)
-    expect send("bo", "reveal 4") == "! It isn't your turn.\n"
+    expect send("bo", "reveal 4") == out_of_turn
     expect send("ann", "reveal 1").starts_with("The gate reveals gate1, brown: 31\n")
     expect send("bo", "reveal 4").starts_with("The ford reveals ford4, brown: 20\n")
     expect send("cy", "pass") == "The lake passes.\nIt's the gate's turn.\n"
@@ -96,9 +43,9 @@ test "a question is asked, worked out in turns, and explained" with scenarios {
 
 test "a game ends with the whole caravan and the score, and the table plays again" with scenarios {
   with_server(() => {
-    plan_well()
+    start_game(full_plan)
     expect send("ann", "again") == "! This game isn't over yet.\n"
-    for player in ["ann", "bo", "cy", "ann"] { _ = send(player, "answer 22") }
+    take_turns(["answer 22"; 4])
     ending = send("bo", "answer 41")
     expect ending.contains("  brown wool   gate3 = 7\n")
     expect ending.contains("  white maize  lake1 - ford2 - lake2 = ")
@@ -113,12 +60,7 @@ test "a game ends with the whole caravan and the score, and the table plays agai
 
 test "cords that settle nothing end the game at once, with a better plan" with scenarios {
   with_server(() => {
-    seat_three()
-    for player in ["ann", "bo", "cy"] {
-      for number in 1..=4 { _ = send(player, "cord {number} white salt") }
-      _ = send(player, "ready")
-    }
-
+    start_game(useless_plan(4))
     ending = receive("ann")
     expect ending.contains("Your cords combine to settle 0 questions")
     expect ending.count("not determined") == 8
@@ -129,7 +71,7 @@ test "cords that settle nothing end the game at once, with a better plan" with s
 
 test "a counter sees their own counts, and another's only while it's revealed" with scenarios {
   with_server(() => {
-    plan_well()
+    start_game(full_plan)
     opening = receive("bo")
     expect opening.contains("ford2  white salt  8\n") and opening.count("  ?") == 8
     _ = send("ann", "reveal 2")
@@ -167,7 +109,7 @@ fn play_through(opening: Str, counters: Int) -> (List<Text>, List<Text>) {
   everyone = players + ["di"]
   var heard = List.filled(everyone.size, Text())
   for (sender, line) in script {
-    reply = write_bytes(sender, "{line}\n", 1s).bytes().utf8_lossy()
+    reply = exchange(sender, "{line}\n")
     latest = everyone.map(player => if player == sender { reply } else { receive(player) })
     if latest[0].contains("Score: ") { return (heard, latest) }
     for i, text in latest { heard[i].add(text) }
@@ -181,7 +123,7 @@ test "a seed that the server chose is told only at the end, and deals that game 
   (verb, counters) = (each("new", "audit"), each(3..6))
   with_server(() => {
     (before, ending) = play_through("{verb} cusco {counters}", counters)
-    seed = ending[0].cut_text("That was seed ").1?.cut('.').0 else panic("no seed was told")
+    seed = seed_told(ending[0])
     expect seed.size >= 4  // A shorter one could pass for a count.
     expect before.all(text => not text.contains(seed))
 
@@ -193,7 +135,7 @@ test "a seed that the server chose is told only at the end, and deals that game 
 
 test "the game goes on when a counter drops out, and a newcomer takes over" with scenarios {
   with_server(() => {
-    plan_well()
+    start_game(full_plan)
     close("ann")
     expect receive("bo").ends_with("""
       The counter at the gate leaves.
@@ -208,12 +150,11 @@ test "the game goes on when a counter drops out, and a newcomer takes over" with
 
 test "a player who dropped out can ask for their own station" with scenarios {
   with_server(() => {
-    plan_simply()
-    close("bo")
-    close("cy")
+    start_game(simple_plan)
+    _ = drop_out(["bo", "cy"])
     expect send("di", "join cusco gate") == "! That station is taken.\n"
     expect send("di", "join cusco ridge") == "! That road has no such station.\n"
-    expect send("di", "look").starts_with("! You aren't at a table.")
+    expect send("di", "look").starts_with(not_seated)
 
     seen = send("di", "join cusco lake")
     expect counts_at("lake", seen) == "8 13 9 63" and counts_at("ford", seen) == "? ? ? ?"
@@ -223,7 +164,7 @@ test "a player who dropped out can ask for their own station" with scenarios {
 
 test "of two answers sent at once, only the one in turn is taken" with scenarios {
   with_server(() => {
-    plan_well()
+    start_game(full_plan)
     _ = simulate(only: [], () => tasks.map(["ann", "cy"], player => send(player, "answer 22")))
     heard = receive("bo")
     expect heard.count("answers 22") == 1 and heard.contains("The gate answers 22.")
@@ -246,7 +187,7 @@ test "a counter chooses their own cords, and the table sees the choices" with sc
     expect send("bo", "cord 1 all") == "ford1 will total all llamas.\n"
     expect send("bo", "cord 1 salt brown") == "ford1 will total all brown llamas carrying salt.\n"
     expect receive("cy").ends_with("ford1 will total all brown llamas carrying salt.\n")
-    expect send("bo", "cord gate1 all") == "! That cord is another counter's.\n"
+    expect send("bo", "cord gate1 all") == not_your_cord
     for number in [0, 5] {
       expect send("bo", "cord {number} all") == "! There's no such cord. Type look to see them.\n"
     }
@@ -294,43 +235,44 @@ test "a mistake is explained, and changes nothing" with scenarios {
   with_server(() => {
     expect receive("di").starts_with("Counting the Llama Train\n")
     seat_three()
-    expect send("di", "dance") == "! That isn't a command. Type help to list them.\n"
-    expect send("di", "say {"a".repeat(5000)}") == "! A line can be at most 1024 bytes.\n"
-    expect send("di", "say hi") == "! You aren't at a table. Start one with new, or join one.\n"
+    expect send("di", "dance") == unknown_verb
+    expect send("di", "say {"a".repeat(5000)}") == too_long
+    expect send("di", "say hi") == not_seated
     expect send("di", "new cusco 5") == "! There's already a table of that name.\n"
-    expect send("di", "join cusco") == "! Every station at that table is taken.\n"
-    expect send("ann", "new puno 3") == "! You're already at a table. Type leave first.\n"
-    expect send("di", "join puno") == "! There's no table of that name.\n"
+    expect send("di", "join cusco") == table_full
+    expect send("ann", "new puno 3") == already_seated
+    expect send("di", "join puno") == no_such_table
     help = send("di", "help")
     expect help.contains("join TABLE [STATION]") and help.contains("call STATION")
   })
 }
 
-test "a station is freed however its player goes, and an empty table is cleared" with scenarios {
+test "a hang-up or a quit frees a station, and the last player's leave clears the table"
+    with scenarios {
   with_server(() => {
     seat_three()
     close("bo")
-    expect receive("ann") == "The counter at the ford leaves.\n"
+    expect receive("ann") == ford_leaves
     expect write_bytes("cy", "quit\n", 1s).is_closed()
     close("cy")
     expect receive("ann") == "The counter at the lake leaves.\n"
     expect send("ann", "leave") == "You leave the table.\n"
-    expect send("ann", "join cusco") == "! There's no table of that name.\n"
+    expect send("ann", "join cusco") == no_such_table
   })
 }
 
 test "players who join at once never share a station" with scenarios {
   with_server(() => {
-    _ = send("ann", "new cusco 3 1")
+    seat_ann()
     replies = simulate(only: [], () => tasks.map_index(4, i => send("guest-{i}", "join cusco")))
-    expect replies.count(reply => reply == "! Every station at that table is taken.\n") == 2
+    expect replies.count(reply => reply == table_full) == 2
     expect receive("ann") == "A counter arrives at the ford.\nA counter arrives at the lake.\n"
   })
 }
 
 test "a player may think for a long time, but not forever" with scenarios {
   with_server(() => {
-    _ = send("ann", "new cusco 3 1")
+    seat_ann()
     wait(29m)
     expect receive("ann") == ""
     wait(2m)
@@ -340,7 +282,7 @@ test "a player may think for a long time, but not forever" with scenarios {
 
 test "a shutdown tells the players, and doesn't wait for them" with scenarios {
   with_server(() => {
-    _ = send("ann", "new cusco 3 1")
+    seat_ann()
     since = checkpoint()
     send_sigterm()
     expect since.exit_codes() == [0]
@@ -350,76 +292,54 @@ test "a shutdown tells the players, and doesn't wait for them" with scenarios {
 
 test "a player who stops reading stays, and holds nobody up" with scenarios {
   with_server(() => {
-    _ = send("ann", "new cusco 3 1")
+    seat_ann()
     _ = send("bo", "join cusco")
-    message = "a".repeat(1000)
-    for _ in 0..15 {
-      expect write_bytes("ann", "say {message}\n".repeat(10), 1s)
-          .bytes()
-          .utf8_lossy()
-          .count(message)
-        == 10
-    }
+    for _ in 0..15 { expect ann_talks(10).count(long_message) == 10 }
 
     wait(5m)
     expect receive("ann") == ""
   })
 }
 
+const long_message = "a".repeat(1000)
+
+// Has ann say that many long messages at once, and returns what she hears.
+fn ann_talks(count: Size) -> Text { exchange("ann", "say {long_message}\n".repeat(count)) }
+
 // In a few seconds, ann says more than the ford's connection and outbox hold.
 fn flood_the_ford() {
   for _ in 0..25 {
-    _ = write_bytes("ann", "say {"a".repeat(1000)}\n".repeat(10), 1s)
-    _ = write_bytes("cy", "", 100ms)
+    _ = ann_talks(10)
+    _ = exchange("cy", "", 100ms)
   }
 }
 
 test "a player who is slow to read keeps their station and their cords, whatever others send"
     with scenarios {
   with_server(() => {
-    plan_well()
+    start_game(full_plan)
     flood_the_ford()
     _ = send("ann", "say Are you there?")
     expect receive("bo").ends_with("<gate> Are you there?\n")
-    expect send("ann", "reveal ford1") == "! That cord is another counter's.\n"
+    expect send("ann", "reveal ford1") == not_your_cord
     expect send("bo", "say Yes") == "<ford> Yes\n"
   })
 }
 
-// Has ann, at the gate, call a station. Returns when that was.
-fn gate_calls(station: Str) -> MonotonicTime {
-  _ = receive("ann")
-  called = Clock.monotonic()
-  expect write_bytes("ann", "call {station}\n", 1s).bytes().utf8_lossy()
-    == "The gate calls the {station.lower_ascii()}, who has 60 seconds to press Enter.\n"
-  called
-}
-
-fn wait_until(time: MonotonicTime) {
-  expect Clock.monotonic() <= time
-  wait(time - Clock.monotonic())
-}
-
-// Like `receive`, but it lets almost no time pass.
-fn glance(player: Str) -> Text { write_bytes(player, "", 10ms).bytes().utf8_lossy() }
-
 test "a table goes on without a player who doesn't answer a call" with scenarios {
   with_server(() => {
-    plan_simply()
+    start_game(simple_plan)
     _ = send("ann", "reveal 1")
     called = gate_calls("ford")
-    for player in ["bo", "cy"] {
-      expect receive(player)
-        .ends_with("The gate calls the ford, who has 60 seconds to press Enter.\n")
-    }
+    for player in ["bo", "cy"] { expect receive(player).ends_with(ford_is_called) }
 
     wait_until(called + 58s)
-    expect send("cy", "pass") == "! It isn't your turn.\n"
+    expect send("cy", "pass") == out_of_turn
     wait_until(called + 59.9s)
     expect glance("ann") == ""
 
     wait_until(called + 60s)
-    news = "The ford didn't answer.\nThe counter at the ford leaves.\n"
+    news = ford_is_silent + ford_leaves
     expect glance("ann") == "{news}It's the lake's turn.\n"
     expect glance("cy").starts_with("{news}Your turn: ")
     expect glance("bo") == """
@@ -437,22 +357,21 @@ test "a table goes on without a player who doesn't answer a call" with scenarios
 test "any line answers a call, and then does what it always did" with scenarios {
   cases: List<(Text, Text)> = [
     ("", ""),
-    ("xyzzy", "! That isn't a command. Type help to list them.\n"),
+    ("xyzzy", unknown_verb),
     ("ready", "! The caravan has already passed.\n"),
-    ("a".repeat(5000), "! A line can be at most 1024 bytes.\n"),
+    ("a".repeat(5000), too_long),
   ]
 
   (line, reply) = cases[each(0..4)]
   with_server(() => {
-    plan_simply()
+    start_game(simple_plan)
     _ = send("ann", "reveal 1")
     called = gate_calls("FORD")
-    _ = receive("cy")
-    _ = receive("bo")
+    skip_unread(["cy", "bo"])
     wait_until(called + 59s)
-    expect write_bytes("bo", "{line}\n", 1s).bytes().utf8_lossy() == "The ford is here.\n{reply}"
+    expect exchange("bo", "{line}\n") == ford_is_here + reply
     wait(5m)
-    for player in ["ann", "cy"] { expect receive(player) == "The ford is here.\n" }
+    for player in ["ann", "cy"] { expect receive(player) == ford_is_here }
     expect send("ann", "look").ends_with("It's the ford's turn.\n")
   })
 }
@@ -462,22 +381,20 @@ test "part of a line doesn't answer a call" with scenarios {
   with_server(() => {
     seat_three()
     called = gate_calls("ford")
-    _ = write_bytes("bo", "a".repeat(size), 1s)
+    _ = exchange("bo", "a".repeat(size))
     wait_until(called + 60s)
-    expect glance("ann") == "The ford didn't answer.\nThe counter at the ford leaves.\n"
+    expect glance("ann") == ford_is_silent + ford_leaves
   })
 }
 
 test "a call takes back no cord and nobody else's ready, and can't be restarted" with scenarios {
   with_server(() => {
-    follow_plan([
-      ("ann", ["brown", "white", "black", "salt"]),
-      ("bo", ["salt", "white", "black", "brown"]),
-    ])
+    seat_three()
+    knot(simple_plan[..2])
     _ = send("cy", "cord 1 white salt")
     called = gate_calls("lake")
     wait_until(called + 30s)
-    expect send("bo", "call lake") == "! That counter is already being called.\n"
+    expect send("bo", "call lake") == already_called
     wait_until(called + 60s)
     expect glance("ann") == "The lake didn't answer.\nThe counter at the lake leaves.\n"
     seen = send("ann", "look")
@@ -495,7 +412,7 @@ test "a call ends with its player's connection, and spares whoever comes next" w
     wait_until(called + 20s)
     _ = send("di", "join cusco ford")
     wait_until(called + 120s)
-    expect receive("ann") == "The counter at the ford leaves.\nA counter arrives at the ford.\n"
+    expect receive("ann") == "{ford_leaves}A counter arrives at the ford.\n"
     expect not receive("cy").contains("didn't answer") and receive("di") == ""
     expect send("di", "look").contains("You count at the ford.")
   })
@@ -519,8 +436,8 @@ test "each call has its own 60 seconds, and outlasts its caller" with scenarios 
 test "a call outlasts again, and then names the player's new station" with scenarios {
   does_answer = each(true, false)
   with_server(() => {
-    plan_well()
-    for player in ["ann", "bo", "cy", "ann", "bo"] { _ = send(player, "answer 22") }
+    start_game(full_plan)
+    take_turns(["answer 22"; 5])
     called = gate_calls("ford")
     _ = send("ann", "again 2")
     expect receive("bo").contains("You count at the river.")
@@ -539,7 +456,7 @@ test "a mistaken call gets one line, and nobody else hears of it" with scenarios
     seat_three()
     _ = send("cy", "leave")
     _ = receive("bo")
-    expect send("cy", "call gate") == "! You aren't at a table. Start one with new, or join one.\n"
+    expect send("cy", "call gate") == not_seated
     expect send("ann", "call gate") == "! That's your own station.\n"
     expect send("ann", "call lake") == "! Nobody is at that station.\n"
     expect send("ann", "call ridge") == "! That road has no such station.\n"
@@ -551,7 +468,7 @@ test "a mistaken call gets one line, and nobody else hears of it" with scenarios
     }
 
     wait(61s)
-    for player in ["ann", "bo", "cy"] { expect receive(player) == "" }
+    expect_no_news(["ann", "bo", "cy"])
   })
 }
 
@@ -560,7 +477,7 @@ test "of two calls to one player at once, only one is made" with scenarios {
     seat_three()
     replies =
       simulate(only: [], () => tasks.map(["ann", "cy"], player => send(player, "call ford")))
-    expect replies.count(reply => reply.contains("! That counter is already being called.")) == 1
+    expect replies.count(reply => reply.contains(already_called)) == 1
     wait(60s)
     heard = receive("bo")
     expect heard.count(" calls the ford") == 1 and heard.count("didn't answer") == 1
@@ -582,7 +499,7 @@ fn backed_up_ford() -> net.Conn {
   seat_three()
   close("bo")
   _ = receive("ann")
-  ford = net.connect("127.0.0.1", 8090)
+  ford = net.connect("127.0.0.1", port)
   ford.add("join cusco ford\n")
   expect receive("ann") == "A counter arrives at the ford.\n"
   flood_the_ford()
@@ -602,7 +519,7 @@ test "a player whose connection has backed up can still answer every call" with 
     for _ in 0..20 {
       _ = gate_calls("ford")
       ford.add("{line}\n")
-      expect receive("ann") == "The ford is here.\n"
+      expect receive("ann") == ford_is_here
     }
   })
 }
@@ -616,14 +533,14 @@ test "a player whose connection has backed up isn't saved by lines from before t
     wait_until(called + 30s)
     expect ford.next() is not none
     wait_until(called + 60s)
-    expect glance("ann") == "The ford didn't answer.\nThe counter at the ford leaves.\n"
+    expect glance("ann") == ford_is_silent + ford_leaves
   })
 }
 
 test "a client that sends many lines before it reads gets every reply" with scenarios {
   (count, does_quit) = (each(1, 50, 60, 100, 1000), each(true, false))
   with_server(() => {
-    client = net.connect("127.0.0.1", 8090)
+    client = net.connect("127.0.0.1", port)
     client.add("rules\n".repeat(count))
     if does_quit { client.add("quit\nnew cusco 3\nrules\n") } else { Net.shutdown(client) }
     wait(10s)
@@ -650,9 +567,9 @@ test "a shutdown gives a player whose connection has backed up a moment to read"
 test "a check gives the first finding that applies, to its asker alone" with scenarios {
   with_server(() => {
     seat_three()
-    for (player, groups) in simple_plan { choose_cords(player, groups) }
+    choose_plan(simple_plan)
     _ = send("ann", "ready")
-    for player in ["bo", "cy"] { _ = receive(player) }
+    skip_unread(["bo", "cy"])
 
     expect send("ann", "check bridge brown") == "  bridge brown: settled\n"
     expect send("ann", "check ford salt") == "  ford salt: counted by gate4\n"
@@ -674,7 +591,7 @@ test "a check gives the first finding that applies, to its asker alone" with sce
 
       """
     expect send("ann", "look").contains("(you, ready)")
-    for player in ["bo", "cy"] { expect receive(player) == "" }
+    expect_no_news(["bo", "cy"])
   })
 }
 
@@ -697,19 +614,10 @@ test "a check goes by the cords chosen so far, even at an empty station" with sc
   })
 }
 
-// Expects one line that begins with "! ", and that nothing changes for the table.
-fn expect_mistake(sender: Str, line: Str) {
-  before = send("ann", "look")
-  for player in ["bo", "cy"] { _ = receive(player) }
-  reply = send(sender, line)
-  expect reply.starts_with("! ") and reply.lines().size == 1
-  for player in ["ann", "bo", "cy"] { expect receive(player) == "" }
-  expect send("ann", "look") == before
-}
-
 test "a mistaken check gets one line, and changes nothing" with scenarios {
   with_server(() => {
-    follow_plan(simple_plan[..2])
+    seat_three()
+    knot(simple_plan[..2])
     for line in ["check", "check bridge brown"] { expect_mistake("di", line) }
     for line in ["check bridge", "check market brown", "check bridge purple"] {
       expect_mistake("ann", line)
@@ -732,11 +640,6 @@ const first_list = """
 
   """
 
-// Gives all six cords of an audit one group.
-fn knot_alike(group: Str) {
-  knot(["ann", "bo", "cy"].map(player => ("{player}", List.filled(2, "{group}"))))
-}
-
 test "an audit posts its list, and has the plain game's caravan and two cords each" with scenarios {
   with_server(() => {
     expect send("ann", "audit cusco 3 1").contains(first_list)
@@ -753,7 +656,7 @@ test "an audit posts its list, and has the plain game's caravan and two cords ea
 test "an audit that's lost shows a plan, and that plan wins it" with scenarios {
   with_server(() => {
     seat_three("audit")
-    for player in ["ann", "bo", "cy"] { choose_cords(player, ["white salt", "white salt"]) }
+    choose_plan(useless_plan(2))
     findings = """
         1. ford brown/black maize: not settled
         2. gate brown/black salt: not settled
@@ -765,7 +668,7 @@ test "an audit that's lost shows a plan, and that plan wins it" with scenarios {
     expect send("bo", "check") == findings
     expect send("bo", "check lake white salt") == "  lake white salt: counted by gate1\n"
 
-    knot_alike("white salt")
+    knot(useless_plan(2))
     ending = receive("ann")
     expect ending.count(" is struck off: not settled.\n") == 5
     expect ending.count("? (struck off)\n") == 5
@@ -783,8 +686,7 @@ test "an audit that's lost shows a plan, and that plan wins it" with scenarios {
       """)
 
     expect send("ann", "again 1").contains(first_list)
-    choose_cords("ann", ["brown/black maize", "brown/black salt/maize"])
-    for player in ["bo", "cy"] { choose_cords(player, ["maize", "brown/black salt/maize"]) }
+    choose_plan(audit_plan)
     expect send("ann", "check") == findings.replace("not settled", "settled")
     for player in ["ann", "bo", "cy"] { expect not send(player, "ready").contains("struck off") }
 
@@ -859,20 +761,20 @@ test "a mistaken audit gets one line, and changes nothing" with scenarios {
 
 test "again keeps the sort of game, unless it names the other" with scenarios {
   with_server(() => {
-    plan_well()
+    start_game(full_plan)
     expect_mistake("ann", "again audit")
-    for player in ["ann", "bo", "cy", "ann", "bo"] { _ = send(player, "answer 22") }
+    take_turns(["answer 22"; 5])
     expect_mistake("ann", "again hard")
 
     first = send("ann", "again audit 1")
     expect first.contains(first_list) and first.contains("gate2") and not first.contains("gate3")
-    knot_alike("white salt")
+    knot(useless_plan(2))
 
     expect send("ann", "again").contains("The inspector's list:")
-    knot_alike("white salt")
-    for player in ["ann", "bo", "cy", "ann", "bo"] { _ = send(player, "answer 0") }
+    knot(useless_plan(2))
+    take_turns(["answer 0"; 5])
     second = send("ann", "look")
-    seed = second.cut_text("That was seed ").1?.cut('.').0 else panic("no seed was told")
+    seed = seed_told(second)
     expect second.contains("The audit is over.") and seed != "1"
 
     third = send("ann", "again plain 1")
@@ -887,27 +789,22 @@ const no_points = "Points for answers: 0.\n"
 test "while planning, a recap is one line for its asker, and takes back no ready" with scenarios {
   with_server(() => {
     seat_three()
-    for (player, groups) in simple_plan { choose_cords(player, groups) }
+    choose_plan(simple_plan)
     _ = send("ann", "ready")
-    for player in ["bo", "cy"] { _ = receive(player) }
+    skip_unread(["bo", "cy"])
 
     expect send("ann", "recap") == no_points
-    for player in ["bo", "cy"] { expect receive(player) == "" }
+    expect_no_news(["bo", "cy"])
     _ = send("bo", "ready")
     expect send("cy", "ready").contains("The caravan passes")
     expect send("ann", "recap") == no_points
   })
 }
 
-// Has the gate, the ford and the lake type these lines in turn.
-fn take_turns(lines: [Str]) {
-  for i, line in lines { _ = send(["ann", "bo", "cy"][i % 3], line) }
-}
-
 test "a recap lists the answered questions, for a newcomer too, until the next game"
     with scenarios {
   with_server(() => {
-    plan_simply()
+    start_game(simple_plan)
     take_turns(["reveal 2", "pass", "reveal 4", "answer 33", "answer 17", "answer 20"])
     first_three = """
         1. lake brown/black: 33, 3 points
@@ -942,12 +839,7 @@ test "a recap lists the answered questions, for a newcomer too, until the next g
 
 test "an audit's recap leaves out the questions that are still to be answered" with scenarios {
   with_server(() => {
-    seat_three("audit")
-    knot([
-      ("ann", ["brown/black maize", "brown/black salt/maize"]),
-      ("bo", ["maize", "brown/black salt/maize"]),
-      ("cy", ["maize", "brown/black salt/maize"]),
-    ])
+    start_game(audit_plan, "audit")
     _ = send("ann", "answer 3")
     expect send("ann", "recap")
       == "  1. ford brown/black maize: 3, 1 point\nPoints for answers: 1.\n"
@@ -986,7 +878,7 @@ test "an audit that ends at the last ready has all five counts in its recap" wit
   with_server(() => {
     seat_three("audit")
     expect send("ann", "recap") == no_points
-    knot_alike("white salt")
+    knot(useless_plan(2))
     expect send("ann", "RECAP") == """
         1. ford brown/black maize: 3, struck off
         2. gate brown/black salt: 28, struck off
@@ -1031,11 +923,11 @@ test "during an audit, a recap has a struck-off count only if the asker can read
 
 test "a recap answers a call" with scenarios {
   with_server(() => {
-    plan_simply()
+    start_game(simple_plan)
     _ = gate_calls("ford")
-    expect send("bo", "recap") == "The ford is here.\n{no_points}"
+    expect send("bo", "recap") == ford_is_here + no_points
     wait(61s)
-    expect receive("ann") == "The ford is here.\n"
+    expect receive("ann") == ford_is_here
   })
 }
 
@@ -1048,39 +940,24 @@ test "a mistaken recap gets one line, and changes nothing" with scenarios {
   })
 }
 
-const no_such_table = "! There's no table of that name.\n"
-
-// Closes the players' connections, and returns when the last one closed.
-fn drop_out(players: [Str]) -> MonotonicTime {
-  for player in players { close(player) }
-  Clock.monotonic()
-}
-
-// Like `send`, but the line goes out at just that time.
-fn send_at(time: MonotonicTime, player: Str, line: Str) -> Text {
-  _ = receive(player)
-  wait_until(time)
-  write_bytes(player, "{line}\n", 1s).bytes().utf8_lossy()
-}
-
 test "a table is kept for 10 minutes each time that its last player drops out" with scenarios {
   with_server(() => {
-    plan_simply()
+    start_game(simple_plan)
     first = drop_out(["ann", "bo", "cy"])
     expect send("ed", "tables") == "  cusco: 0 of 3 counters, before the inspector\n"
-    seen = send_at(first + 9m + 59s, "di", "join cusco ford")
+    seen = send("di", "join cusco ford", at: first + 9m + 59s)
     expect counts_at("ford", seen) == "36 19 20 20" and seen.contains("Your turn: ")
 
     second = drop_out(["di"])
-    expect send_at(second + 9m + 58s, "ed", "tables").starts_with("  cusco: 0 of 3")
-    expect send_at(second + 10m + 10ms, "ed", "join cusco") == no_such_table
+    expect send("ed", "tables", at: second + 9m + 58s).starts_with("  cusco: 0 of 3")
+    expect send("ed", "join cusco", at: second + 10m + 10ms) == no_such_table
   })
 }
 
 test "the last player's leave or quit clears a table at once" with scenarios {
   line = each("leave", "quit")
   with_server(() => {
-    plan_simply()
+    start_game(simple_plan)
     _ = drop_out(["ann", "bo", "cy"])
     expect counts_at("ford", send("di", "join cusco ford")) == "36 19 20 20"
     _ = send("di", line)
@@ -1110,7 +987,7 @@ test "a new game replaces a kept table, unless it's a mistake" with scenarios {
     seat_three()
     _ = drop_out(["ann", "bo", "cy"])
     _ = send("di", "new puno 3")
-    expect send("di", "{verb} cusco 4") == "! You're already at a table. Type leave first.\n"
+    expect send("di", "{verb} cusco 4") == already_seated
     expect send("di", "tables").starts_with("  cusco: 0 of 3 counters, planning\n")
     expect send("ed", "{verb} cusco 4").contains("You count at the ")
     wait(11m)
@@ -1147,13 +1024,13 @@ fn visitor_calls(station: Str) -> Text {
 test "visitors can free a table whose connections are all left hanging, and play on"
     with scenarios {
   with_server(() => {
-    plan_simply()
+    start_game(simple_plan)
     _ = send("ann", "reveal 1")
-    for visitor in ["di", "ed", "flo"] { _ = receive(visitor) }
+    skip_unread(["di", "ed", "flo"])
     start = Clock.monotonic()
-    expect send_at(start + 2s, "di", "call cusco gate") == visitor_calls("gate")
-    expect send_at(start + 4s, "ed", "call CUSCO Ford") == visitor_calls("ford")
-    expect send_at(start + 6s, "flo", "call cusco lake") == visitor_calls("lake")
+    expect send("di", "call cusco gate", at: start + 2s) == visitor_calls("gate")
+    expect send("ed", "call CUSCO Ford", at: start + 4s) == visitor_calls("ford")
+    expect send("flo", "call cusco lake", at: start + 6s) == visitor_calls("lake")
 
     for i, (visitor, station) in [("di", "gate"), ("ed", "ford"), ("flo", "lake")] {
       wait_until(start + 61.9s + 2s * i)
@@ -1167,23 +1044,23 @@ test "visitors can free a table whose connections are all left hanging, and play
     expect counts_at("lake", seen) == "8 13 9 63" and counts_at("gate", seen) == "31 ? ? ?"
     expect seen.contains(" 31  revealed") and seen.contains("Your turn: ")
     expect send("flo", "answer 33").starts_with("The lake answers 33.\nRight")
-    for visitor in ["di", "ed"] { expect receive(visitor) == "" }
+    expect_no_news(["di", "ed"])
   })
 }
 
 test "a visitor hears how their call ends, and nothing else of the table's" with scenarios {
   with_server(() => {
-    plan_simply()
-    for player in ["ann", "bo", "cy", "di"] { _ = receive(player) }
+    start_game(simple_plan)
+    skip_unread(["ann", "bo", "cy", "di"])
     called = Clock.monotonic() + 2s
-    expect send_at(called, "di", "call cusco ford") == visitor_calls("ford")
+    expect send("di", "call cusco ford", at: called) == visitor_calls("ford")
     for player in ["ann", "bo", "cy"] { expect receive(player) == visitor_calls("ford") }
-    expect send("ann", "call ford") == "! That counter is already being called.\n"
-    expect send("ed", "call cusco ford") == "! That counter is already being called.\n"
+    expect send("ann", "call ford") == already_called
+    expect send("ed", "call cusco ford") == already_called
     _ = send("ann", "reveal 1")
     _ = receive("cy")
-    expect send_at(called + 59s, "bo", "") == "The ford is here.\n"
-    for player in ["ann", "cy", "di"] { expect receive(player) == "The ford is here.\n" }
+    expect send("bo", "", at: called + 59s) == ford_is_here
+    for player in ["ann", "cy", "di"] { expect receive(player) == ford_is_here }
 
     _ = send("cy", "leave")
     for words in ["cusco lake", "cusco ridge", "quito gate", "gate", "cusco market", "a/b gate"] {
@@ -1204,7 +1081,7 @@ test "a visitor's call outlasts them, and they hear its end only if they're stil
     _ = send("di", "call cusco ford")
     _ = send("di", line)
     if does_answer { _ = send("bo", "") } else { wait(60s) }
-    news = if does_answer { "The ford is here.\n" } else { "The ford didn't answer.\n" }
+    news = if does_answer { ford_is_here } else { ford_is_silent }
     expect receive("ann").count(news) == 1
     expect receive("di").count(news) == Int(line == "join cusco")
   })
@@ -1216,9 +1093,9 @@ test "a visitor isn't left waiting if the player's connection ends during the ca
     _ = send("di", "call cusco ford")
     _ = receive("ann")
     close("bo")
-    expect receive("di") == "The ford didn't answer.\n"
+    expect receive("di") == ford_is_silent
     wait(61s)
-    expect receive("di") == "" and receive("ann") == "The counter at the ford leaves.\n"
+    expect receive("di") == "" and receive("ann") == ford_leaves
   })
 }
 
@@ -1230,24 +1107,20 @@ test "of several visitors who call one player at once, only one makes the call" 
     expect replies.count(reply => reply == visitor_calls("ford")) == 1
     wait(60s)
     for i, reply in replies {
-      expect receive("guest-{i}")
-        == if reply.starts_with("! ") { "" } else { "The ford didn't answer.\n" }
+      expect receive("guest-{i}") == if reply.starts_with("! ") { "" } else { ford_is_silent }
     }
   })
 }
-
-const too_long = "! A line can be at most 1024 bytes.\n"
 
 test "output keeps coming during a long unfinished line, and none of that line runs"
     with scenarios {
   with_server(() => {
     seat_three()
-    _ = write_bytes("bo", "x".repeat(2000), 1s)
+    _ = exchange("bo", "x".repeat(2000))
     _ = send("ann", "say hello")
     called = gate_calls("ford")
-    expect glance("bo")
-      == "<gate> hello\nThe gate calls the ford, who has 60 seconds to press Enter.\n"
-    expect send_at(called + 30s, "bo", "leave") == "The ford is here.\n{too_long}"
+    expect glance("bo") == "<gate> hello\n{ford_is_called}"
+    expect send("bo", "leave", at: called + 30s) == ford_is_here + too_long
     wait(60s)
     expect send("bo", "say Still here") == "<ford> Still here\n"
   })
@@ -1274,14 +1147,14 @@ fn reply_to_nonsense(line: Str) -> Str {
     return "! Send plain UTF-8 text, with no control characters.\n"
   }
 
-  "! That isn't a command. Type help to list them.\n"
+  unknown_verb
 }
 
 test "however a player's input is cut up, they hear the table at once, and one reply to each line" (
   pieces: [Piece; 8],
 ) with scenarios {
   with_server(() => {
-    _ = send("ann", "new cusco 3 1")
+    seat_ann()
     _ = send("bo", "join cusco")
     var unfinished = ""
     for piece in pieces {
@@ -1289,7 +1162,7 @@ test "however a player's input is cut up, they hear the table at once, and one r
       lines = (unfinished + text).split('\n').map(line => "{line}")
       unfinished = lines[lines.size - 1]
       replies = lines[..lines.size - 1].map(reply_to_nonsense).join("")
-      expect write_bytes("bo", text, 1s).bytes().utf8_lossy() == replies
+      expect exchange("bo", text) == replies
       _ = send("ann", "say hello")
       expect glance("bo") == "<gate> hello\n"
     }
@@ -1298,7 +1171,7 @@ test "however a player's input is cut up, they hear the table at once, and one r
 
 // Connects a client that reads only when the test has it do so.
 fn connect_and_send(line: Str) -> net.Conn {
-  client = net.connect("127.0.0.1", 8090)
+  client = net.connect("127.0.0.1", port)
   client.add("{line}\n")
   wait(1s)
   client
@@ -1309,7 +1182,7 @@ fn talk_until(time: MonotonicTime, slow_reader: net.Conn) -> Text {
   var news = ""
   while Clock.monotonic() < time {
     next_second = Clock.monotonic() + 1s
-    heard = write_bytes("ann", "say {"a".repeat(1000)}\n".repeat(4), 1s).bytes().utf8_lossy()
+    heard = ann_talks(4)
     for line in heard.lines().filter(it => not it.starts_with("<gate>")) { news.add("{line}\n") }
     var bytes = List<u8>()
     expect Net.read_some(slow_reader, edit bytes, 500) == :ok(500)
@@ -1323,13 +1196,11 @@ test "another's talk disconnects nobody, though a call and the 30 minutes still 
     with scenarios {
   set_time_limit(120s)
   with_server(() => {
-    _ = send("ann", "new cusco 3 1")
+    seat_ann()
     ford = connect_and_send("join cusco")
     joined = Clock.monotonic()
     lake = connect_and_send("join cusco")
-    for _ in 0..200 {
-      _ = write_bytes("ann", "say {"a".repeat(1000)}\n".repeat(30), 1s)
-    }
+    for _ in 0..200 { _ = ann_talks(30) }
 
     expect talk_until(Clock.monotonic() + 3m, ford) == ""
 
@@ -1381,12 +1252,10 @@ fn stalled_ford(stall: Stall) -> net.Conn {
   ford
 }
 
-const ford_leaves = "The counter at the ford leaves.\n"
-
 // Lets time pass until then, while ann and cy keep their own connections alive.
 fn keep_company_until(time: MonotonicTime) {
   while Clock.monotonic() < time {
-    for player in ["ann", "cy"] { expect write_bytes(player, "\n", 10ms).bytes().is_empty() }
+    for player in ["ann", "cy"] { expect exchange(player, "\n", 10ms) == "" }
     wait(min(9m, time - Clock.monotonic()))
   }
 }
@@ -1417,7 +1286,7 @@ test "however it's backed up, a call gets just 60 seconds, and doesn't break the
     wait_until(called + 59.9s)
     expect glance("ann") == ""
     wait_until(called + 60s)
-    expect glance("ann") == "The ford didn't answer.\n{ford_leaves}"
+    expect glance("ann") == ford_is_silent + ford_leaves
     _ = receive("cy")
     keep_company_until(last_line + 30m + 1s)
     expect is_cut_off(ford)
@@ -1466,10 +1335,10 @@ fn send_during_pause(ford: net.Conn, called: MonotonicTime, text: Str) {
 
 test "a line that comes in time answers a call, though the server is paused" with scenarios {
   with_server(() => {
-    _ = send("ann", "new cusco 3 1")
+    seat_ann()
     ford = connect_and_send("join cusco")
     send_during_pause(ford, gate_calls("ford"), "\n")
-    expect receive("ann") == "The ford is here.\n"
+    expect receive("ann") == ford_is_here
   })
 }
 
@@ -1488,13 +1357,12 @@ test "however late the server is, just a whole line answers a call, on any conne
     ford = if stall is some(state) {
       stalled_ford(state)
     } else {
-      _ = send("ann", "new cusco 3 1")
+      seat_ann()
       connect_and_send("join cusco")
     }
 
     send_during_pause(ford, gate_calls("ford"), text)
-    expect glance("ann")
-      == if is_whole { "The ford is here.\n" } else { "The ford didn't answer.\n{ford_leaves}" }
+    expect glance("ann") == if is_whole { ford_is_here } else { ford_is_silent + ford_leaves }
   })
 }
 
@@ -1503,12 +1371,12 @@ test "a line of the greatest length answers a call and runs, wherever a pause cu
   line = "say {"a".repeat(1020)}\r\n"
   cut = each(1023, 1024, 1025)
   with_server(() => {
-    _ = send("ann", "new cusco 3 1")
+    seat_ann()
     ford = connect_and_send("join cusco")
     called = gate_calls("ford")
     ford.add(line[..cut])
     send_during_pause(ford, called, line[cut..])
-    expect glance("ann") == "The ford is here.\n<ford> {"a".repeat(1020)}\n"
+    expect glance("ann") == "{ford_is_here}<ford> {"a".repeat(1020)}\n"
   })
 }
 
@@ -1522,7 +1390,7 @@ test "a message may hold a mark of direction, but no override, and a command may
     }
 
     for char in ["\u{202e}", "\u{2066}", "\u{1b}"] { expect_mistake("ann", "say שלום{char} 31") }
-    for (player, groups) in simple_plan { choose_cords(player, groups) }
+    choose_plan(simple_plan)
     expect_mistake("ann", "ready\u{200f}")
   })
 }

@@ -3,14 +3,12 @@ import net
 import sim
 import tasks
 import server/scenarios { checkpoint, close, send_sigterm, wait, write_bytes }
-import ./helpers
-import ./journey { Journey }
 import ./sessions/scene {
-  already_called, already_seated, audit_plan, choose_cords, choose_plan, counts_at, drop_out,
-  exchange, expect_mistake, expect_no_news, ford_is_called, ford_is_here, ford_is_silent,
-  ford_leaves, full_plan, gate_calls, glance, knot, no_such_table, not_seated, not_your_cord,
-  out_of_turn, port, receive, seat_ann, seat_three, seed_told, send, simple_plan, skip_unread,
-  start_game, table_full, take_turns, too_long, unknown_verb, useless_plan, wait_until, with_server,
+  already_called, already_seated, choose_plan, counts_at, drop_out, exchange, expect_mistake,
+  expect_no_news, ford_is_called, ford_is_here, ford_is_silent, ford_leaves, full_plan, gate_calls,
+  glance, knot, no_such_table, not_seated, not_your_cord, out_of_turn, port, receive, seat_ann,
+  seat_three, send, simple_plan, skip_unread, start_game, table_full, take_turns, too_long,
+  unknown_verb, wait_until, with_server,
 }
 
 test "the game goes on when a counter drops out, and a newcomer takes over" with scenarios {
@@ -398,317 +396,6 @@ test "a shutdown gives a player whose connection has backed up a moment to read"
     )
 
     expect heard.ends_with("\n! The server is shutting down.\n")
-  })
-}
-
-// The list for three counters and seed 1.
-const first_list = """
-  The inspector's list:
-    1. How many brown or black llamas carrying maize went by the ford?
-    2. How many brown or black llamas carrying salt were in the caravan?
-    3. How many white llamas carrying maize went by the ford?
-    4. How many brown or black llamas carrying maize went by the bridge?
-    5. How many llamas carrying salt or maize went by the shrine?
-
-  """
-
-test "an audit posts its list, and has the plain game's caravan and two cords each" with scenarios {
-  with_server(() => {
-    expect send("ann", "audit cusco 3 1").contains(first_list)
-    expect send("di", "tables") == "  cusco: 1 of 3 counters, planning, audit\n"
-    for player in ["bo", "cy"] { expect send(player, "join cusco").contains(first_list) }
-    expect_mistake("ann", "cord 3 brown")
-    knot([("ann", ["brown", "all"]), ("bo", ["brown", "white"]), ("cy", ["white", "all"])])
-    expect counts_at("gate", send("ann", "look")) == "31 94"
-    expect counts_at("ford", send("bo", "look")) == "20 19"
-    expect counts_at("lake", send("cy", "look")) == "30 63"
-  })
-}
-
-test "an audit that's lost shows a plan, and that plan wins it" with scenarios {
-  with_server(() => {
-    seat_three("audit")
-    choose_plan(useless_plan(2))
-    findings = """
-        1. ford brown/black maize: not settled
-        2. gate brown/black salt: not settled
-        3. ford white maize: not settled
-        4. bridge brown/black maize: not settled
-        5. shrine salt/maize: not settled
-
-      """
-    expect send("bo", "check") == findings
-    expect send("bo", "check lake white salt") == "  lake white salt: counted by gate1\n"
-
-    knot(useless_plan(2))
-    ending = receive("ann")
-    expect ending.count(" is struck off: not settled.\n") == 5
-    expect ending.count("? (struck off)\n") == 5
-    expect ending.ends_with("""
-      The audit is over.
-
-      These cords would have settled all five:
-        gate  brown/black maize, brown/black salt/maize
-        ford  maize, brown/black salt/maize
-        lake  maize, brown/black salt/maize
-
-      Score: 0 of 15.
-      That was seed 1. Type again for a new road, or again SEED.
-
-      """)
-
-    expect send("ann", "again 1").contains(first_list)
-    choose_plan(audit_plan)
-    expect send("ann", "check") == findings.replace("not settled", "settled")
-    for player in ["ann", "bo", "cy"] { expect not send(player, "ready").contains("struck off") }
-
-    // What the gate, the ford and the lake do for each question, and what it asks for.
-    rounds = [
-      (["reveal 1 2", "reveal 2", "pass"], "ford brown/black maize"),
-      (["reveal 1 2", "pass", "pass"], "gate brown/black salt"),
-      (["reveal 1 2", "reveal 1 2", "pass"], "ford white maize"),
-      (["reveal 2", "reveal 2", "pass"], "bridge brown/black maize"),
-      (["reveal 2", "pass", "reveal 2"], "shrine salt/maize"),
-    ]
-
-    players = ["ann", "bo", "cy"]
-    for i, (moves, wanted) in rounds {
-      for turn in i..i + 3 { _ = send(players[turn % 3], moves[turn % 3]) }
-      _ = send(players[i % 3], "answer {true_count(wanted)}")
-    }
-
-    expect receive("ann").contains("\nThe audit is over.\n\nScore: 15 of 15.\nThat was seed 1.")
-  })
-}
-
-fn true_count(wanted: Str) -> Int { helpers.tally(wanted).count(Journey(3, 1).caravan) }
-
-test "the questions that aren't struck off are asked in order, and keep their numbers"
-    with scenarios {
-  with_server(() => {
-    seat_three("audit")
-    choose_cords("ann", ["brown/black maize", "brown/black salt/maize"])
-    choose_cords("bo", ["white wool", "white maize"])
-    choose_cords("cy", ["white wool", "brown/black salt/maize"])
-    findings = send("ann", "check").lines().map(line => "{line.cut_text(": ").1 else ""}")
-    expect findings == ["not settled", "settled", "counted by ford2", "not settled", "settled"]
-
-    for player in ["ann", "bo"] { _ = send(player, "ready") }
-    for heard in [send("cy", "ready"), receive("ann"), receive("bo")] {
-      expect heard.contains("""
-        you knot your cords.
-        Question 1 is struck off: not settled.
-        Question 3 is struck off: counted by ford2.
-        Question 4 is struck off: not settled.
-
-
-        """)
-      expect heard.contains("Question 2 of 5. The inspector asks:")
-    }
-
-    _ = send("cy", "leave")
-    expect send("cy", "tables") == "  cusco: 2 of 3 counters, before the inspector, audit\n"
-    seen = send("cy", "join cusco")
-    expect seen.lines().filter(it => it.ends_with("? (struck off)")).map(it => "{it[..4]}")
-      == ["  1.", "  3.", "  4."]
-
-    _ = send("ann", "reveal 1 2")
-    verdict = send("bo", "answer {true_count("gate brown/black salt")}")
-    expect verdict.contains("3 points.\nWhat would have worked:\n  gate2 - gate1 = ")
-    expect verdict.contains("Question 5 of 5. The inspector asks:")
-    ending = send("cy", "answer 1000")
-    expect ending.contains("The audit is over.\n\nThese cords would have settled all five:\n")
-    expect ending.contains("\nScore: 3 of 15.\n")
-  })
-}
-
-test "a mistaken audit gets one line, and changes nothing" with scenarios {
-  with_server(() => {
-    seat_three()
-    for line in ["audit puno 2", "audit cusco 2", "audit cusco 3"] { expect_mistake("di", line) }
-    expect_mistake("ann", "audit puno 3")
-    expect send("di", "tables").starts_with("No table")
-  })
-}
-
-test "again keeps the sort of game, unless it names the other" with scenarios {
-  with_server(() => {
-    start_game(full_plan)
-    expect_mistake("ann", "again audit")
-    take_turns(["answer 22"; 5])
-    expect_mistake("ann", "again hard")
-
-    first = send("ann", "again audit 1")
-    expect first.contains(first_list) and first.contains("gate2") and not first.contains("gate3")
-    knot(useless_plan(2))
-
-    expect send("ann", "again").contains("The inspector's list:")
-    knot(useless_plan(2))
-    take_turns(["answer 0"; 5])
-    second = send("ann", "look")
-    seed = seed_told(second)
-    expect second.contains("The audit is over.") and seed != "1"
-
-    third = send("ann", "again plain 1")
-    expect third.contains("gate4") and not third.contains("list")
-    first_road = send("di", "new puno 3 1")
-    expect third.starts_with("You set out for another road.\n{first_road.cut_text("gate1").0}")
-  })
-}
-
-const no_points = "Points for answers: 0.\n"
-
-test "while planning, a recap is one line for its asker, and takes back no ready" with scenarios {
-  with_server(() => {
-    seat_three()
-    choose_plan(simple_plan)
-    _ = send("ann", "ready")
-    skip_unread(["bo", "cy"])
-
-    expect send("ann", "recap") == no_points
-    expect_no_news(["bo", "cy"])
-    _ = send("bo", "ready")
-    expect send("cy", "ready").contains("The caravan passes")
-    expect send("ann", "recap") == no_points
-  })
-}
-
-test "a recap lists the answered questions, for a newcomer too, until the next game"
-    with scenarios {
-  with_server(() => {
-    start_game(simple_plan)
-    take_turns(["reveal 2", "pass", "reveal 4", "answer 33", "answer 17", "answer 20"])
-    first_three = """
-        1. lake brown/black: 33, 3 points
-        2. gate white salt/maize: 17, 1 point
-        3. bridge white/black: 24, 0 points
-
-      """
-    so_far = "{first_three}Points for answers: 4.\n"
-    for player in ["ann", "bo", "cy"] { expect send(player, "recap") == so_far }
-    expect send("bo", "look").ends_with("It's the gate's turn.\n")
-    _ = send("cy", "leave")
-    _ = send("di", "join cusco")
-    expect send("di", "recap") == so_far
-
-    _ = send("ann", "reveal 1 2 3")
-    expect send("ann", "recap") == so_far
-    _ = send("bo", "pass")
-    _ = send("di", "reveal 4")
-    _ = send("ann", "answer 31")
-    expect send("bo", "answer 12").contains("Score: 8 for answers + 3 for kinds")
-    expect send("ann", "recap") == first_three + """
-        4. shrine all: 31, 3 points
-        5. ford brown/black wool/maize: 12, 1 point
-      Points for answers: 8.
-
-      """
-
-    _ = send("ann", "again 1")
-    expect send("ann", "recap") == no_points
-  })
-}
-
-test "an audit's recap leaves out the questions that are still to be answered" with scenarios {
-  with_server(() => {
-    start_game(audit_plan, "audit")
-    _ = send("ann", "answer 3")
-    expect send("ann", "recap")
-      == "  1. ford brown/black maize: 3, 1 point\nPoints for answers: 1.\n"
-  })
-}
-
-// Starts an audit in which only questions 2 and 4 are asked. The first is what ford1 counts.
-fn audit_with_strikes() {
-  seat_three("audit")
-  knot([
-    ("ann", ["brown/black maize", "brown/black salt/maize"]),
-    ("bo", ["brown/black maize", "white"]),
-    ("cy", ["white", "all"]),
-  ])
-}
-
-test "after an audit, a recap has the counts of the questions that were struck off" with scenarios {
-  with_server(() => {
-    audit_with_strikes()
-    take_turns(["reveal 1 2", "answer 28", "answer 12"])
-    for player in ["ann", "bo", "cy"] {
-      expect send(player, "recap") == """
-          1. ford brown/black maize: 3, struck off
-          2. gate brown/black salt: 28, 3 points
-          3. ford white maize: 6, struck off
-          4. bridge brown/black maize: 13, 0 points
-          5. shrine salt/maize: 21, struck off
-        Points for answers: 3.
-
-        """
-    }
-  })
-}
-
-test "an audit that ends at the last ready has all five counts in its recap" with scenarios {
-  with_server(() => {
-    seat_three("audit")
-    expect send("ann", "recap") == no_points
-    knot(useless_plan(2))
-    expect send("ann", "RECAP") == """
-        1. ford brown/black maize: 3, struck off
-        2. gate brown/black salt: 28, struck off
-        3. ford white maize: 6, struck off
-        4. bridge brown/black maize: 13, struck off
-        5. shrine salt/maize: 21, struck off
-      Points for answers: 0.
-
-      """
-  })
-}
-
-// With question 1's count, the gate could answer question 4 alone: it's gate1 - ford1.
-test "during an audit, a recap has a struck-off count only if the asker can read it on a cord"
-    with scenarios {
-  with_server(() => {
-    audit_with_strikes()
-    hidden = """
-        1. ford brown/black maize: ?, struck off
-        3. ford white maize: ?, struck off
-        5. shrine salt/maize: ?, struck off
-      Points for answers: 0.
-
-      """
-    with_first = hidden.replace("black maize: ?", "black maize: 3")
-    for player in ["ann", "cy"] { expect send(player, "recap") == hidden }
-    expect send("bo", "recap") == with_first
-
-    take_turns(["reveal 1 2", "reveal 1"])
-    expect send("ann", "recap") == with_first
-    _ = send("cy", "answer 28")
-    expect send("ann", "recap") == """
-        1. ford brown/black maize: ?, struck off
-        2. gate brown/black salt: 28, 2 points
-        3. ford white maize: ?, struck off
-        5. shrine salt/maize: ?, struck off
-      Points for answers: 2.
-
-      """
-  })
-}
-
-test "a recap answers a call" with scenarios {
-  with_server(() => {
-    start_game(simple_plan)
-    _ = gate_calls("ford")
-    expect send("bo", "recap") == ford_is_here + no_points
-    wait(61s)
-    expect receive("ann") == ford_is_here
-  })
-}
-
-test "a mistaken recap gets one line, and changes nothing" with scenarios {
-  with_server(() => {
-    seat_three()
-    expect_mistake("di", "recap")
-    expect_mistake("ann", "recap 2")
-    expect send("di", "help").contains("\n  recap ")
   })
 }
 

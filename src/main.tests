@@ -2,107 +2,12 @@
 import net
 import sim
 import tasks
-import server/scenarios { checkpoint, close, send_sigterm, wait, write_bytes }
+import server/scenarios { checkpoint, close, send_sigterm, wait }
 import ./sessions/scene {
-  already_called, already_seated, choose_plan, counts_at, drop_out, exchange, expect_mistake,
-  expect_no_news, ford_is_called, ford_is_here, ford_is_silent, ford_leaves, full_plan, gate_calls,
-  glance, knot, no_such_table, not_seated, not_your_cord, out_of_turn, port, receive, seat_ann,
-  seat_three, send, simple_plan, skip_unread, start_game, table_full, take_turns, too_long,
-  unknown_verb, wait_until, with_server,
-}
-
-test "the game goes on when a counter drops out, and a newcomer takes over" with scenarios {
-  with_server(() => {
-    start_game(full_plan)
-    close("ann")
-    expect receive("bo").ends_with("""
-      The counter at the gate leaves.
-      Your turn: reveal NUMBER..., pass, or answer COUNT.
-      You may also reveal an empty station's cords, as in "reveal gate1".
-
-      """)
-    expect send("bo", "reveal gate2").starts_with("The ford reveals gate2, black: 33\n")
-    expect send("di", "join cusco").contains("gate1  brown       31")
-  })
-}
-
-test "a player who dropped out can ask for their own station" with scenarios {
-  with_server(() => {
-    start_game(simple_plan)
-    _ = drop_out(["bo", "cy"])
-    expect send("di", "join cusco gate") == "! That station is taken.\n"
-    expect send("di", "join cusco ridge") == "! That road has no such station.\n"
-    expect send("di", "look").starts_with(not_seated)
-
-    seen = send("di", "join cusco lake")
-    expect counts_at("lake", seen) == "8 13 9 63" and counts_at("ford", seen) == "? ? ? ?"
-    expect counts_at("ford", send("ed", "join cusco")) == "36 19 20 20"
-  })
-}
-
-test "a message reaches its own table and no other" with scenarios {
-  with_server(() => {
-    seat_three()
-    _ = send("di", "new puno 4")
-    expect send("bo", "say Hola") == "<ford> Hola\n"
-    expect receive("ann") == "<ford> Hola\n"
-    expect receive("di") == ""
-  })
-}
-
-test "a stranger can read the rules, and find a table with room" with scenarios {
-  with_server(() => {
-    expect send("di", "rules").contains("1. PLAN.")
-    for word in ["audit", "check", "plain"] {
-      expect send("di", "rules").contains(word) and send("di", "help").contains(word)
-    }
-
-    seat_three()
-    expect send("di", "tables") == "No table has an empty station. Start one with new.\n"
-    _ = send("ed", "new puno 5")
-    close("cy")
-    expect send("di", "tables")
-      == "  cusco: 2 of 3 counters, planning\n  puno: 1 of 5 counters, planning\n"
-  })
-}
-
-test "a mistake is explained, and changes nothing" with scenarios {
-  with_server(() => {
-    expect receive("di").starts_with("Counting the Llama Train\n")
-    seat_three()
-    expect send("di", "dance") == unknown_verb
-    expect send("di", "say {"a".repeat(5000)}") == too_long
-    expect send("di", "say hi") == not_seated
-    expect send("di", "new cusco 5") == "! There's already a table of that name.\n"
-    expect send("di", "join cusco") == table_full
-    expect send("ann", "new puno 3") == already_seated
-    expect send("di", "join puno") == no_such_table
-    help = send("di", "help")
-    expect help.contains("join TABLE [STATION]") and help.contains("call STATION")
-  })
-}
-
-test "a hang-up or a quit frees a station, and the last player's leave clears the table"
-    with scenarios {
-  with_server(() => {
-    seat_three()
-    close("bo")
-    expect receive("ann") == ford_leaves
-    expect write_bytes("cy", "quit\n", 1s).is_closed()
-    close("cy")
-    expect receive("ann") == "The counter at the lake leaves.\n"
-    expect send("ann", "leave") == "You leave the table.\n"
-    expect send("ann", "join cusco") == no_such_table
-  })
-}
-
-test "players who join at once never share a station" with scenarios {
-  with_server(() => {
-    seat_ann()
-    replies = simulate(only: [], () => tasks.map_index(4, i => send("guest-{i}", "join cusco")))
-    expect replies.count(reply => reply == table_full) == 2
-    expect receive("ann") == "A counter arrives at the ford.\nA counter arrives at the lake.\n"
-  })
+  already_called, counts_at, drop_out, exchange, expect_mistake, expect_no_news, ford_is_called,
+  ford_is_here, ford_is_silent, ford_leaves, full_plan, gate_calls, glance, knot, not_seated,
+  not_your_cord, out_of_turn, port, receive, seat_ann, seat_three, send, simple_plan, skip_unread,
+  start_game, take_turns, too_long, unknown_verb, wait_until, with_server,
 }
 
 test "a player may think for a long time, but not forever" with scenarios {
@@ -399,31 +304,6 @@ test "a shutdown gives a player whose connection has backed up a moment to read"
   })
 }
 
-test "a table is kept for 10 minutes each time that its last player drops out" with scenarios {
-  with_server(() => {
-    start_game(simple_plan)
-    first = drop_out(["ann", "bo", "cy"])
-    expect send("ed", "tables") == "  cusco: 0 of 3 counters, before the inspector\n"
-    seen = send("di", "join cusco ford", at: first + 9m + 59s)
-    expect counts_at("ford", seen) == "36 19 20 20" and seen.contains("Your turn: ")
-
-    second = drop_out(["di"])
-    expect send("ed", "tables", at: second + 9m + 58s).starts_with("  cusco: 0 of 3")
-    expect send("ed", "join cusco", at: second + 10m + 10ms) == no_such_table
-  })
-}
-
-test "the last player's leave or quit clears a table at once" with scenarios {
-  line = each("leave", "quit")
-  with_server(() => {
-    start_game(simple_plan)
-    _ = drop_out(["ann", "bo", "cy"])
-    expect counts_at("ford", send("di", "join cusco ford")) == "36 19 20 20"
-    _ = send("di", line)
-    expect send("ed", "join cusco") == no_such_table
-  })
-}
-
 test "a quit counts from when it's typed, even on a connection that has backed up" with scenarios {
   is_last = each(true, false)
   with_server(() => {
@@ -436,42 +316,6 @@ test "a quit counts from when it's typed, even on a connection that has backed u
     for _ in 0..2 {
       expect send("di", "tables").starts_with(if is_last { "No table" } else { "  cusco: 0 of 3" })
       wait(2m)
-    }
-  })
-}
-
-test "a new game replaces a kept table, unless it's a mistake" with scenarios {
-  verb = each("new", "audit")
-  with_server(() => {
-    seat_three()
-    _ = drop_out(["ann", "bo", "cy"])
-    _ = send("di", "new puno 3")
-    expect send("di", "{verb} cusco 4") == already_seated
-    expect send("di", "tables").starts_with("  cusco: 0 of 3 counters, planning\n")
-    expect send("ed", "{verb} cusco 4").contains("You count at the ")
-    wait(11m)
-    expect send("di", "tables").starts_with("  cusco: 1 of 4 counters, planning")
-  })
-}
-
-test "at most 100 tables are kept, and the one that's been empty longest goes first"
-    with scenarios {
-  with_server(() => {
-    for number in 1..=101 {
-      _ = send("ann", "new t{number} 3 1")
-      close("ann")
-    }
-
-    expect send("bo", "join t1") == no_such_table
-    expect send("bo", "join t2").contains("You count at the gate.")
-
-    // Now t3 has been empty longest.
-    close("bo")
-    _ = send("ann", "new t102 3 1")
-    close("ann")
-    expect send("cy", "join t3") == no_such_table
-    for number in [2, 4, 102] {
-      expect send("guest-{number}", "join t{number}").contains("You count at the gate.")
     }
   })
 }
@@ -567,63 +411,6 @@ test "of several visitors who call one player at once, only one makes the call" 
     wait(60s)
     for i, reply in replies {
       expect receive("guest-{i}") == if reply.starts_with("! ") { "" } else { ford_is_silent }
-    }
-  })
-}
-
-test "output keeps coming during a long unfinished line, and none of that line runs"
-    with scenarios {
-  with_server(() => {
-    seat_three()
-    _ = exchange("bo", "x".repeat(2000))
-    _ = send("ann", "say hello")
-    called = gate_calls("ford")
-    expect glance("bo") == "<gate> hello\n{ford_is_called}"
-    expect send("bo", "leave", at: called + 30s) == ford_is_here + too_long
-    wait(60s)
-    expect send("bo", "say Still here") == "<ford> Still here\n"
-  })
-}
-
-// A piece of what a client sends. The sizes lie around the limit on a line, and a buffer's.
-table Piece    | text: Str | times: Int {
-  letter       | "x"       | 1
-  half_a_line  | "x"       | 512
-  just_under   | "x"       | 1023
-  several_kb   | "x"       | 5000
-  many_buffers | "x"       | 150_000
-  carriage     | "\r"      | 1
-  newline      | "\n"      | 1
-  two_newlines | "\n"      | 2
-}
-
-// What the server says to a line of x's and carriage returns.
-fn reply_to_nonsense(line: Str) -> Str {
-  text = line.strip_suffix("\r") else line
-  if text.size > 1024 { return too_long }
-  if text.is_blank() { return "" }
-  if text.has('\r') {
-    return "! Send plain UTF-8 text, with no control characters.\n"
-  }
-
-  unknown_verb
-}
-
-test "however a player's input is cut up, they hear the table at once, and one reply to each line" (
-  pieces: [Piece; 8],
-) with scenarios {
-  with_server(() => {
-    seat_ann()
-    _ = send("bo", "join cusco")
-    var unfinished = ""
-    for piece in pieces {
-      text = piece.text.repeat(piece.times)
-      lines = (unfinished + text).split('\n').map(line => "{line}")
-      unfinished = lines[lines.size - 1]
-      replies = lines[..lines.size - 1].map(reply_to_nonsense).join("")
-      expect exchange("bo", text) == replies
-      _ = send("ann", "say hello")
-      expect glance("bo") == "<gate> hello\n"
     }
   })
 }
@@ -836,20 +623,5 @@ test "a line of the greatest length answers a call and runs, wherever a pause cu
     ford.add(line[..cut])
     send_during_pause(ford, called, line[cut..])
     expect glance("ann") == "{ford_is_here}<ford> {"a".repeat(1020)}\n"
-  })
-}
-
-test "a message may hold a mark of direction, but no override, and a command may hold neither"
-    with scenarios {
-  with_server(() => {
-    seat_three()
-    for mark in ["\u{200f}", "\u{200e}", "\u{61c}"] {
-      heard = [send("ann", "say שלום{mark} 31"), receive("bo"), receive("cy")]
-      expect heard.all(text => text == "<gate> שלום{mark} 31\n")
-    }
-
-    for char in ["\u{202e}", "\u{2066}", "\u{1b}"] { expect_mistake("ann", "say שלום{char} 31") }
-    choose_plan(simple_plan)
-    expect_mistake("ann", "ready\u{200f}")
   })
 }

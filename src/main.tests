@@ -3,11 +3,12 @@ import net
 import sim
 import tasks
 import server/scenarios { checkpoint, close, send_sigterm, wait }
+import ./sessions/backlog { Stall, connect_and_send, stalled_ford }
 import ./sessions/scene {
-  already_called, counts_at, drop_out, exchange, expect_mistake, expect_no_news, ford_is_called,
-  ford_is_here, ford_is_silent, ford_leaves, full_plan, gate_calls, glance, knot, not_seated,
-  not_your_cord, out_of_turn, port, receive, seat_ann, seat_three, send, simple_plan, skip_unread,
-  start_game, take_turns, too_long, unknown_verb, wait_until, with_server,
+  already_called, counts_at, exchange, expect_mistake, expect_no_news, ford_is_called, ford_is_here,
+  ford_is_silent, ford_leaves, full_plan, gate_calls, glance, knot, not_seated, out_of_turn,
+  receive, seat_ann, seat_three, send, simple_plan, skip_unread, start_game, take_turns, too_long,
+  unknown_verb, wait_until, with_server,
 }
 
 test "a player may think for a long time, but not forever" with scenarios {
@@ -27,42 +28,6 @@ test "a shutdown tells the players, and doesn't wait for them" with scenarios {
     send_sigterm()
     expect since.exit_codes() == [0]
     expect receive("ann") == "! The server is shutting down.\n"
-  })
-}
-
-test "a player who stops reading stays, and holds nobody up" with scenarios {
-  with_server(() => {
-    seat_ann()
-    _ = send("bo", "join cusco")
-    for _ in 0..15 { expect ann_talks(10).count(long_message) == 10 }
-
-    wait(5m)
-    expect receive("ann") == ""
-  })
-}
-
-const long_message = "a".repeat(1000)
-
-// Has ann say that many long messages at once, and returns what she hears.
-fn ann_talks(count: Size) -> Text { exchange("ann", "say {long_message}\n".repeat(count)) }
-
-// In a few seconds, ann says more than the ford's connection and outbox hold.
-fn flood_the_ford() {
-  for _ in 0..25 {
-    _ = ann_talks(10)
-    _ = exchange("cy", "", 100ms)
-  }
-}
-
-test "a player who is slow to read keeps their station and their cords, whatever others send"
-    with scenarios {
-  with_server(() => {
-    start_game(full_plan)
-    flood_the_ford()
-    _ = send("ann", "say Are you there?")
-    expect receive("bo").ends_with("<gate> Are you there?\n")
-    expect send("ann", "reveal ford1") == not_your_cord
-    expect send("bo", "say Yes") == "<ford> Yes\n"
   })
 }
 
@@ -234,92 +199,6 @@ test "a shutdown doesn't wait for a call" with scenarios {
   })
 }
 
-// Returns the ford's connection, which can be written to without being read, unlike a named one.
-fn backed_up_ford() -> net.Conn {
-  seat_three()
-  close("bo")
-  _ = receive("ann")
-  ford = net.connect("127.0.0.1", port)
-  ford.add("join cusco ford\n")
-  expect receive("ann") == "A counter arrives at the ford.\n"
-  flood_the_ford()
-  ford
-}
-
-fn read_to_end(client: net.Conn) -> Text {
-  var heard = ""
-  while client.next() is some(bytes) { heard.add(bytes.utf8_lossy()) }
-  heard
-}
-
-test "a player whose connection has backed up can still answer every call" with scenarios {
-  line = "a".repeat(each(0, 5, 2000))
-  with_server(() => {
-    ford = backed_up_ford()
-    for _ in 0..20 {
-      _ = gate_calls("ford")
-      ford.add("{line}\n")
-      expect receive("ann") == ford_is_here
-    }
-  })
-}
-
-test "a player whose connection has backed up isn't saved by lines from before the call"
-    with scenarios {
-  with_server(() => {
-    ford = backed_up_ford()
-    ford.add("{"\n".repeat(50)}look\nlook\nloo")
-    called = gate_calls("ford")
-    wait_until(called + 30s)
-    expect ford.next() is not none
-    wait_until(called + 60s)
-    expect glance("ann") == ford_is_silent + ford_leaves
-  })
-}
-
-test "a client that sends many lines before it reads gets every reply" with scenarios {
-  (count, does_quit) = (each(1, 50, 60, 100, 1000), each(true, false))
-  with_server(() => {
-    client = net.connect("127.0.0.1", port)
-    client.add("rules\n".repeat(count))
-    if does_quit { client.add("quit\nnew cusco 3\nrules\n") } else { Net.shutdown(client) }
-    wait(10s)
-    expect send("ann", "tables").starts_with("No table")
-    expect read_to_end(client).count("1. PLAN.") == count
-  })
-}
-
-test "a shutdown gives a player whose connection has backed up a moment to read" with scenarios {
-  with_server(() => {
-    ford = backed_up_ford()
-    (_, heard) = tasks.all(
-      () => send_sigterm(),
-      () => {
-        _ = tasks.sleep(1s)
-        read_to_end(ford)
-      },
-    )
-
-    expect heard.ends_with("\n! The server is shutting down.\n")
-  })
-}
-
-test "a quit counts from when it's typed, even on a connection that has backed up" with scenarios {
-  is_last = each(true, false)
-  with_server(() => {
-    ford = backed_up_ford()
-    if is_last { _ = drop_out(["ann", "cy"]) }
-    _ = receive("di")
-    ford.add("quit\n")
-    _ = receive("di")
-    if not is_last { _ = drop_out(["ann", "cy"]) }
-    for _ in 0..2 {
-      expect send("di", "tables").starts_with(if is_last { "No table" } else { "  cusco: 0 of 3" })
-      wait(2m)
-    }
-  })
-}
-
 fn visitor_calls(station: Str) -> Text {
   "A visitor calls the {station}, who has 60 seconds to press Enter.\n"
 }
@@ -412,158 +291,6 @@ test "of several visitors who call one player at once, only one makes the call" 
     for i, reply in replies {
       expect receive("guest-{i}") == if reply.starts_with("! ") { "" } else { ford_is_silent }
     }
-  })
-}
-
-// Connects a client that reads only when the test has it do so.
-fn connect_and_send(line: Str) -> net.Conn {
-  client = net.connect("127.0.0.1", port)
-  client.add("{line}\n")
-  wait(1s)
-  client
-}
-
-// Has ann say 4 KB a second until that time, and returns all else that she hears.
-fn talk_until(time: MonotonicTime, slow_reader: net.Conn) -> Text {
-  var news = ""
-  while Clock.monotonic() < time {
-    next_second = Clock.monotonic() + 1s
-    heard = ann_talks(4)
-    for line in heard.lines().filter(it => not it.starts_with("<gate>")) { news.add("{line}\n") }
-    var bytes = List<u8>()
-    expect Net.read_some(slow_reader, edit bytes, 500) == :ok(500)
-    wait_until(next_second)
-  }
-
-  news
-}
-
-test "another's talk disconnects nobody, though a call and the 30 minutes still apply"
-    with scenarios {
-  set_time_limit(120s)
-  with_server(() => {
-    seat_ann()
-    ford = connect_and_send("join cusco")
-    joined = Clock.monotonic()
-    lake = connect_and_send("join cusco")
-    for _ in 0..200 { _ = ann_talks(30) }
-
-    expect talk_until(Clock.monotonic() + 3m, ford) == ""
-
-    called = gate_calls("lake")
-    expect talk_until(called + 59s, ford) == ""
-    expect talk_until(called + 61s, ford)
-      == "The lake didn't answer.\nThe counter at the lake leaves.\n"
-
-    for time in [10m, 20m, 29m + 58s] {
-      ford.add("\n")
-      expect talk_until(joined + time, ford) == ""
-      expect Net.peek(lake) is :has_input
-    }
-
-    expect talk_until(joined + 30m + 5s, ford) == ""
-    expect is_cut_off(lake)
-    ford.add("\n")
-    expect talk_until(joined + 36m, ford) == ""
-  })
-}
-
-// Reads all that's waiting, and returns whether the server has ended the connection.
-fn is_cut_off(client: net.Conn) -> Bool {
-  var bytes = List<u8>()
-  loop {
-    match tasks.limit_waits(1s, () => Net.read(client, edit bytes, 1 << 16)) {
-      :ok(_) => {}
-      :closed | :malformed => return true
-      :timed_out | :canceled => return false
-    }
-  }
-}
-
-// Each state that a connection can be in while it's backed up.
-type Stall = silent | part_of_a_line | long_part | few_replies | lines_wait | half_closed
-
-fn stalled_ford(stall: Stall) -> net.Conn {
-  ford = backed_up_ford()
-  ford.add("\n")
-  match stall {
-    :silent => {}
-    :part_of_a_line => ford.add("loo")
-    :long_part => ford.add("x".repeat(5000))
-    :few_replies => ford.add("look\n".repeat(15))
-    :lines_wait => ford.add("look\n".repeat(16))
-    :half_closed => Net.shutdown(ford)
-  }
-
-  ford
-}
-
-// Lets time pass until then, while ann and cy keep their own connections alive.
-fn keep_company_until(time: MonotonicTime) {
-  while Clock.monotonic() < time {
-    for player in ["ann", "cy"] { expect exchange(player, "\n", 10ms) == "" }
-    wait(min(9m, time - Clock.monotonic()))
-  }
-}
-
-test "however it's backed up, a connection lasts for just 30 minutes of silence" with scenarios {
-  stall = each(Stall.all)
-  with_server(() => {
-    ford = stalled_ford(stall)
-    last_line = Clock.monotonic()
-    keep_company_until(last_line + 20m)
-    if stall is :lines_wait { ford.add("\nlook\n") }
-    keep_company_until(last_line + 29m + 59s)
-    expect glance("ann") == ""
-    wait(2s)
-    expect glance("ann") == ford_leaves
-    expect Net.peek(ford) is :broken
-  })
-}
-
-test "however it's backed up, a call gets just 60 seconds, and doesn't break the silence"
-    with scenarios {
-  stall = each(Stall.all)
-  with_server(() => {
-    ford = stalled_ford(stall)
-    last_line = Clock.monotonic()
-    keep_company_until(last_line + 5m)
-    called = gate_calls("ford")
-    wait_until(called + 59.9s)
-    expect glance("ann") == ""
-    wait_until(called + 60s)
-    expect glance("ann") == ford_is_silent + ford_leaves
-    _ = receive("cy")
-    keep_company_until(last_line + 30m + 1s)
-    expect is_cut_off(ford)
-  })
-}
-
-test "however it's backed up, a player who keeps sending stays, if they read now and then"
-    with scenarios {
-  stall = each(Stall.all.filter(it => it is not :half_closed))
-  with_server(() => {
-    ford = stalled_ford(stall)
-    for _ in 0..3 {
-      ford.add("\n{"help\n".repeat(40)}")
-      keep_company_until(Clock.monotonic() + 25m)
-      var bytes = List<u8>()
-      while bytes.size < 48 << 10 { expect Net.read(ford, edit bytes, 4096) is :ok(_) }
-    }
-
-    expect receive("ann") == ""
-  })
-}
-
-test "a player who quits while backed up has a minute to read the rest" with scenarios {
-  (stalled_for, reads_after) = (each(0s, 310s), each(59s, 62s))
-  with_server(() => {
-    ford = backed_up_ford()
-    wait(stalled_for)
-    ford.add("quit\n")
-    wait(reads_after)
-    heard = read_to_end(ford) catch _ { "" }
-    expect heard.ends_with("Safe travels.\n") == (reads_after < 1m)
   })
 }
 

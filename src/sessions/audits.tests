@@ -3,8 +3,8 @@ import server/scenarios
 import ../helpers
 import ../journey { Journey }
 import ./scene {
-  audit_plan, choose_cords, choose_plan, counts_at, expect_mistake, full_plan, knot, receive,
-  seat_three, seed_told, send, start_game, take_turns, useless_plan, with_server,
+  audit_plan, choose_cords, choose_plan, counts_at, expect_mistake, full_plan, knot, play_question,
+  receive, seat_three, seed_told, send, start_game, take_turns, useless_plan, with_server,
 }
 
 // The list for three counters and seed 1.
@@ -79,12 +79,7 @@ test "an audit that's lost shows a plan, and that plan wins it" with scenarios {
       (["reveal 2", "pass", "reveal 2"], "shrine salt/maize"),
     ]
 
-    players = ["ann", "bo", "cy"]
-    for i, (moves, wanted) in rounds {
-      for turn in i..i + 3 { _ = send(players[turn % 3], moves[turn % 3]) }
-      _ = send(players[i % 3], "answer {true_count(wanted)}")
-    }
-
+    for i, (moves, wanted) in rounds { play_question(i, moves, true_count(wanted)) }
     expect receive("ann").contains("\nThe audit is over.\n\nScore: 15 of 15.\nThat was seed 1.")
   })
 }

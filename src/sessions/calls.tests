@@ -6,10 +6,10 @@ import tasks
 import server/scenarios { close, wait }
 import ./backlog { Stall, connect_and_send, stalled_ford }
 import ./scene {
-  already_called, counts_at, exchange, expect_mistake, expect_no_news, ford_is_called, ford_is_here,
-  ford_is_silent, ford_leaves, full_plan, gate_calls, glance, knot, not_seated, out_of_turn,
-  receive, seat_ann, seat_three, send, simple_plan, skip_unread, start_game, take_turns, too_long,
-  unknown_verb, wait_until, with_server,
+  already_called, choose_plan, counts_at, exchange, expect_mistake, expect_no_news, ford_is_called,
+  ford_is_here, ford_is_silent, ford_leaves, full_plan, gate_calls, glance, knot, not_seated,
+  out_of_turn, receive, seat_ann, seat_three, send, simple_plan, skip_unread, start_game,
+  take_turns, too_long, unknown_verb, wait_until, with_server,
 }
 
 fn visitor_calls(station: Str) -> Text {
@@ -244,6 +244,21 @@ test "a visitor hears how their call ends, and nothing else of the table's" with
 
     expect_mistake("ann", "call cusco ford")
     expect send("di", "help").contains("\n  call TABLE STATION ")
+  })
+}
+
+test "a visitor may call two players at once, and hears each answer as it comes" with scenarios {
+  with_server(() => {
+    seat_three()
+    choose_plan(simple_plan)
+    expect send("di", "call cusco market")
+      == "! Type \"call TABLE STATION\" to call a player when you aren't at a table.\n"
+    for station in ["ford", "lake"] {
+      expect send("di", "call cusco {station}") == visitor_calls(station)
+    }
+
+    for player in ["cy", "bo"] { _ = send(player, "") }
+    expect receive("di") == "The lake is here.\n{ford_is_here}"
   })
 }
 

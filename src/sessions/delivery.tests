@@ -42,7 +42,6 @@ test "a player who stops reading stays, and holds nobody up" with scenarios {
     seat_ann()
     _ = send("bo", "join cusco")
     for _ in 0..15 { expect ann_talks(10).count(long_message) == 10 }
-
     wait(5m)
     expect receive("ann") == ""
   })

@@ -1,7 +1,7 @@
 // Before the caravan passes: the road, choosing cords, and checking them.
 import server/scenarios
 import ./scene {
-  choose_cords, choose_plan, expect_mistake, expect_no_news, knot, not_your_cord, receive,
+  choose_cords, choose_plan, drop_out, expect_mistake, expect_no_news, knot, not_your_cord, receive,
   seat_three, send, simple_plan, skip_unread, with_server,
 }
 
@@ -36,6 +36,33 @@ test "a counter chooses their own cords, and the table sees the choices" with sc
     }
 
     expect send("ann", "look").contains("  ford1  brown salt\n  ford2  -\n")
+  })
+}
+
+test "a cord that can count nothing gets a warning, and stands" with scenarios {
+  with_server(() => {
+    _ = send("ann", "new puno 4 1")
+    _ = send("bo", "join puno river")
+    _ = receive("ann")
+    warning = "river1 will total all brown llamas. None of those go that way!\n"
+    expect send("bo", "cord 1 brown") == warning and receive("ann") == warning
+    expect send("bo", "look").contains("\n  river1  brown  (you)\n")
+    expect send("bo", "cord 2 brown/white") == "river2 will total all brown or white llamas.\n"
+  })
+}
+
+test "a ready says who is awaited, and doesn't outlast its player" with scenarios {
+  with_server(() => {
+    seat_three()
+    choose_plan(simple_plan)
+    for _ in 0..2 {
+      expect send("ann", "ready") == "The gate is ready. Waiting for the ford, the lake.\n"
+    }
+
+    expect send("bo", "ready") == "The ford is ready. Waiting for the lake.\n"
+    _ = drop_out(["ann", "bo", "cy"])
+    _ = send("di", "join cusco lake")
+    expect send("di", "ready") == "The lake is ready. Waiting for the gate, the ford.\n"
   })
 }
 

@@ -2,8 +2,8 @@
 import tasks
 import server/scenarios { close }
 import ./scene {
-  exchange, full_plan, out_of_turn, receive, seed_told, send, start_game, take_turns, useless_plan,
-  with_server,
+  drop_out, exchange, full_plan, out_of_turn, play_question, receive, seed_told, send, simple_plan,
+  start_game, take_turns, useless_plan, with_server,
 }
 
 // Plays a game at a new table, and returns what each player and one onlooker are sent, up to the
@@ -106,6 +106,67 @@ test "a game ends with the whole caravan and the score, and the table plays agai
 
     expect send("bo", "again 2").contains("You count at the river.")
     expect receive("cy").contains("lake1   -  (you)\n")
+  })
+}
+
+test "a right answer earns less with a cord to spare or too few, and the score is kept"
+    with scenarios {
+  with_server(() => {
+    start_game(simple_plan)
+    expect send("ann", "reveal 2 1")
+      .starts_with("The gate reveals gate2, white: 30\nThe gate reveals gate1, brown: 31\n")
+    _ = send("bo", "pass")
+    _ = send("cy", "reveal 4")
+    expect send("ann", "answer 33").contains("\nRight, but 2 cords were enough. 2 points.\n")
+    for (player, count) in [("bo", 17), ("cy", 24), ("ann", 31), ("bo", 12)] {
+      expect send(player, "answer {count}")
+        .contains("\nRight, but the revealed cords don't settle it. 1 point.\n")
+    }
+
+    ending = """
+      Score: 6 for answers + 3 for kinds = 9 of 24.
+      The inspector sighs. Even the llamas look doubtful.
+
+      """
+    expect receive("cy").contains(ending)
+
+    _ = drop_out(["ann", "bo", "cy"])
+    expect send("di", "tables") == "  cusco: 0 of 3 counters, between games\n"
+    expect send("di", "join cusco ford").contains(ending)
+    next = send("di", "again 2")
+    expect next.contains("You count at the river.") and next.count("(empty)") == 2
+  })
+}
+
+test "the inspector frowns at 10 to 17 points, and nods at 18" with scenarios {
+  fewest_cords = [
+    ["reveal 2", "pass", "reveal 4"],
+    ["reveal 2", "pass", "reveal 2"],
+    ["reveal 2 3", "reveal 2 3", "pass"],
+    ["reveal 1 2 3", "pass", "reveal 4"],
+    ["reveal 4", "reveal 3 4", "reveal 1"],
+  ]
+
+  (points, remark) = each(
+    (7, "The inspector frowns, but lets the record stand."),
+    (14, "The inspector frowns, but lets the record stand."),
+    (15, "The inspector nods, and ties off the record."),
+  )
+
+  with_server(() => {
+    start_game(simple_plan)
+    for i, count in [33, 17, 24, 31, 12] {
+      moves = match (points, i) {
+        (7, 1..=4) => ["pass", "pass", "pass"]
+        (14, 0) => ["reveal 1 2", "pass", "reveal 4"]
+        else => fewest_cords[i]
+      }
+
+      play_question(i, moves, count)
+    }
+
+    expect receive("ann")
+      .contains("Score: {points} for answers + 3 for kinds = {points + 3} of 24.\n{remark}\n")
   })
 }
 

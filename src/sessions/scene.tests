@@ -136,6 +136,14 @@ pub fn take_turns(lines: [Str]) {
   for i, line in lines { _ = send(["ann", "bo", "cy"][i % 3], line) }
 }
 
+// Has the gate, the ford and the lake each make their move, and then gives the answer. If every
+// question goes this way, each begins one station further along, which is what `index` is for.
+pub fn play_question(index: Int, moves: [Str], answer: Int) {
+  players = ["ann", "bo", "cy"]
+  for turn in index..index + 3 { _ = send(players[turn % 3], moves[turn % 3]) }
+  _ = send(players[index % 3], "answer {answer}")
+}
+
 // Has the gate call a station. Returns when that was.
 pub fn gate_calls(station: Str) -> MonotonicTime {
   _ = receive("ann")

@@ -22,6 +22,14 @@ test "a stranger can read the rules, and find a table with room" with scenarios 
   })
 }
 
+test "tables lists the first 50 by name, and counts the rest" with scenarios {
+  with_server(() => {
+    for number in reverse 1..=52 { _ = send("guest-{number}", "new t{number.zero_pad(2)} 3 1") }
+    listed = List.filled_by(50, i => "  t{(i + 1).zero_pad(2)}: 1 of 3 counters, planning\n")
+    expect send("di", "tables") == "{listed.join("")}  and 2 more\n"
+  })
+}
+
 test "players who join at once never share a station" with scenarios {
   with_server(() => {
     seat_ann()

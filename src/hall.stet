@@ -1,11 +1,12 @@
 // The state that all connections share: who is here, their tables, and what each has yet to be
 // sent. A change runs on a draft, so one that fails or panics leaves everything as it was.
-import shared_state { KeyQueue, SharedState, Table, Tx, Visitor }
+import shared_state { SharedState, Table, Tx, Visitor }
 import tasks
 import ./command { Command, Move, TableName }
 import ./game { Game, PlayerId }
 import ./journey { Journey, PartySize, Seed, Sort }
 import ./road { Trail }
+import ./timers { Timers }
 import ./view
 
 const max_backlog = 64 << 10  // A player who falls further behind than this misses some lines.
@@ -28,30 +29,25 @@ fn Outbox.add(edit self, lines: Str) {
   @text = "! You fell behind, and missed some lines. Type look to catch up.\n{newest}"
 }
 
-data Player {
-  outbox: Outbox = Outbox {},
-  table: TableName? = none,
-  deadline: MonotonicTime? = none,  // when they have to answer by, if they're being called
-  visitor: PlayerId? = none,        // who made that call, if it came from outside the table
-}
+data Player { outbox: Outbox = Outbox {}, table: TableName? = none }
 
-pub data Call { player: PlayerId, deadline: MonotonicTime }
-pub data KeptTable { name: TableName, deadline: MonotonicTime }
+// A call that hasn't ended yet. It has a visitor if it came from outside the table.
+pub data Call { visitor: PlayerId? }
 
 pub shared port Shared = SharedState<Hall>
 
-// Only so many tables are kept without a player, and the number of connections bounds the rest.
+// A call is a timer for the player who is called, and a table that has no player has one in `kept`.
+// Only so many tables are kept, and the number of connections bounds the rest.
 pub type Hall {
   players: Table<PlayerId, Player> = Table(),
   games: Table<TableName, Game> = Table(),
-  called: KeyQueue<PlayerId> = KeyQueue(),  // those with a deadline still to come, soonest first
-  kept: KeyQueue<TableName> = KeyQueue(),   // the tables that have no player, longest empty first
-  kept_until: Table<TableName, MonotonicTime> = Table(),
+  pub readonly calls: Timers<PlayerId, Call> = Timers(time_to_answer, call_made),
+  pub readonly kept: Timers<TableName, ()> = Timers(time_to_come_back, table_kept),
   next_id: PlayerId = 0,
 }
 
 spec fn Hall.table_of(self, id: PlayerId) -> TableName? { @players.get(id)?.table }
-spec fn Hall.deadline_of(self, id: PlayerId) -> MonotonicTime? { @players.get(id)?.deadline }
+spec fn Hall.deadline_of(self, id: PlayerId) -> MonotonicTime? { @calls.get(id)?.deadline }
 
 // The table is still there, with every cord, count, question and mark that it had.
 spec fn Hall.has_game_of(self, was: Hall, name: TableName) -> Bool {
@@ -77,9 +73,8 @@ pub table Refusal | reason: Str {
 fn Hall.visit_tables(edit self, edit visitor: Visitor) {
   @players.visit(edit visitor)
   @games.visit(edit visitor)
-  @called.visit(edit visitor)
+  @calls.visit(edit visitor)
   @kept.visit(edit visitor)
-  @kept_until.visit(edit visitor)
 }
 
 pub fn new() -> SharedState<Hall> { shared_state.new(Hall {}, Hall.visit_tables) }
@@ -135,7 +130,7 @@ fn Hall.tell_table(edit self, edit tx: Tx, name: TableName, text: Str) {
 
 // Tells whoever is calling this player from outside, if they're still here and still unseated.
 fn Hall.tell_visitor(edit self, edit tx: Tx, called: PlayerId, text: Str) {
-  visitor = @players.at(called).visitor else return
+  visitor = @calls.get(called)?.value.visitor else return
   if @players.get(visitor) is some(player) and player.table is none {
     @tell(edit tx, visitor, text)
   }
@@ -241,8 +236,10 @@ fn Hall.call(edit self, edit tx: Tx, caller: PlayerId, station: Trail, now: Mono
   claim identical(@games, old @games)
 
   (name, seat) = @place_of(caller)
-  _ = @start_call(edit tx, caller, name, station, now)
-  @tell_table(edit tx, name, view.call(@games.at(name), seat, station, time_to_answer.seconds()))
+  state = @games.at(name)
+  if state.counters[seat].station == station { fail Refusal.calling_self }
+  news = view.call(state, seat, station, time_to_answer.seconds())
+  @start_call(edit tx, name, station, Call { visitor: none }, news, now)
 }
 
 fn Hall.call_from_outside(
@@ -256,29 +253,25 @@ fn Hall.call_from_outside(
   claim identical(@games, old @games)
 
   if @players.at(visitor).table is not none { fail Refusal.not_a_visitor }
-  id = @start_call(edit tx, visitor, name, station, now)
-  @players.at_to_edit(id).visitor = visitor
-  @tell_of_call(edit tx, id, name, view.call_from_outside(station, time_to_answer.seconds()))
+  news = view.call_from_outside(station, time_to_answer.seconds())
+  @start_call(edit tx, name, station, Call { visitor }, news, now)
 }
 
-// Returns the player who is called.
 fn Hall.start_call(
   edit self,
   edit tx: Tx,
-  caller: PlayerId,
   name: TableName,
   station: Trail,
+  call: Call,
+  news: Str,
   now: MonotonicTime,
-) -> PlayerId {
+) {
   state = @games.get(name) else fail Refusal.no_such_table
   id = state.counters[state.seat_at(station)].player else fail Refusal.nobody_there
-  if id == caller { fail Refusal.calling_self }
   if @is_called(id) { fail Refusal.already_called }
 
-  @players.at_to_edit(id).deadline = now + time_to_answer
-  @called.push_back(id)
-  tx.wake_all(call_made)
-  id
+  @calls.start(edit tx, id, call, now)
+  @tell_of_call(edit tx, id, name, news)
 }
 
 fn Hall.tell_of_call(edit self, edit tx: Tx, called: PlayerId, name: TableName, text: Str) {
@@ -286,20 +279,15 @@ fn Hall.tell_of_call(edit self, edit tx: Tx, called: PlayerId, name: TableName, 
   @tell_visitor(edit tx, called, text)
 }
 
-pub fn Hall.is_called(self, id: PlayerId) -> Bool { @players.at(id).deadline is not none }
+pub fn Hall.is_called(self, id: PlayerId) -> Bool { @calls.has(id) }
 
 pub fn Hall.is_overdue(self, id: PlayerId, now: MonotonicTime) -> Bool {
-  @players.at(id).deadline is some(deadline) and deadline <= now
-}
-
-pub fn Hall.oldest_call(self) -> Call? {
-  player = try @called.first()
-  Call { player, deadline: @players.at(player).deadline else panic("a call has a deadline") }
+  @calls.get(id) is some(timer) and timer.deadline <= now
 }
 
 // Leaves an overdue call to its player's connection, which alone can tell if an answer has come.
 pub fn Hall.hand_over_call(edit self, edit tx: Tx, id: PlayerId) {
-  @called.remove(id)
+  @calls.silence(id)
   tx.wake_all(doorbell(id))
 }
 
@@ -312,7 +300,7 @@ pub fn Hall.hear_from(edit self, edit tx: Tx, id: PlayerId) {
   name = @players.at(id).table else panic("a call ends when its player stands up")
   state = @games.at(name)
   @tell_of_call(edit tx, id, name, view.presence(state, state.seat_of(id)))
-  @end_call(id)
+  @calls.stop(id)
 }
 
 // Makes the player leave their table, if they should have answered a call by now.
@@ -335,14 +323,6 @@ pub fn Hall.time_out(edit self, edit tx: Tx, id: PlayerId, now: MonotonicTime) {
   @tell_of_call(edit tx, id, name, view.silence(state, seat))
   @drop_out(edit tx, id, name, now)
   @tell(edit tx, id, view.leaving + way_back)
-}
-
-fn Hall.end_call(edit self, id: PlayerId) {
-  @called.remove(id)
-  if edit @players.get_to_edit(id) is some(player) {
-    player.deadline = none
-    player.visitor = none
-  }
 }
 
 fn Hall.vacancies(self) -> Text {
@@ -388,7 +368,7 @@ fn Hall.sit_down(edit self, edit tx: Tx, id: PlayerId, name: TableName, station:
   others = state.players()
   seat = state.sit_down(id, station)
   @players.at_to_edit(id).table = name
-  @stop_keeping(name)
+  @kept.stop(name)
 
   for other in others { @tell(edit tx, other, view.arrival(@games.at(name), seat)) }
   @tell(edit tx, id, view.look(@games.at(name), seat))
@@ -415,7 +395,7 @@ fn Hall.stand_up(edit self, edit tx: Tx, id: PlayerId, name: TableName) {
   claim @table_of(id) is none
   claim @has_game_of(old self, name)
 
-  @end_call(id)
+  @calls.stop(id)
   @players.at_to_edit(id).table = none
   edit state = @games.at_to_edit(name)
   seat = state.seat_of(id)
@@ -425,23 +405,14 @@ fn Hall.stand_up(edit self, edit tx: Tx, id: PlayerId, name: TableName) {
 }
 
 fn Hall.keep(edit self, edit tx: Tx, name: TableName, now: MonotonicTime) {
-  if @kept.size() == max_tables_kept and @kept.first() is some(oldest) { @clear_table(oldest) }
-  @kept.push_back(name)
-  @kept_until.put(name, now + time_to_come_back)
-  tx.wake_all(table_kept)
-}
+  if @kept.size() == max_tables_kept and @kept.next_alarm() is some(oldest) {
+    @clear_table(oldest.key)
+  }
 
-fn Hall.stop_keeping(edit self, name: TableName) {
-  @kept.remove(name)
-  @kept_until.remove(name)
-}
-
-pub fn Hall.oldest_kept_table(self) -> KeptTable? {
-  name = try @kept.first()
-  KeptTable { name, deadline: @kept_until.at(name) }
+  @kept.start(edit tx, name, (), now)
 }
 
 pub fn Hall.clear_table(edit self, name: TableName) {
   @games.remove(name)
-  @stop_keeping(name)
+  @kept.stop(name)
 }

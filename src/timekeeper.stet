@@ -2,12 +2,13 @@
 //
 // An answer in time is never lost, because no timer times a player out. When a call is overdue,
 // `run` only wakes the player's connection, and that reads whatever has arrived before it decides.
-import shared_state
+import shared_state { Tx }
 import tasks
 import server/listener
 import ./game { PlayerId }
-import ./hall { Call, KeptTable, Shared }
+import ./hall { Hall, Shared }
 import ./input { Input, Line }
+import ./timers { Alarm }
 
 // Waits for the player's next line, like `Input.read_line`. But once a call to them is overdue, it
 // takes only a line that's already here, and times them out if there's none. A busy server may get
@@ -34,33 +35,36 @@ pub fn is_overdue(id: PlayerId) -> Bool {
   shared_state.read(Shared, state => state.is_overdue(id, Clock.monotonic()))
 }
 
-// Things may change during a sleep, so each loop looks again before it acts.
 pub fn run() { _ = tasks.all(watch_calls, watch_kept_tables) }
 
 fn watch_calls() {
-  while hall.call_made.wait_for_item(oldest_call) is :ok(call) {
-    time_left = call.deadline - Clock.monotonic()
-    if time_left <= 0s {
-      shared_state.change(Shared, (state, tx) => state.hand_over_call(edit tx, call.player))
-    } else {
-      _ = tasks.sleep(time_left)
-    }
-  }
+  watch(
+    hall.call_made,
+    state => state.calls.next_alarm(),
+    (state, tx, id) => state.hand_over_call(edit tx, id),
+  )
 }
-
-fn oldest_call() -> Call? { shared_state.read(Shared, state => state.oldest_call()) }
 
 fn watch_kept_tables() {
-  while hall.table_kept.wait_for_item(oldest_kept_table) is :ok(kept) {
-    time_left = kept.deadline - Clock.monotonic()
+  watch(
+    hall.table_kept,
+    state => state.kept.next_alarm(),
+    (state, _, name) => state.clear_table(name),
+  )
+}
+
+// Acts on each alarm as it falls due. Things may change during a sleep, so it then looks again.
+fn watch<K: Copy + Owned>(
+  bell: tasks.Notify,
+  next_alarm: pure fn(Hall) -> Alarm<K>?,
+  act: pure fn(edit Hall, edit Tx, K),
+) {
+  while bell.wait_for_item(() => shared_state.read(Shared, next_alarm)) is :ok(alarm) {
+    time_left = alarm.deadline - Clock.monotonic()
     if time_left <= 0s {
-      shared_state.change(Shared, (state, _) => state.clear_table(kept.name))
+      shared_state.change(Shared, (state, tx) => act(edit state, edit tx, alarm.key))
     } else {
       _ = tasks.sleep(time_left)
     }
   }
-}
-
-fn oldest_kept_table() -> KeptTable? {
-  shared_state.read(Shared, state => state.oldest_kept_table())
 }

@@ -356,14 +356,21 @@ fn Hall.open_table(
   sort: Sort,
 ) {
   if @games.has(name) and not @kept.has(name) { fail Refusal.name_taken }
+  @check_unseated(id)
+
+  // Nothing can be refused from here on, so a kept game of that name may go.
   @games.put(name, Game(Journey(counters, seed else fresh_seed(), sort)))
   @sit_down(edit tx, id, name, none)
+}
+
+fn Hall.check_unseated(self, id: PlayerId) {
+  if @players.at(id).table is not none { fail Refusal.seated }
 }
 
 fn Hall.sit_down(edit self, edit tx: Tx, id: PlayerId, name: TableName, station: Trail?) {
   claim if succeeds { @has_game_of(old self, name) }
 
-  if @players.at(id).table is not none { fail Refusal.seated }
+  @check_unseated(id)
   edit state = @games.get_to_edit(name) else fail Refusal.no_such_table
   others = state.players()
   seat = state.sit_down(id, station)
@@ -379,7 +386,7 @@ fn Hall.leave(edit self, edit tx: Tx, id: PlayerId, name: TableName) {
   claim @table_of(id) is none
 
   @stand_up(edit tx, id, name)
-  if @games.at(name).players().is_empty() { @clear_table(name) }
+  if @is_deserted(name) { @clear_table(name) }
 }
 
 // The player hasn't chosen to go, so if they're the last, the table is kept.
@@ -387,9 +394,11 @@ fn Hall.drop_out(edit self, edit tx: Tx, id: PlayerId, name: TableName, now: Mon
   claim @table_of(id) is none
   claim @has_game_of(old self, name)
 
-  if @games.at(name).players().size == 1 { @keep(edit tx, name, now) }
   @stand_up(edit tx, id, name)
+  if @is_deserted(name) { @keep(edit tx, name, now) }
 }
+
+fn Hall.is_deserted(self, name: TableName) -> Bool { @games.at(name).players().is_empty() }
 
 fn Hall.stand_up(edit self, edit tx: Tx, id: PlayerId, name: TableName) {
   claim @table_of(id) is none
@@ -405,6 +414,8 @@ fn Hall.stand_up(edit self, edit tx: Tx, id: PlayerId, name: TableName) {
 }
 
 fn Hall.keep(edit self, edit tx: Tx, name: TableName, now: MonotonicTime) {
+  require not @kept.has(name)  // So it isn't this table that's cleared to make room.
+
   if @kept.size() == max_tables_kept and @kept.next_alarm() is some(oldest) {
     @clear_table(oldest.key)
   }

@@ -21,8 +21,7 @@ pub type Move =
   | again(sort: Sort?, seed: Seed?)
 
 pub type Command =
-  | new(name: TableName, counters: PartySize, seed: Seed?)
-  | audit(name: TableName, counters: PartySize, seed: Seed?)
+  | new(sort: Sort, name: TableName, counters: PartySize, seed: Seed?)
   | tables
   | join(name: TableName, station: Trail?)
   | look
@@ -114,14 +113,8 @@ fn is_allowed(char: Char, in_message: Bool) -> Bool {
 fn parse_arguments(verb: Verb, text: Str) -> Command? fails BadLine {
   lowered = text.lower_ascii()
   match (verb, lowered.words().list()) {
-    (:new, [name, counters]) => :new(parse_name(name), try parse_party_size(counters), none)
-    (:new, [name, counters, seed]) => {
-      :new(parse_name(name), try parse_party_size(counters), try parse_seed(seed))
-    }
-    (:audit, [name, counters]) => :audit(parse_name(name), try parse_party_size(counters), none)
-    (:audit, [name, counters, seed]) => {
-      :audit(parse_name(name), try parse_party_size(counters), try parse_seed(seed))
-    }
+    (:new, words) => parse_new_table(:plain, words)
+    (:audit, words) => parse_new_table(:audit, words)
     (:tables, []) => :tables
     (:join, [name]) => :join(parse_name(name), none)
     (:join, [name, station]) => :join(parse_name(name), try Trail.from_name(station))
@@ -157,6 +150,16 @@ fn parse_arguments(verb: Verb, text: Str) -> Command? fails BadLine {
     (:rules, []) => :rules
     (:help, []) => :help
     (:quit, []) => :quit
+    else => none
+  }
+}
+
+fn parse_new_table(sort: Sort, words: [Str]) -> Command? fails BadLine {
+  match words {
+    [name, counters] => :new(sort, parse_name(name), try parse_party_size(counters), none)
+    [name, counters, seed] => {
+      :new(sort, parse_name(name), try parse_party_size(counters), try parse_seed(seed))
+    }
     else => none
   }
 }

@@ -1,5 +1,7 @@
-expect parse("  NEW  Cusco\t3 ") == :new("cusco", 3, none)
-expect parse("new cusco 5 42") == :new("cusco", 5, 42)
+expect parse("  NEW  Cusco\t3 ") == :new(:plain, "cusco", 3, none)
+expect parse("new cusco 5 42") == :new(:plain, "cusco", 5, 42)
+expect parse("audit cusco 4 7") == :new(:audit, "cusco", 4, 7)
+expect parse("audit a/b 3 1 1") fails :misused(:audit)
 expect parse("new cusco 5 {each("-1", "9223372036854775808")}") fails :misused(:new)
 
 expect parse("cord 2 Salt")

@@ -148,8 +148,7 @@ pub fn Hall.run(edit self, edit tx: Tx, id: PlayerId, order: Command) {
   }
 
   match order {
-    :new(name, counters, seed) => @open_table(edit tx, id, name, counters, seed, :plain)
-    :audit(name, counters, seed) => @open_table(edit tx, id, name, counters, seed, :audit)
+    :new(sort, name, counters, seed) => @open_table(edit tx, id, sort, name, counters, seed)
     :tables => @tell(edit tx, id, @vacancies())
     :join(name, station) => @sit_down(edit tx, id, name, station)
     :look => {
@@ -248,10 +247,10 @@ fn Hall.open_table(
   edit self,
   edit tx: Tx,
   id: PlayerId,
+  sort: Sort,
   name: TableName,
   counters: PartySize,
   seed: Seed?,
-  sort: Sort,
 ) {
   if @games.has(name) and not @kept.has(name) { fail Refusal.name_taken }
   @check_unseated(id)

@@ -10,7 +10,7 @@ type Action = join | leave | look | plan | show(Position) | pass | answer | agai
 
 fn commands(action: Action, edit rng: random.Rng) -> List<Command> {
   match action {
-    :join => [:new("cusco", 3, rng.below(100)), :join("cusco", none)]
+    :join => [:new(:plain, "cusco", 3, rng.below(100)), :join("cusco", none)]
     :leave => [:leave]
     :look => [:look]
     :plan => {
@@ -67,7 +67,7 @@ test "new and again deal the journey of the seed that's given" (first: Seed, sec
     state.run(
       edit tx,
       id,
-      if id == 0 { :new("cusco", counters, first) } else { :join("cusco", none) },
+      if id == 0 { :new(:plain, "cusco", counters, first) } else { :join("cusco", none) },
     )
   }
 

@@ -36,39 +36,38 @@ pub type Command =
   | help
   | quit
 
-pub table Verb | usage: Str                    | purpose: Str {
-  new          | "new TABLE COUNTERS [SEED]"   | "start a table for 3 to 5 counters"
-  audit        | "audit TABLE COUNTERS [SEED]" | "start a harder game for 3 to 5 counters"
-  tables       | "tables"                      | "list the tables that have an empty station"
-  join         | "join TABLE [STATION]"        | "take an empty station at a table"
-  look         | "look"                        | "see the road and the cords"
-  cord         | "cord NUMBER GROUP"           | "choose what one of your cords will total"
-  check        | "check [TRAIL GROUP]"         | "see what the cords chosen so far would settle"
-  ready        | "ready"                       | "let the caravan come, once everyone is ready"
-  reveal       | "reveal NUMBER..."            | "show cords to the inspector, on your turn"
-  pass         | "pass"                        | "end your turn without showing any"
-  answer       | "answer COUNT"                | "answer for the whole table, on your turn"
-  recap        | "recap"                       | "see the finished questions and the points"
-  again        | "again [audit|plain] [SEED]"  | "start a new road, once the game is over"
-  say          | "say MESSAGE"                 | "talk to your table"
-  call         | "call STATION"                | "give a silent player 60 seconds to answer"
-  leave        | "leave"                       | "give up your station"
-  rules        | "rules"                       | "learn how to play"
-  help         | "help"                        | "list these commands"
-  quit         | "quit"                        | "disconnect"
+pub const time_to_answer = 60s  // how long a call gives its player
+
+// Each form of command, in the order that `help` lists them. Its usage begins with the word that's
+// typed, which two forms may share.
+pub table Verb      | usage: Str                    | purpose: Str {
+  new               | "new TABLE COUNTERS [SEED]"   | "start a table for 3 to 5 counters"
+  audit             | "audit TABLE COUNTERS [SEED]" | "start a harder game for 3 to 5 counters"
+  tables            | "tables"                      | "list the tables that have an empty station"
+  join              | "join TABLE [STATION]"        | "take an empty station at a table"
+  look              | "look"                        | "see the road and the cords"
+  cord              | "cord NUMBER GROUP"           | "choose what one of your cords will total"
+  check             | "check [TRAIL GROUP]"         | "see what the cords chosen so far would settle"
+  ready             | "ready"                       | "let the caravan come, once everyone is ready"
+  reveal            | "reveal NUMBER..."            | "show cords to the inspector, on your turn"
+  pass              | "pass"                        | "end your turn without showing any"
+  answer            | "answer COUNT"                | "answer for the whole table, on your turn"
+  recap             | "recap"                       | "see the finished questions and the points"
+  again             | "again [audit|plain] [SEED]"  | "start a new road, once the game is over"
+  say               | "say MESSAGE"                 | "talk to your table"
+  call              | "call STATION"                | "give a silent player {time_to_answer.seconds()} seconds to answer"
+  call_from_outside | "call TABLE STATION"          | "call a player when you aren't at a table"
+  leave             | "leave"                       | "give up your station"
+  rules             | "rules"                       | "learn how to play"
+  help              | "help"                        | "list these commands"
+  quit              | "quit"                        | "disconnect"
 }
 
-// The form that `call` takes away from a table.
-const outside_usage = "call TABLE STATION"
-const outside_purpose = "call a player when you aren't at a table"
+// The first form of each word. `parse_arguments` tells it from any other by what follows.
+const verbs: Map<Text, Verb> =
+  Map.of(Verb.all.reversed(), verb => ("{verb.usage.cut(' ').0}", verb))
 
-pub type BadLine =
-  | not_text
-  | unknown_verb
-  | bad_table_name
-  | bad_group
-  | bad_outside_call
-  | misused(Verb)
+pub type BadLine = not_text | unknown_verb | bad_table_name | bad_group | misused(Verb)
 
 pub fn BadLine.advice(self) -> Text {
   match self {
@@ -76,26 +75,19 @@ pub fn BadLine.advice(self) -> Text {
     :unknown_verb => "That isn't a command. Type help to list them."
     :bad_table_name => "A table's name is 1 to 32 letters, digits or hyphens."
     :bad_group => "A group is all, or any of brown, white, black, salt, wool and maize."
-    :bad_outside_call => "Type \"{outside_usage}\" to {outside_purpose}."
     :misused(verb) => "Type \"{verb.usage}\" to {verb.purpose}."
   }
 }
 
 pub fn help() -> Text {
-  var rows = List<List<Text>>()
-  for verb in Verb.all {
-    rows.push(["  {verb.usage}", verb.purpose])
-    if verb is :call { rows.push(["  {outside_usage}", outside_purpose]) }
-  }
-
-  unicode.format_table(rows, [])
+  unicode.format_table(Verb.all.map(verb => ["  {verb.usage}", "{verb.purpose}"]), [])
 }
 
 pub fn parse(line: [u8]) -> Command fails BadLine {
   text = (line.utf8() else fail BadLine.not_text).replace("\t", " ")
 
   (first, after) = text.trim().cut(' ')
-  named = Verb.from_name(first.lower_ascii())
+  named = copy verbs.get(first.lower_ascii())
   if not text.char_list().all(char => is_allowed(char, in_message: named == :say)) {
     fail BadLine.not_text
   }
@@ -143,7 +135,7 @@ fn parse_arguments(verb: Verb, text: Str) -> Command? fails BadLine {
     (:say, [_, ..]) => :say(text)
     (:call, [station]) => :call(try Trail.from_name(station))
     (:call, [name, word]) => {
-      station = Trail.from_name(word) else fail BadLine.bad_outside_call
+      station = Trail.from_name(word) else fail BadLine.misused(:call_from_outside)
       :call_from_outside(parse_name(name), station)
     }
     (:leave, []) => :leave

@@ -33,7 +33,8 @@ expect parse("call FORD") == :call(:ford)
 expect parse("call {each("", "market", "cusco ford lake")}") fails :misused(:call)
 expect parse("call CUSCO Ford") == :call_from_outside("cusco", :ford)
 expect parse("call ford lake") == :call_from_outside("ford", :lake)
-expect parse("call cusco market") fails :bad_outside_call
+expect parse("call cusco market") fails :misused(:call_from_outside)
+expect parse("call_from_outside cusco ford") fails :unknown_verb
 expect parse("dance") fails :unknown_verb
 expect parse("say a{each("\r", "\u{1b}[2J", "\u{9b}", "\u{202e}")}b") fails :not_text
 expect parse([0xff]) fails :not_text

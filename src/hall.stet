@@ -4,7 +4,7 @@ part calls
 
 import shared_state { SharedState, Table, Tx, Visitor }
 import tasks
-import ./command { Command, Move, TableName }
+import ./command { Command, Move, TableName, time_to_answer }
 import ./game { Game, PlayerId }
 import ./journey { Journey, PartySize, Seed, Sort }
 import ./road { Trail }
@@ -14,7 +14,6 @@ import ./view
 const max_backlog = 64 << 10  // A player who falls further behind than this misses some lines.
 const max_tables_listed = 50
 const max_tables_kept = 100
-const time_to_answer = 60s
 const time_to_come_back = 10m
 const output_added = tasks.Notify.new()
 pub const call_made = tasks.Notify.new()

@@ -79,17 +79,16 @@ pub fn BadLine.advice(self) -> Text {
   }
 }
 
-pub fn help() -> Text {
+pub const help: Text =
   unicode.format_table(Verb.all.map(verb => ["  {verb.usage}", "{verb.purpose}"]), [])
-}
 
 pub fn parse(line: [u8]) -> Command fails BadLine {
   text = (line.utf8() else fail BadLine.not_text).replace("\t", " ")
 
   (first, after) = text.trim().cut(' ')
   named = copy verbs.get(first.lower_ascii())
-  if not text.char_list().all(char => is_allowed(char, in_message: named == :say)) {
-    fail BadLine.not_text
+  for char in text.chars {
+    if not is_allowed(char, in_message: named == :say) { fail BadLine.not_text }
   }
 
   verb = named else fail BadLine.unknown_verb

@@ -173,7 +173,7 @@ pub fn Hall.run(edit self, edit tx: Tx, id: PlayerId, order: Command) {
       @tell(edit tx, id, view.leaving)
     }
     :rules => @tell(edit tx, id, view.rules)
-    :help => @tell(edit tx, id, command.help())
+    :help => @tell(edit tx, id, command.help)
     :quit => {
       if @players.at(id).table is some(name) { @leave(edit tx, id, name) }
       @tell(edit tx, id, "Safe travels.\n")

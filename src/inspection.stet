@@ -128,6 +128,11 @@ pub fn Inspection.number_of(self, index: Int) -> Int {
   }
 }
 
+// The highest of those numbers, counting an audit's questions that were struck off.
+pub fn Inspection.last_number(self) -> Int {
+  if @journey.sort is :plain { @questions.size } else { @journey.list.size }
+}
+
 pub fn Inspection.show(edit self, cords: [Cord]) {
   proved require every cord in cords { @cords.has(cord) }
   claim every cord: Cord {

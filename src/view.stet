@@ -136,17 +136,10 @@ pub fn prompt(state: Game, seat: Int) -> Text {
   "Your turn: reveal NUMBER..., pass, or answer COUNT.\n{hint}"
 }
 
+// The open question, or else the end of the game.
 fn question(current: Inspection) -> Text {
-  match current.journey.sort {
-    :plain => {
-      asked = current.open_question() else return report(current)
-      ask(asked.wanted, current.number_of(current.marks.size), current.questions.size)
-    }
-    :audit => {
-      asked = current.open_question() else return audit_report(current)
-      ask(asked.wanted, current.number_of(current.marks.size), current.journey.list.size)
-    }
-  }
+  asked = current.open_question() else return ending(current)
+  ask(asked.wanted, current.number_of(current.marks.size), current.last_number())
 }
 
 fn ask(wanted: Tally, number: Int, question_count: Int) -> Text {
@@ -289,8 +282,15 @@ fn recap_lines(so_far: Recap) -> Text {
   "{lines(rows)}Points for answers: {so_far.points}.\n"
 }
 
+fn ending(current: Inspection) -> Text {
+  match current.journey.sort {
+    :plain => plain_report(current)
+    :audit => audit_report(current)
+  }
+}
+
 // The end of a plain game: what the cords say of the whole caravan, and the score.
-fn report(current: Inspection) -> Text {
+fn plain_report(current: Inspection) -> Text {
   asked = current.questions.size
   farewell = if asked == inspector.question_count {
     "The inspector has no more questions."

@@ -62,9 +62,7 @@ fn draw_plan(stations: [Trail], edit rng: random.Rng) -> List<Tally> {
   groups = rng.sample(llama.groups, groups_in_plan)
   var plan = List<Tally>()
   for trail in stations {
-    pair = rng.sample(groups, cords_each)
-    plan.push(Tally { trail, group: pair[0] })
-    plan.push(Tally { trail, group: pair[1] })
+    plan.append(rng.sample(groups, cords_each).map(group => Tally { trail, group }))
   }
 
   plan

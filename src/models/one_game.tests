@@ -1,8 +1,14 @@
-// Plays lines against a plain model of one table, which is written from README.md and NOTES.md.
+// Plays lines against a plain model of the games at one table, which is written from README.md and
+// NOTES.md.
 import random
-import ./journey { Journey, Sort }
-import ./llama { Group }
-import ./road { Tally, Trail }
+import tasks
+import ../game { PlayerId }
+import ../hall { Shared }
+import ../journey { Journey, Sort }
+import ../llama { Group }
+import ../road { Tally, Trail }
+import ../timekeeper
+import ./connections { arrive, reply_to, stay_silent, take_outbox }
 
 with Shared = hall.new()
 
@@ -314,23 +320,14 @@ fn Model.draw_places(self, seat: Int, edit rng: random.Rng) -> List<Place> {
   })
 }
 
-fn send_line(id: PlayerId, line: Str) { _ = dispatch.run_line(id, :typed(copy line.bytes)) }
+fn take_outboxes(players: Size) -> List<Text> { List.filled_by(players, take_outbox) }
 
-// Runs a line, and returns what each of the players is sent.
-fn type_line(id: PlayerId, line: Str, players: Size) -> List<Text> {
-  send_line(id, line)
-  take_outboxes(players)
-}
-
-fn take_outboxes(players: Size) -> List<Text> {
-  List.filled_by(players, player => {
-    shared_state.change(Shared, (state, _) => state.take_outbox(player)).text
-  })
-}
-
-// Like `type_line`, but first checks, and leaves out, the news that the line has answered a call.
+// Runs a line, and returns what each player is sent. It checks, and leaves out, the news that the
+// line has answered a call.
 fn Model.enter(edit self, id: PlayerId, line: Str, players: Size) -> List<Text> {
-  var heard = type_line(id, line, players)
+  reply = reply_to(id, line)
+  var heard = take_outboxes(players)
+  heard[id] = reply
   if not @calls.has(id) { return heard }
   @calls.retain((called, _) => called != id)
   news = "The {@station_of(id)} is here.\n"
@@ -340,13 +337,6 @@ fn Model.enter(edit self, id: PlayerId, line: Str, players: Size) -> List<Text> 
   }
 
   heard
-}
-
-// Does what a player's connection does while they send nothing.
-fn stay_silent(id: PlayerId, time: Duration) {
-  if hall.doorbell(id).wait_until(time, () => timekeeper.is_overdue(id)) {
-    shared_state.change(Shared, (state, tx) => state.time_out(edit tx, id, Clock.monotonic()))
-  }
 }
 
 // Lets time pass while nobody types, and checks that just the calls that have had 60 seconds end.
@@ -386,11 +376,8 @@ fn Model.pause(edit self, time: Duration, players: Size) {
 // Returns how many games were finished.
 fn play_against_model(counters: journey.PartySize, seed: u32, line_count: Size) -> Int {
   players = counters + 1
-  for _ in 0..players {
-    _ = shared_state.change(Shared, (state, tx) => state.arrive(edit tx))
-  }
-
-  _ = type_line(0, "new cusco {counters} {seed}", players)
+  for _ in 0..players { _ = take_outbox(arrive()) }
+  _ = reply_to(0, "new cusco {counters} {seed}")
 
   var model = Model { trip: Journey(counters, seed), seats: List.filled(counters, none) }
   var rng = random.new(seed), finished = 0
@@ -441,7 +428,7 @@ fn play_against_model(counters: journey.PartySize, seed: u32, line_count: Size) 
     }
   }
 
-  expect not type_line(0, "tables", players)[0].contains("puno")
+  expect not reply_to(0, "tables").contains("puno")
   finished
 }
 
@@ -452,96 +439,4 @@ test "a table of any size agrees with the model" (counters: journey.PartySize, s
 test "a table agrees with the model over several games" {
   counters = each(3..6)
   expect tasks.cancel_when(() => play_against_model(counters, 1, 1000), timekeeper.run) >= 3
-}
-
-// A second model, of when tables come and go. It has several tables, and no games.
-type Guest = Int where 0 <= it < 3
-type Town = cusco | puno
-
-table Span   | time: Duration {
-  brief      | 210s
-  just_under | 594s
-  just_over  | 606s
-}
-
-type Event = start(Town) | join(Town) | leave | quit | disconnect | miss_a_call | wait(Span)
-
-type Inn {
-  ids: List<PlayerId>,  // by guest
-  seated: Map<Guest, Town> = Map(),
-  kept: Map<Town, MonotonicTime> = Map(),  // when each lost its last player
-}
-
-fn arrive() -> PlayerId {
-  shared_state.change(Shared, (state, tx) => state.arrive(edit tx))
-}
-
-// Runs a line, and returns the reply.
-fn reply_to(id: PlayerId, line: Str) -> Text {
-  _ = shared_state.change(Shared, (state, _) => state.take_outbox(id))
-  send_line(id, line)
-  shared_state.change(Shared, (state, _) => state.take_outbox(id)).text
-}
-
-fn Inn.count_at(self, town: Town) -> Int { @seated.count((_, other) => other == town) }
-
-fn Inn.unseat(edit self, guest: Guest, did_choose_to: Bool) {
-  town = @seated.swap_remove(guest) else return
-  if @count_at(town) == 0 and not did_choose_to { @kept[town] = Clock.monotonic() }
-}
-
-fn Inn.enter(edit self, guest: Guest, town: Town, line: Str, is_allowed: Bool) {
-  is_seated = is_allowed and not @seated.has(guest)
-  expect reply_to(@ids[guest], line).starts_with("! ") == not is_seated
-  if not is_seated { return }
-  @seated[guest] = town
-  @kept.swap_remove(town)
-}
-
-fn Inn.apply(edit self, guest: Guest, event: Event) {
-  id = @ids[guest]
-  match event {
-    :start(town) => @enter(guest, town, "new {town} 4 1", @count_at(town) == 0)
-    :join(town) => @enter(guest, town, "join {town}", @count_at(town) > 0 or @kept.has(town))
-    :leave => {
-      send_line(id, "leave")
-      @unseat(guest, did_choose_to: true)
-    }
-    :quit | :disconnect => {
-      if event is :quit { send_line(id, "quit") }
-      depart(id)
-      depart(id)  // A cleanup may run twice.
-      @ids[guest] = arrive()
-      @unseat(guest, did_choose_to: event is :quit)
-    }
-    :miss_a_call => {
-      town = @seated.get(guest) else return
-      station = reply_to(id, "say hola")[1..].cut('>').0
-      caller = arrive()
-      for line in ["join {town}", "call {station}", "leave"] { send_line(caller, line) }
-      stay_silent(id, 60.01s)
-      @unseat(guest, did_choose_to: false)
-    }
-    :wait(span) => { expect tasks.sleep(span.time) is :woke }
-  }
-
-  @kept.retain((_, since) => Clock.monotonic() < since + 10m)
-}
-
-fn visit_inn(steps: [(Guest, Event)]) {
-  var inn = Inn { ids: List.filled_by(3, _ => arrive()) }
-  onlooker = arrive()
-  for (guest, event) in steps {
-    inn.apply(guest, event)
-    listed = reply_to(onlooker, "tables").lines().filter(line => line.starts_with("  "))
-    towns = Town.all.filter(town => inn.count_at(town) > 0 or inn.kept.has(town))
-    expect listed.join("\n")
-      == towns.map(town => "  {town}: {inn.count_at(town)} of 4 counters, planning").join("\n")
-  }
-}
-
-test "a table goes only when it's left, replaced or empty for 10 minutes" (
-  steps: List<(Guest, Event)>,
-) {
-  tasks.cancel_when(() => visit_inn(steps), timekeeper.run)
 }

@@ -1,28 +1,22 @@
+import ./helpers { planned_game }
 import ./llama
 
 fn own(number: Int) -> CordName { CordName { station: none, number } }
 
 // The stations are the gate, the ford and the lake, and each has the same four cords.
-fn planned_game() -> Game {
-  var state = Game(Journey(3, 1))
-  for player in 0..3 {
-    seat = state.sit_down(player)
-    for i, text in ["brown", "white", "black", "wool"] {
-      state.choose(seat, own(i + 1), llama.parse_group(text) else panic("not a group"))
-    }
-  }
-
-  state
+fn sample_game() -> Game {
+  four = helpers.groups("brown, white, black, wool")
+  planned_game(Journey(3, 1), four + four + four)
 }
 
 fn inspected_game() -> Game {
-  var state = planned_game()
+  var state = sample_game()
   for seat in 0..3 { state.get_ready(seat) }
   state
 }
 
 test "the caravan waits until everyone is ready at once" {
-  var state = planned_game()
+  var state = sample_game()
   state.get_ready(0)
   state.get_ready(1)
   if each(true, false) {

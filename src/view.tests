@@ -1,7 +1,6 @@
 // These tests read the text as a player would, and check it against the caravan by themselves.
 import random
-import ./game { CordName }
-import ./helpers
+import ./helpers { planned_game }
 import ./llama { Coat, Group, Load }
 import ./road { Llama, Side }
 
@@ -87,23 +86,6 @@ fn check_sum(
   spaced.words().list().count(word => cords.has(word))
 }
 
-// Gives each cord the next of these groups.
-fn planned_game(take trip: Journey, groups: [Group]) -> Game {
-  var state = Game(trip)
-  for player in 0..state.counters.size {
-    seat = state.sit_down(player)
-    for i in 0..state.journey.cords_each {
-      state.choose(
-        seat,
-        CordName { station: none, number: i + 1 },
-        groups[seat * state.journey.cords_each + i],
-      )
-    }
-  }
-
-  state
-}
-
 // Answers each question wrongly, checks every sum that's shown, and returns all of the text.
 fn check_game(take trip: Journey, groups: [Group]) -> Text {
   caravan = copy trip.caravan
@@ -170,10 +152,7 @@ test "the plan that's shown after a game wins that road" (seed: u32) {
   var groups = List<Group>()
   for seat, station in trip.stations {
     labels = plan.lines()[seat].trim().strip_prefix(station.name) else panic("not this station")
-    for label in labels.split(',') {
-      groups.push(llama.parse_group(label) else panic("not a group"))
-    }
-
+    groups.append(helpers.groups(labels))
     expect groups.size <= (seat + 1) * trip.cords_each
     groups.grow_to((seat + 1) * trip.cords_each, llama.whole_herd)
   }
@@ -183,8 +162,7 @@ test "the plan that's shown after a game wins that road" (seed: u32) {
 
 test "a game's sums may have weights and a divisor, and be too many to list" {
   labels = "maize, salt, wool/maize, all, salt/wool, salt/maize, salt, wool/maize, all, wool, wool, wool/maize"
-  groups = labels.split(',').map(label => llama.parse_group(label) else panic("not a group"))
-  text = check_game(Journey(3, 1), groups)
+  text = check_game(Journey(3, 1), helpers.groups(labels))
   expect text.contains("2 * ") and text.contains(") / ") and text.contains(" more\n")
 }
 

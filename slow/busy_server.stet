@@ -4,35 +4,20 @@
 //     stet build && PROGRAM=tmp/main PORT=9000 stet run slow/busy_server.stet
 import exec
 import net
-import settings
 import tasks
+import /test/support/built_server { connect, read_until }
 
 const answered = "The ford is here.\n"
 const timed_out = "The ford didn't answer.\n"
 
-fn with_server<E>(scene: fn(exec.Child, net.Port) fails E) {
-  program = Env.get("PROGRAM") else panic("PROGRAM isn't set")
-  port = settings.port("PORT") else panic("PORT isn't set")
-  command = exec.any_program(program, ["--listen", "127.0.0.1:{port}"])
-  :started(server) = exec.start(command, exec.Start { output: :pipe, error: :inherit })
-    else panic("the server didn't start")
-  if Exec.stream(server, :output)?.next() is none { panic("the server didn't start") }
-  scene(server, port)
+fn with_server<E>(scene: fn(exec.Child) fails E) {
+  server = built_server.start()
+  scene(server)
   _ = exec.stop(server, :kill, 10s)
 }
 
-// Returns all that arrives, up to that text at least.
-fn read_until(client: net.Conn, text: Str) -> Text {
-  var heard = ""
-  while not heard.contains(text) {
-    heard.add((client.next() else panic("the server hung up")).utf8_lossy())
-  }
-
-  heard
-}
-
-fn connect(port: net.Port, line: Str, reply: Str) -> net.Conn {
-  client = net.connect("127.0.0.1", port)
+fn arrive(line: Str, reply: Str) -> net.Conn {
+  client = connect()
   client.add("{line}\n")
   _ = read_until(client, reply)
   client
@@ -40,9 +25,9 @@ fn connect(port: net.Port, line: Str, reply: Str) -> net.Conn {
 
 type Table { gate: net.Conn, ford: net.Conn }
 
-fn seat_two(port: net.Port, name: Str) -> Table {
-  gate = connect(port, "new {name} 3 1", "type ready")
-  ford = connect(port, "join {name}", "type ready")
+fn seat_two(name: Str) -> Table {
+  gate = arrive("new {name} 3 1", "type ready")
+  ford = arrive("join {name}", "type ready")
   _ = read_until(gate, "arrives at the ford.\n")
   Table { gate, ford }
 }
@@ -59,9 +44,9 @@ fn Table.expect_news(self, news: Str) {
 
 fn sleep_until(time: MonotonicTime) { _ = tasks.sleep(time - Clock.monotonic()) }
 
-fn answer_during_flood(port: net.Port) {
-  cusco = seat_two(port, "cusco")
-  crowd = List.filled_by(4000, _ => connect(port, "", "or help."))
+fn answer_during_flood() {
+  cusco = seat_two("cusco")
+  crowd = List.filled_by(4000, _ => arrive("", "or help."))
   called = Clock.monotonic()
   cusco.call_ford()
 
@@ -72,8 +57,8 @@ fn answer_during_flood(port: net.Port) {
   cusco.expect_news(answered)
 }
 
-fn answer_during_pause(server: exec.Child, port: net.Port) {
-  tables = List.filled_by(200, i => seat_two(port, "t{i}"))
+fn answer_during_pause(server: exec.Child) {
+  tables = List.filled_by(200, i => seat_two("t{i}"))
   called = Clock.monotonic()
   for each in tables { each.call_ford() }
 
@@ -92,9 +77,9 @@ fn answer_during_pause(server: exec.Child, port: net.Port) {
 }
 
 // The traffic goes on until the call has ended. The ford's own is one line that never ends.
-fn silence_during_endless_traffic(port: net.Port) {
-  cusco = seat_two(port, "cusco")
-  crowd = List.filled_by(1000, _ => connect(port, "", "or help."))
+fn silence_during_endless_traffic() {
+  cusco = seat_two("cusco")
+  crowd = List.filled_by(1000, _ => arrive("", "or help."))
   called = Clock.monotonic()
   cusco.call_ford()
 
@@ -125,8 +110,8 @@ fn keep_typing(client: net.Conn) {
 }
 
 // Unlike a simulated connection, a real one shows no sign of such slow reading for minutes.
-fn read_slowly_during_talk(port: net.Port) {
-  cusco = seat_two(port, "cusco")
+fn read_slowly_during_talk() {
+  cusco = seat_two("cusco")
   for _ in 0..6000 { cusco.talk() }
   for _ in 0..130 {
     for _ in 0..4 { cusco.talk() }
@@ -142,8 +127,8 @@ fn Table.talk(self) {
 }
 
 fn main() {
-  with_server((server, port) => answer_during_pause(server, port))
-  with_server((_, port) => answer_during_flood(port))
-  with_server((_, port) => silence_during_endless_traffic(port))
-  with_server((_, port) => read_slowly_during_talk(port))
+  with_server(server => answer_during_pause(server))
+  with_server(_ => answer_during_flood())
+  with_server(_ => silence_during_endless_traffic())
+  with_server(_ => read_slowly_during_talk())
 }

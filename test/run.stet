@@ -2,8 +2,8 @@
 // overlap heavily, which is the most work for the inspector. It also times the start of audits.
 import exec
 import net
-import settings
 import unix
+import ./support/built_server { connect, read_until }
 
 const table_count = 40
 const groups: List<Text> = ["salt", "wool", "maize", "salt/wool", "wool/maize", "salt/maize", "all"]
@@ -13,12 +13,7 @@ fn run(client: net.Conn, lines: Str, edit serial: Int) -> Text {
   serial += 1
   marker = "marker-{serial}."
   client.add("{lines}\nsay {marker}\n".bytes)
-
-  var heard = ""
-  while not heard.contains(marker) {
-    heard.add((client.next() else panic("the server hung up")).utf8_lossy())
-  }
-
+  heard = read_until(client, marker)
   if heard.lines().any(line => line.starts_with("! ")) { panic("a command was refused") }
   heard
 }
@@ -36,16 +31,10 @@ fn time_audits(client: net.Conn, edit serial: Int) {
 }
 
 fn main() {
-  program = Env.get("PROGRAM") else panic("PROGRAM isn't set")
-  port = settings.port("PORT") else panic("PORT isn't set")
-  command = exec.any_program(program, ["--listen", "127.0.0.1:{port}"])
-  :started(server) = exec.start(command, exec.Start { output: :pipe, error: :inherit })
-    else panic("the server didn't start")
-  if Exec.stream(server, :output)?.next() is none { panic("the server didn't start") }
-
+  server = built_server.start()
   var clients = List<net.Conn>(), serial = 0
   for i in 0..table_count * 5 {
-    client = net.connect("127.0.0.1", port)
+    client = connect()
     name = "t{i / 5}"
     _ = run(client, if i % 5 == 0 { "new {name} 5 {i}" } else { "join {name}" }, edit serial)
     for number in 1..=3 {
@@ -72,7 +61,7 @@ fn main() {
     if recap.count(" point") != i % 5 + 1 { panic("a recap didn't have a line for each answer") }
   }
 
-  time_audits(net.connect("127.0.0.1", port), edit serial)
+  time_audits(connect(), edit serial)
 
   // On Windows, :term is a kill.
   stopped = exec.stop(server, :term, 10s)

@@ -16,20 +16,17 @@
 ## Other rules
 
 ### Planning
-- A llama has one of three coats and one of three loads, and a cord totals any choice of coats with any choice of loads.
-- "The whole caravan" is the number of llamas of each of those nine kinds, and not the route that each took.
+- "The whole caravan" is the number of llamas of each of the nine kinds, and not the route that each took.
 - At each fork, one coat or load never takes one side. Everyone is told, and a sum may rely on it.
-- In a plain game, three counters have four cords each, and four or five have three each.
-- Everyone sees what every cord totals.
-- The caravan passes when every station has a player who is ready, with every cord chosen. Changing a cord or leaving takes back that player's `ready`, and nobody else's.
+- Changing a cord or leaving takes back that player's `ready`, and nobody else's.
 - A check takes any trail, and goes by an empty station's cords too. If several cords count just those llamas, it names the first in `look`'s order.
 - A check takes back no `ready`. It's a mistake away from a table, or once the caravan has passed.
 
 ### Questions
 - Cords settle a question if one formula over them gives its answer for every caravan that the road allows. Luck in the numbers, such as a cord that happens to hold 0, doesn't count.
 - A few questions need more than adding and subtracting, as in `(gate1 + gate2 - gate3) / 2`.
-- The inspector never asks for a count that the road's customs make 0. If fewer than five questions are asked, the points for the rest are lost.
-- Turns go along the road, from the first station. Revealing, passing and answering each end a turn, and one turn may reveal several cords.
+- If fewer than five questions are asked, the points for the rest are lost.
+- Revealing, passing and answering each end a turn.
 - An empty station's turn is skipped, and whoever has the turn may reveal its cords, as in `reveal ford2`.
 - After an answer, the six shortest ways that have no cord to spare are shown, with a count of any others.
 - A recap is a mistake away from a table, or with anything after it.

@@ -2,8 +2,8 @@
 import tasks
 import server/scenarios { close }
 import ./scene {
-  drop_out, exchange, full_plan, out_of_turn, play_question, receive, seed_told, send, simple_plan,
-  start_game, take_turns, useless_plan, with_server,
+  drop_out, exchange, full_plan, knot, out_of_turn, play_question, receive, seed_told, send,
+  simple_plan, start_game, take_turns, useless_plan, with_server,
 }
 
 // Plays a game at a new table, and returns what each player and one onlooker are sent, up to the
@@ -41,6 +41,35 @@ fn play_through(opening: Str, counters: Int) -> (List<Text>, List<Text>) {
   }
 
   panic("the game didn't end")
+}
+
+test "the first game in README.md goes as shown" with scenarios {
+  with_server(() => {
+    // Each player gets ready before the next arrives.
+    for (player, groups) in simple_plan {
+      _ = send(player, if player == "ann" { "new cusco 3 1" } else { "join cusco" })
+      knot([(player, groups)])
+    }
+
+    expect receive("ann").contains("""
+      Question 1 of 5. The inspector asks:
+        How many brown or black llamas went by the lake?
+
+      """)
+    expect send("ann", "reveal 2").starts_with("The gate reveals gate2, white: 30\n")
+    expect send("bo", "pass").starts_with("The ford passes.\n")
+    expect send("cy", "reveal 4").starts_with("The lake reveals lake4, all: 63\n")
+    expect send("ann", "answer 33").starts_with("""
+      The gate answers 33.
+      Right, and with no cord to spare! 3 points.
+      What would have worked:
+        lake4 - gate2 = 63 - 30 = 33
+        lake4 - lake1 - lake2 - lake3 = 63 - 8 - 13 - 9 = 33
+
+
+      """)
+    expect send("ann", "recap") == "  1. lake brown/black: 33, 3 points\nPoints for answers: 3.\n"
+  })
 }
 
 test "a question is asked, worked out in turns, and explained" with scenarios {

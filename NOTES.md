@@ -4,12 +4,12 @@
 1. My cord holds the exact count of the matching llamas that passed my station.
 2. No llama appears or disappears at a fork.
 3. The inspector asks only what our cords can settle, and never what one cord counted directly. In an audit, that's just the listed questions that `check` calls `settled` for our final cords.
-4. What the server shows is true for this game's caravan. Every sum or difference uses our cords and gives the true count, and a recap has the true counts and the points that the verdicts gave.
+4. Every count that the server works out for us is the true one for this game's caravan, whether in a sum or difference, which uses our cords, or in a recap, whose points are those that the verdicts gave.
 5. Nobody reveals or answers out of turn, and while I'm at the table, only I can reveal my cords.
 6. Every game can be won. In a plain game, some choice of cords determines the whole caravan. In an audit, some choice gets all five questions asked.
 7. The same seed and number of counters give the same road and the same caravan in either game, and the same list in every audit.
 8. Until the game ends, I'm sent no count but my own, those that are revealed, and those in the verdict on an answer. Nor am I sent a seed that the server chose. Neither an audit's list nor a check depends on any count, and a visitor's call shows them none.
-9. Only playing changes the game. Calling, being timed out, dropping out and coming back, even to a kept table, never change a cord, a count, a question or a mark. A mistake or a recap changes nothing at all, except that it answers a call to me.
+9. Calling, being timed out, dropping out and coming back, even to a kept table, never change a cord, a count, a question or a mark. A mistake or a recap changes nothing at all, except that it answers a call to me.
 10. While I keep reading, and send a line within 60 seconds of each call to me, nothing that anyone else sends can cost me my station. The limit is my own 30 minutes of silence, which lines that are waiting to be run don't break. So if others' talk backs my connection up, and 16 replies are waiting, I have to read enough in that time for my next line to run.
 11. A silent player never holds us up for more than 60 seconds after we call them, except while a busy or paused server catches up. That lasts until it has had a turn at their connection and read what had arrived there, so nobody's traffic can put it off indefinitely.
 

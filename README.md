@@ -135,7 +135,7 @@ The rules of the game are proved, and the work around them is only tested. So no
 - **The questions are fair.** They don't depend on the caravan, and none asks for just what one cord counted. An answer is marked wrong exactly when it isn't the true count. An audit asks just the listed questions that `check` calls `settled` for the final cords.
 - **Turns are kept.** Only the player in turn can reveal, pass or answer, and the turn then goes to the next station that has a player. Nobody is given a station that's taken.
 - **Checks and recaps tell the truth.** `check` is right when it says `always 0` or `counted by`. A recap's counts are true, and it has each answered question once, with its points, and no question that's still to be answered.
-- **Only playing changes the game.** A refused move, a recap, a call and its answer change nothing in it. Taking a station, being timed out or being disconnected changes no cord, count, question or points, even for a table's last player. Nobody is timed out before their deadline.
+- **Interruptions leave the game alone.** A move that it refuses changes nothing in it, and nor does asking for a recap, making a call or answering one. Taking a station, being timed out or being disconnected changes no cord, count, question or points, even for a table's last player. Nobody is timed out before their deadline.
 - **A plain game's caravan can be determined.** Some choice of cords gives the number of each of the nine kinds.
 - **Hidden counts stay hidden.** Until the game ends, its text gives away only your own cords' counts, the revealed ones, and each verdict's true count and sums. A recap repeats those true counts, even to a newcomer.
 
@@ -158,7 +158,7 @@ The server checks two things as it runs, and would drop the sender's connection 
 | Recaps | Just the right questions are listed as struck off, each count appears as soon as you can read it on a cord, and the lines are numbered in order. |
 | Mistakes | A mistyped line, or a refused `new`, `audit`, `join` or `call`, does nothing but answer a call. |
 | Other text | No hidden count shows in a refusal, or in a fixed line such as `You leave the table.` A visitor is sent just the call and how it ended. |
-| Time limits | A call lasts 60 seconds, any line answers it, and a time-out frees the station as `leave` does. The 30 minutes and the minute after `quit` hold, however a connection has backed up. A table is cleared only in the ways given above. |
+| Time limits | A call lasts 60 seconds, any line answers it even on a paused or flooded server, and a time-out frees the station as `leave` does. The 30 minutes and the minute after `quit` hold, however a connection has backed up. A table is cleared only in the ways given above. |
 | Connections | Each line gets one reply however the input is cut up, output keeps coming during an unfinished line, and a message holds only the allowed characters. Players may act at once, drop out, fall behind or stop reading. |
 
 The tests run whole sessions on a simulated network, play random commands against plain models, and fill forty tables on the built server. To run the proofs and the tests, type `stet prove --thorough` and `stet test --thorough --scripts`. Floods, a pause and a very slow reader are tried on the real clock by slow/busy_server.stet, which takes minutes and is run by hand.
